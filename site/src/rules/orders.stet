@@ -1,0 +1,106 @@
+// The orders in which a line can have each height once. There are at most 5,040, so the other
+// rules work by looking through all of them.
+import ./chain { blank, most_camps }
+import ./grid { GridSize }
+
+// Whether a line has each height from 1 to its length, once.
+pub fn is_order(heights: [Int]) -> Bool {
+  claim result == every step, height in heights {
+    1 <= height <= heights.size and every earlier in 0..step { heights[earlier] != height }
+  }
+
+  for step, height in heights {
+    if not (1 <= height <= heights.size) or heights[..step].has(height) { return false }
+  }
+
+  true
+}
+
+// Whether filling in the blanks of `entries` can make `heights`.
+pub fn completes(heights: [Int], entries: [Int]) -> Bool {
+  claim result
+    == (heights.size == entries.size
+      and every step, entry in entries { entry == blank or entry == heights[step] })
+
+  if heights.size != entries.size { return false }
+  for step, entry in entries {
+    if entry != blank and entry != heights[step] { return false }
+  }
+
+  true
+}
+
+// An order, with the clues that it would have at its two ends.
+pub type Order {
+  pub readonly heights: List<Int>,
+  pub readonly camps_forward: Int,
+  pub readonly camps_backward: Int,
+}
+  claim @camps_forward == most_camps(@heights)
+  claim @camps_backward == most_camps(@heights.reversed())
+
+fn Order.new(heights: [Int]) -> Order {
+  Order {
+    heights,
+    camps_forward: most_camps(heights),
+    camps_backward: most_camps(heights.reversed()),
+  }
+}
+
+pub type Orders { pub readonly size: GridSize, pub readonly all: List<Order> }
+  claim every order in @all { order.heights.size == @size and is_order(order.heights) }
+  // None is left out, so what's true of all of these is true of any line.
+  claim every heights: List<Int> {
+    if heights.size == @size and is_order(heights) {
+      any order in @all { order.heights == heights }
+    }
+  }
+
+pub fn Orders.new(size: GridSize) -> Orders {
+  claim result.size == size
+
+  var starts: List<List<Int>> = [[]]
+  for length in 0..size {
+    invariant every start in starts { start.size == length and is_start(start, size) }
+    invariant every heights: List<Int> {
+      if heights.size == size and is_order(heights) { starts.has(heights[..length]) }
+    }
+
+    longer = lengthened(starts, length, size)
+    prove every heights: List<Int> {
+      if heights.size == size and is_order(heights) { longer.has(heights[..length + 1]) }
+    } by {
+      prove heights[..length + 1] == heights[..length] + [heights[length]]
+      prove not heights[..length].has(heights[length])
+    }
+
+    starts = longer
+  }
+
+  Orders { size, all: starts.map(heights => Order(heights)) }
+}
+
+// Whether these could be the first heights of an order.
+spec fn is_start(start: [Int], size: Int) -> Bool {
+  every step, height in start {
+    1 <= height <= size and every earlier in 0..step { start[earlier] != height }
+  }
+}
+
+// Continues each start with each height that it hasn't used yet.
+fn lengthened(starts: [List<Int>], length: Int, size: GridSize) -> List<List<Int>> {
+  proved require every start in starts { start.size == length and is_start(start, size) }
+  claim every start in result { start.size == length + 1 and is_start(start, size) }
+  claim every start in starts {
+    every height in 1..=size { start.has(height) or result.has(start + [height]) }
+  }
+
+  var longer = List<List<Int>>()
+  for start in starts {
+    for height in 1..=size {
+      if not start.has(height) { longer.push(start + [height]) }
+    }
+  }
+
+  longer
+}
