@@ -1,0 +1,99 @@
+// The clues around the edge, what it takes to satisfy them, and how one can be broken.
+import ./chain { best_chain, blank, is_chain, most_camps }
+import ./grid { Cell, Grid, Line }
+import ./orders { Orders, completes, is_order }
+
+// A team walks forward from a line's left or top end, or backward from the other.
+pub type Heading = forward | backward
+pub data Team { line: Line, heading: Heading }
+
+// The most camps that each team could make. A team whose clue was dropped has no entry.
+pub type Clues = Map<Team, Int>
+
+// The line's heights, in the order that the team meets them.
+pub fn Team.sees(self, grid: Grid) -> List<Int> {
+  heights = grid.along(@line)
+  if @heading == :forward { heights } else { heights.reversed() }
+}
+
+// The cell that the team reaches after this many steps. Step -1 is its clue, outside the grid.
+pub fn Team.cell(self, step: Int, size: Int) -> Cell {
+  @line.cell(if @heading == :forward { step } else { size - 1 - step })
+}
+
+// The whole puzzle: each line has each height once, and each clue is exact.
+pub fn solves(grid: Grid, clues: Clues) -> Bool {
+  claim result
+    == ((every line: Line {
+      if 0 <= line.index < grid.size { is_order(grid.along(line)) }
+    }) and every team, camps in clues { most_camps(team.sees(grid)) == camps })
+
+  grid.lines().all(line => is_order(grid.along(line)))
+    and clues.all((team, camps) => most_camps(team.sees(grid)) == camps)
+}
+
+// How a clue stands. For a shortfall, `best` is a way to finish the line with the most camps.
+pub type Verdict = open | met | too_long | short(best: List<Int>)
+
+pub fn Verdict.is_broken(self) -> Bool { self is :too_long | :short(_) }
+
+// Judges a clue by the entries that its team sees, which may have blanks and repeats.
+pub fn judge(entries: [Int], clue: Int, orders: Orders) -> Verdict {
+  require entries.size == orders.size
+  claim (result == :too_long) == (most_camps(entries) > clue)
+  claim (result == :met) == (not entries.has(blank) and most_camps(entries) == clue)
+  claim if result is :short(best) {
+    completes(best, entries) and most_camps(best) < clue and every heights: List<Int> {
+      if can_finish(entries, heights) { most_camps(heights) <= most_camps(best) }
+    }
+  }
+
+  // No shortfall is missed: an open line has blanks, and if it can be finished, it can reach its
+  // clue.
+  claim if result == :open { entries.has(blank) }
+  claim if result == :open and any heights: List<Int> { can_finish(entries, heights) } {
+    any order in orders.all {
+      completes(order.heights, entries) and order.camps_forward >= clue
+    }
+  }
+
+  // The harm: nobody is told that a clue is broken while they could still meet it.
+  claim every heights: List<Int> {
+    if can_finish(entries, heights) and most_camps(heights) == clue { not result.is_broken() }
+  }
+
+  prove every heights: List<Int> {
+    if completes(heights, entries) { most_camps(entries) <= most_camps(heights) }
+  } by {
+    prove is_chain(heights, best_chain(entries))
+  }
+
+  camps = most_camps(entries)
+  if camps > clue { return :too_long }
+  if not entries.has(blank) {
+    return if camps == clue { :met } else { :short(entries) }
+  }
+
+  // A line with a repeat can't be finished. That's the fault of its cells, and not of this clue.
+  best = best_finish(entries, orders) else return :open
+  if most_camps(best) < clue { :short(best) } else { :open }
+}
+
+spec fn can_finish(entries: [Int], heights: [Int]) -> Bool {
+  is_order(heights) and completes(heights, entries)
+}
+
+fn best_finish(entries: [Int], orders: Orders) -> List<Int>? {
+  claim (result is none) == not orders.all.any(order => completes(order.heights, entries))
+  claim if result is some(best) {
+    (any order in orders.all { order.heights == best })
+      and completes(best, entries)
+      and every order in orders.all {
+        if completes(order.heights, entries) { order.camps_forward <= most_camps(best) }
+      }
+  }
+
+  finishes = orders.all.filter(order => completes(order.heights, entries))
+  best = try finishes.max_by(order => order.camps_forward)
+  best.heights
+}
