@@ -1,0 +1,183 @@
+// Line-by-line deduction. One step looks at a single line, and lists the orders that fit its
+// clues, its entries and the entries in the lines that cross it. Where they all agree on a blank,
+// that's its height. There's no guessing, and nothing to remember but the grid.
+import ./chain { blank }
+import ./clues { Clues, Team, solves }
+import ./grid { Cell, Grid, Line }
+import ./orders { Order, Orders, completes, is_order }
+
+part proofs/deduction
+
+// One way to finish this grid that keeps all the rules.
+pub spec fn is_answer(answer: Grid, grid: Grid, clues: Clues) -> Bool {
+  grid.leads_to(answer) and solves(answer, clues)
+}
+
+// What one line gives away: the orders that fit it, and the blank steps on which they agree.
+pub type Finding {
+  pub readonly line: Line,
+  pub readonly orders: List<List<Int>>,
+  pub readonly steps: List<Int>,
+}
+  claim not @orders.is_empty() and not @steps.is_empty()
+  claim every step in @steps {
+    every order in @orders { order.get(step) == @orders[0].get(step) }
+  }
+
+pub fn Finding.height_at(self, step: Int) -> Int { @orders[0][step] }
+
+// Returns none if the line gives nothing away, or has more than `max_orders` orders to weigh.
+pub fn examine(grid: Grid, line: Line, clues: Clues, orders: Orders, max_orders: Int) -> Finding? {
+  require grid.size == orders.size and 0 <= line.index < grid.size
+  claim if result is some(finding) {
+    finding.line == line and finding.orders.size <= max_orders and every step in finding.steps {
+      0 <= step < grid.size and grid.at(line.cell(step)) == blank
+    }
+  }
+
+  claim every answer: Grid {
+    if result is some(finding) and is_answer(answer, grid, clues) {
+      finding.orders.has(answer.along(line))
+    }
+  }
+
+  entries = grid.along(line)
+  if not entries.has(blank) { return none }
+  fitting = try fitting_orders(grid, line, clues, orders, max_orders)
+  first = try fitting.first()
+  var steps = List<Int>()
+  for step, entry in entries {
+    if entry == blank and fitting.all(order => order[step] == first[step]) { steps.push(step) }
+  }
+
+  if steps.is_empty() { return none }
+  Finding { line, orders: fitting, steps }
+}
+
+// All that a step may know about its line.
+data Evidence {
+  entries: List<Int>,
+  crossings: List<List<Int>>,
+  forward_clue: Int?,
+  backward_clue: Int?,
+}
+
+fn Evidence.new(grid: Grid, line: Line, clues: Clues) -> Evidence {
+  Evidence {
+    entries: grid.along(line),
+    crossings: List.filled_by(grid.size, step => grid.along(line.crossing(step))),
+    forward_clue: clues.get(Team { line, heading: :forward }),
+    backward_clue: clues.get(Team { line, heading: :backward }),
+  }
+}
+
+fn Evidence.allows(self, order: Order) -> Bool {
+  if @forward_clue is some(camps) and camps != order.camps_forward { return false }
+  if @backward_clue is some(camps) and camps != order.camps_backward { return false }
+  if not completes(order.heights, @entries) { return false }
+  for step, height in order.heights {
+    if @entries[step] == blank and @crossings[step].has(height) { return false }
+  }
+
+  true
+}
+
+fn fitting_orders(
+  grid: Grid,
+  line: Line,
+  clues: Clues,
+  orders: Orders,
+  max_orders: Int,
+) -> List<List<Int>>? {
+  require grid.size == orders.size and 0 <= line.index < grid.size
+  claim if result is some(fitting) {
+    (fitting.is_empty() or fitting.size <= max_orders)
+      and every order in fitting { order.size == grid.size }
+  }
+
+  claim every answer: Grid {
+    if result is some(fitting) and is_answer(answer, grid, clues) {
+      fitting.has(answer.along(line))
+    }
+  }
+
+  evidence = Evidence(grid, line, clues)
+  prove every answer: Grid {
+    if is_answer(answer, grid, clues) {
+      any order in orders.all {
+        order.heights == answer.along(line) and evidence.allows(order)
+      }
+    }
+  } by {
+    prove is_order(answer.along(line))
+    prove every order in orders.all {
+      if order.heights == answer.along(line) { evidence.allows(order) }
+    } by {
+      answer_is_allowed(answer, grid, line, clues, order)
+    }
+  }
+
+  var fitting = List<List<Int>>()
+  for at, order in orders.all {
+    invariant every earlier in orders.all[..at] {
+      if evidence.allows(earlier) { fitting.has(earlier.heights) }
+    }
+
+    if not evidence.allows(order) { continue }
+    if fitting.size >= max_orders { return none }
+    fitting.push(order.heights)
+  }
+
+  fitting
+}
+
+// Takes steps until no line gives anything more away.
+pub fn deduce(start: Grid, clues: Clues, orders: Orders, max_orders: Int) -> Grid {
+  require start.size == orders.size
+
+  // No step rules out an answer. So if the result is full, no other answer exists.
+  claim every answer: Grid {
+    if is_answer(answer, start, clues) { result.leads_to(answer) }
+  }
+
+  var grid = copy start
+  loop {
+    invariant grid.size == start.size
+    invariant every answer: Grid {
+      if is_answer(answer, start, clues) { grid.leads_to(answer) }
+    }
+
+    var has_changed = false
+    for line in start.lines() {
+      invariant grid.size == start.size
+      invariant every answer: Grid {
+        if is_answer(answer, start, clues) { grid.leads_to(answer) }
+      }
+
+      finding = examine(grid, line, clues, orders, max_orders) else continue
+      write_in(edit grid, finding)
+      has_changed = true
+    }
+
+    if not has_changed { return grid }
+  }
+}
+
+fn write_in(edit grid: Grid, finding: Finding) {
+  claim grid.size == old grid.size
+  claim every answer: Grid {
+    if (old grid).leads_to(answer) and finding.orders.has(answer.along(finding.line)) {
+      grid.leads_to(answer)
+    }
+  }
+
+  for step in finding.steps { grid.set(finding.line.cell(step), finding.height_at(step)) }
+}
+
+// The step that has the fewest orders to weigh, for a hint.
+pub fn easiest_finding(grid: Grid, clues: Clues, orders: Orders, max_orders: Int) -> Finding? {
+  require grid.size == orders.size
+
+  findings = grid.lines().filter_map(line => examine(grid, line, clues, orders, max_orders))
+  findings.min_by(finding => (finding.orders.size, grid.along(finding.line).count(h => h == blank)))
+}
