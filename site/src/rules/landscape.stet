@@ -1,0 +1,61 @@
+// Makes the finished grid that a puzzle starts from. Nothing here is proved, so the setter checks
+// it.
+import random { Rng }
+import ./chain { most_camps }
+import ./grid { Axis, Grid, Line }
+import ./orders { Orders }
+
+const reshuffles = 80
+
+// A grid with each height once in each line.
+pub fn random_landscape(orders: Orders, edit rng: Rng) -> Grid {
+  var best = random_square(orders, edit rng)
+  for _ in 0..reshuffles {
+    other = with_two_lines_swapped(best, edit rng)
+    if slope(other) >= slope(best) { best = other }
+  }
+
+  best
+}
+
+// Chooses each row from the orders that repeat nothing above it. By Hall's marriage theorem,
+// there's always one left.
+fn random_square(orders: Orders, edit rng: Rng) -> Grid {
+  var choices = orders.all.map(order => order.heights), rows = List<List<Int>>()
+  while rng.choice(choices) is some(row) {
+    choices.retain(choice => not shares_a_height(choice, row))
+    rows.push(row)
+  }
+
+  Grid.from_rows(rows) else panic("the rows ran out")
+}
+
+fn shares_a_height(row: [Int], other: [Int]) -> Bool {
+  for step, height in row {
+    if other[step] == height { return true }
+  }
+
+  false
+}
+
+fn with_two_lines_swapped(grid: Grid, edit rng: Rng) -> Grid {
+  axis = if rng.chance(0.5) { Axis.row } else { :column }
+  first = Line { axis, index: rng.below(grid.size) }
+  second = Line { axis, index: rng.below(grid.size) }
+  var swapped = copy grid
+  for step in 0..grid.size {
+    swapped.set(first.cell(step), grid.at(second.cell(step)))
+    swapped.set(second.cell(step), grid.at(first.cell(step)))
+  }
+
+  swapped
+}
+
+// Most orders have about the same clue at each end, so a lopsided line tells the player more, and
+// fewer heights have to be given. The cap stops plain staircases from taking over.
+fn slope(grid: Grid) -> Int {
+  grid.lines().sum(line => {
+    heights = grid.along(line)
+    min((most_camps(heights) - most_camps(heights.reversed())).abs(), grid.size / 2)
+  })
+}

@@ -1,0 +1,84 @@
+// A puzzle, and the setter that makes one. It starts with every height and every clue, and drops
+// them one at a time, but only while line-by-line deduction still finishes.
+import random { Rng }
+import ./chain { blank, most_camps }
+import ./clues { Clues, Heading, Team, solves }
+import ./deduction { deduce, is_answer }
+import ./grid { Cell, Grid }
+import ./landscape { random_landscape }
+import ./orders { Orders }
+import ./ticket { Ticket }
+
+pub type Puzzle {
+  pub readonly ticket: Ticket,
+  pub readonly clues: Clues,
+  pub readonly givens: Grid,
+  pub readonly solution: Grid,
+  pub readonly orders: Frozen<Orders>,
+}
+  claim @givens.size == @ticket.size and @orders.size == @ticket.size
+  // The solution has the given heights, has each height once in each line, and meets each clue.
+  claim is_answer(@solution, @givens, @clues)
+  // Deduction fills the whole grid, within the limit of the puzzle's grade.
+  claim finishes(@givens, @clues, @orders.value, @ticket.grade.max_orders)
+
+// The harm would be a second answer, which a player could find and be told is wrong.
+pub proof fn has_one_answer(puzzle: Puzzle, answer: Grid) {
+  require is_answer(answer, puzzle.givens, puzzle.clues)
+  claim every cell: Cell { answer.at(cell) == puzzle.solution.at(cell) }
+}
+
+fn finishes(givens: Grid, clues: Clues, orders: Orders, max_orders: Int) -> Bool {
+  givens.size == orders.size and deduce(givens, clues, orders, max_orders).is_full()
+}
+
+pub fn Puzzle.set(ticket: Ticket) -> Puzzle {
+  claim result.ticket == ticket
+
+  var rng = random.new(ticket.seed())
+  orders = Frozen.of(Orders(ticket.size))
+  solution = random_landscape(orders.value, edit rng)
+  clues = all_clues(solution)
+  is_sound =
+    solves(solution, clues) and finishes(solution, clues, orders.value, ticket.grade.max_orders)
+  if not is_sound { panic("the landscape breaks the rules") }
+
+  // Heights go first, so that it's the clues which do the work.
+  var puzzle = Puzzle { ticket, clues, givens: solution, solution, orders }
+  puzzle.drop_heights(edit rng)
+  puzzle.drop_clues(edit rng)
+  puzzle
+}
+
+fn all_clues(solution: Grid) -> Clues {
+  teams = solution.lines().flat_map(line => Heading.all.map(heading => Team { line, heading }))
+  Map.of(teams, team => (team, most_camps(team.sees(solution))))
+}
+
+fn Puzzle.drop_heights(edit self, edit rng: Rng) {
+  claim @ticket == old @ticket
+
+  var cells = @givens.cells()
+  rng.shuffle(edit cells)
+  most_blanks = cells.size - cells.size * @ticket.grade.height_percent / 100
+  for cell in cells {
+    if @givens.blank_count() >= most_blanks { return }
+    var fewer = copy @givens
+    fewer.set(cell, blank)
+    if finishes(fewer, @clues, @orders.value, @ticket.grade.max_orders) { @givens = fewer }
+  }
+}
+
+fn Puzzle.drop_clues(edit self, edit rng: Rng) {
+  claim @ticket == old @ticket
+
+  var teams = @clues.keys()
+  rng.shuffle(edit teams)
+  fewest = teams.size * @ticket.grade.clue_percent / 100
+  for team in teams {
+    if @clues.size <= fewest { return }
+    var fewer = copy @clues
+    fewer.retain((other, _) => other != team)
+    if finishes(@givens, fewer, @orders.value, @ticket.grade.max_orders) { @clues = fewer }
+  }
+}

@@ -1,0 +1,32 @@
+// A ticket names one puzzle. The setter makes the same puzzle from it every time, so it's all that
+// a link or a saved game needs.
+
+pub const sizes = [4, 5, 6, 7]
+pub const last_number = 99_999
+
+pub type TicketSize = Int where 4 <= it <= 7
+pub type TicketNumber = Int where 1 <= it <= last_number
+
+// A grade limits how many orders one step of deduction may weigh, and says how much of the full
+// set of clues and heights the setter has to leave in place.
+pub table Grade | label: Str   | max_orders: Int | clue_percent: Int | height_percent: Int {
+  stroll        | "Stroll"     | 3               | 75                | 15
+  trek          | "Trek"       | 4               | 50                | 0
+  expedition    | "Expedition" | 6               | 0                 | 0
+}
+
+pub data Ticket { size: TicketSize, grade: Grade, number: TicketNumber }
+
+// How it's written in a link, such as "5-trek-120".
+pub fn Ticket.code(self) -> Text { "{@size}-{@grade.name}-{@number}" }
+
+pub fn Ticket.from_code(code: Str) -> Ticket? {
+  [size, grade, number] = code.split('-').list() else return none
+  Ticket {
+    size: try TicketSize.of(try size.to_int()),
+    grade: try Grade.from_name(grade),
+    number: try TicketNumber.of(try number.to_int()),
+  }
+}
+
+pub fn Ticket.seed(self) -> Int { (@number * 10 + @size) * 10 + Int(@grade) }
