@@ -177,6 +177,11 @@ fn write_in(edit grid: Grid, finding: Finding) {
 // The step that has the fewest orders to weigh, for a hint.
 pub fn easiest_finding(grid: Grid, clues: Clues, orders: Orders, max_orders: Int) -> Finding? {
   require grid.size == orders.size
+  claim every answer: Grid {
+    if result is some(finding) and is_answer(answer, grid, clues) {
+      finding.orders.has(answer.along(finding.line))
+    }
+  }
 
   findings = grid.lines().filter_map(line => examine(grid, line, clues, orders, max_orders))
   findings.min_by(finding => (finding.orders.size, grid.along(finding.line).count(h => h == blank)))

@@ -1,0 +1,112 @@
+// A puzzle that's being played: the heights that have been entered, and the pencilled notes.
+import ./chain { blank }
+import ./clues { Team, Verdict, judge, solves }
+import ./deduction { Finding, easiest_finding, is_answer }
+import ./grid { Cell, Grid }
+import ./puzzle { Puzzle, has_one_answer }
+
+pub data Mark { cell: Cell, height: Int }
+
+pub type Climb {
+  pub readonly puzzle: Puzzle,
+  pub readonly entries: Grid,
+  pub readonly notes: List<Mark>,
+}
+  // No move changes a given height.
+  claim @puzzle.givens.leads_to(@entries)
+
+pub fn Climb.new(take puzzle: Puzzle) -> Climb {
+  Climb { entries: puzzle.givens, puzzle, notes: [] }
+}
+
+// Whether it's the player who fills this cell.
+pub fn Climb.is_free(self, cell: Cell) -> Bool {
+  @entries.has(cell) and @puzzle.givens.at(cell) == blank
+}
+
+fn Climb.accepts(self, mark: Mark) -> Bool {
+  @is_free(mark.cell) and 1 <= mark.height <= @entries.size
+}
+
+// Enters a height, right or wrong, and rubs out the notes that it rules out.
+pub fn Climb.place(edit self, mark: Mark) {
+  claim every cell: Cell {
+    @entries.at(cell)
+      == if cell == mark.cell and old @accepts(mark) { mark.height } else { old @entries.at(cell) }
+  }
+
+  if not @accepts(mark) { return }
+  @entries.set(mark.cell, mark.height)
+  @notes.retain(note => not rules_out(mark, note))
+}
+
+fn rules_out(entry: Mark, note: Mark) -> Bool {
+  shares_line = note.cell.row == entry.cell.row or note.cell.column == entry.cell.column
+  note.cell == entry.cell or (shares_line and note.height == entry.height)
+}
+
+pub fn Climb.erase(edit self, cell: Cell) {
+  if not @is_free(cell) { return }
+  @entries.set(cell, blank)
+  @notes.retain(note => note.cell != cell)
+}
+
+// Only a blank cell takes notes.
+pub fn Climb.toggle_note(edit self, mark: Mark) {
+  if not @accepts(mark) or @entries.at(mark.cell) != blank { return }
+  if @notes.has(mark) { @notes.retain(note => note != mark) } else { @notes.push(mark) }
+}
+
+// The heights that the player has entered.
+pub fn Climb.placed(self) -> List<Mark> {
+  cells = @entries.cells().filter(cell => @is_free(cell) and @entries.at(cell) != blank)
+  cells.map(cell => Mark { cell, height: @entries.at(cell) })
+}
+
+// Returns none for a team that has no clue.
+pub fn Climb.verdict(self, team: Team) -> Verdict? {
+  judge(team.sees(@entries), try @puzzle.clues.get(team), @puzzle.orders.value)
+}
+
+// It's the rules that say when a climb is over, and only the setter's solution satisfies them.
+pub fn Climb.is_finished(self) -> Bool {
+  claim result == solves(@entries, @puzzle.clues)
+  claim if result {
+    every cell: Cell { @entries.at(cell) == @puzzle.solution.at(cell) }
+  }
+
+  is_solved = solves(@entries, @puzzle.clues)
+  prove if is_solved {
+    every cell: Cell { @entries.at(cell) == @puzzle.solution.at(cell) }
+  } by {
+    has_one_answer(@puzzle, @entries)
+  }
+
+  is_solved
+}
+
+pub type Hint = mistake(Cell) | next_step(Finding)
+
+// Points out a wrong entry if there is one, since nothing sound follows from it.
+pub fn Climb.hint(self) -> Hint? {
+  // A hint never blames a right entry, and never leads to a wrong one.
+  claim if result is some(:mistake(cell)) {
+    @entries.at(cell) != blank and @entries.at(cell) != @puzzle.solution.at(cell)
+  }
+
+  claim if result is some(:next_step(finding)) {
+    every step in finding.steps {
+      finding.orders[0].get(step) == @puzzle.solution.along(finding.line).get(step)
+    }
+  }
+
+  wrong = @entries.cells().first_where(cell => @is_wrong(cell))
+  if wrong is some(cell) { return :mistake(cell) }
+  prove is_answer(@puzzle.solution, @entries, @puzzle.clues)
+  max_orders = @puzzle.ticket.grade.max_orders
+  :next_step(try easiest_finding(@entries, @puzzle.clues, @puzzle.orders.value, max_orders))
+}
+
+fn Climb.is_wrong(self, cell: Cell) -> Bool {
+  @entries.at(cell) != blank and @entries.at(cell) != @puzzle.solution.at(cell)
+}
