@@ -1,0 +1,88 @@
+/* The clues have a track on each side, as wide as a cell. */
+.board {
+  --cell: calc(100cqw / var(--tracks));
+  position: relative;
+  display: grid;
+  grid-template: repeat(var(--tracks), var(--cell)) / repeat(var(--tracks), var(--cell));
+  user-select: none;
+}
+
+.sheet {
+  grid-area: 2 / 2 / -2 / -2;
+  border-radius: 3px;
+  background: var(--sheet);
+  box-shadow: 0 0 0 2px var(--faint-ink), 0 10px 30px -8px #3d2f1052;
+}
+
+.cell, .clue {
+  position: relative;
+  display: grid;
+  place-items: center;
+  min-width: 0;
+  min-height: 0;
+  padding: 0;
+  border-radius: 0;
+  touch-action: manipulation;
+}
+
+.cell { box-shadow: inset 0 0 0 0.5px var(--edge) }
+
+.cell.repeated { background: color-mix(in srgb, var(--bad) 20%, transparent) }
+
+.cell.cursor {
+  outline: 3px solid var(--lamp);
+  outline-offset: -3px;
+  border-radius: 4px;
+}
+
+.cell.cursor:not(.repeated) { background: color-mix(in srgb, var(--lamp) 16%, transparent) }
+
+.height {
+  position: relative;
+  display: grid;
+  place-items: center;
+  width: calc(var(--cell) * 0.4);
+  aspect-ratio: 1;
+  border-radius: 50%;
+  color: var(--land-ink);
+  font-size: calc(var(--cell) * 0.35);
+  font-weight: 700;
+  line-height: 1;
+}
+
+.given .height {
+  background: var(--land-ink);
+  color: #fff;
+  font-size: calc(var(--cell) * 0.3);
+}
+
+.repeated .height { color: #b3122a; text-decoration: underline }
+.repeated.given .height { background: #b3122a; color: #fff }
+
+/* A clue is a pin whose point shows which way its team sets out. */
+.clue { --tone: var(--ink); --fill: var(--sheet); background: none; color: var(--tone) }
+.clue[data-side="left"] { --turn: 45deg }
+.clue[data-side="top"] { --turn: 135deg }
+.clue[data-side="right"] { --turn: 225deg }
+.clue[data-side="bottom"] { --turn: 315deg }
+
+.clue::before {
+  content: "";
+  position: absolute;
+  inset: 21%;
+  border: 2px solid var(--tone);
+  border-radius: 50% 8% 50% 50%;
+  background: var(--fill);
+  rotate: var(--turn);
+  transition: background 0.15s, scale 0.15s;
+}
+
+.clue:hover::before { scale: 1.1 }
+.clue:focus-visible { border-radius: 50%; outline-offset: -4px }
+
+.camps {
+  position: relative;
+  font-size: calc(var(--cell) * 0.33);
+  font-weight: 700;
+  line-height: 1;
+}
