@@ -28,7 +28,7 @@
   --land-ink: #22303c;
 }
 
-body {
+html, body {
   background: var(--paper);
   color: var(--ink);
 }

@@ -36,3 +36,6 @@ pub fn shown_map(tab: BrowserTab, size: Int = 5) -> Text {
 
   rows.join(" ")
 }
+
+// A clue, by the side that it's on and the number of its row or column.
+pub fn clue(side: Str, line: Int) -> Text { css(".clue[data-side={side}][data-line='{line}']") }

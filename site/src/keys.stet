@@ -10,6 +10,7 @@ pub fn press(key: KeyEvent) {
     "ArrowLeft" => step_cursor(0, -1)
     "ArrowRight" => step_cursor(0, 1)
     "Backspace" | "Delete" | "0" => game.erase()
+    "Escape" => game.deselect()
     else => game.enter(key.key.to_int() else return)
   }
 

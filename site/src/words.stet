@@ -1,6 +1,7 @@
 // What the page calls things. It counts rows and columns from 1.
 import ./rules/clues { Team }
 import ./rules/grid { Cell, Line }
+import ./rules/route { Route }
 
 pub fn line_name(line: Line) -> Text { "{line.axis.name} {line.index + 1}" }
 
@@ -19,3 +20,20 @@ pub fn side(team: Team) -> Str {
 }
 
 pub fn capitalized(text: Str) -> Text { text[..1].upper_ascii() + text[1..] }
+
+pub fn camps(count: Int) -> Text { count.with_noun("camp", "camps") }
+
+pub fn signed(number: Int) -> Text {
+  if number < 0 { "−{-number}" } else { "+{number}" }
+}
+
+pub fn clue_label(route: Route) -> Text {
+  standing = match route.verdict {
+    :open => ""
+    :met => ", met"
+    :too_long => ", {route.error()} too many"
+    :short(_) => ", {-route.error()} short"
+  }
+
+  "{team_name(route.team)}: {camps(route.clue)}{standing}"
+}

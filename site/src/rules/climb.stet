@@ -1,9 +1,10 @@
 // A puzzle that's being played: the heights that have been entered, and the pencilled notes.
 import ./chain { blank }
-import ./clues { Team, Verdict, judge, solves }
+import ./clues { solves }
 import ./deduction { Finding, easiest_finding, is_answer }
 import ./grid { Cell, Grid }
 import ./puzzle { Puzzle, has_one_answer }
+import ./route { Route }
 
 pub data Mark { cell: Cell, height: Int }
 
@@ -63,9 +64,19 @@ pub fn Climb.placed(self) -> List<Mark> {
   cells.map(cell => Mark { cell, height: @entries.at(cell) })
 }
 
-// Returns none for a team that has no clue.
-pub fn Climb.verdict(self, team: Team) -> Verdict? {
-  judge(team.sees(@entries), try @puzzle.clues.get(team), @puzzle.orders.value)
+// A route for each clue, through the entries as they stand.
+pub fn Climb.routes(self) -> List<Route> {
+  claim result.map(route => route.team) == @puzzle.clues.keys()
+  claim every route in result {
+    route.entries == route.team.sees(@entries) and @puzzle.clues.get(route.team) == route.clue
+  }
+
+  var routes = List<Route>()
+  for team, clue in @puzzle.clues {
+    routes.push(Route(team, clue, team.sees(@entries), @puzzle.orders.value))
+  }
+
+  routes
 }
 
 // It's the rules that say when a climb is over, and only the setter's solution satisfies them.

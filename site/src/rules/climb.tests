@@ -54,7 +54,7 @@ test "hints finish a puzzle, whichever right entries came first" (
     expect not climb.is_finished()
     step = finding.steps[0]
     climb.place(Mark { cell: finding.line.cell(step), height: finding.height_at(step) })
-    expect climb.puzzle.clues.all((team, _) => climb.verdict(team) is some(:open | :met))
+    expect not climb.routes().any(route => route.verdict.is_broken())
   }
 
   expect climb.is_finished()

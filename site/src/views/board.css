@@ -27,6 +27,7 @@
 
 .cell { box-shadow: inset 0 0 0 0.5px var(--edge) }
 
+.cell.on-route { background: color-mix(in srgb, var(--rope) 13%, transparent) }
 .cell.repeated { background: color-mix(in srgb, var(--bad) 20%, transparent) }
 
 .cell.cursor {
@@ -77,6 +78,10 @@
   transition: background 0.15s, scale 0.15s;
 }
 
+.clue.met { --tone: var(--good) }
+.clue.broken { --tone: var(--bad) }
+.clue[aria-pressed="true"] { --fill: var(--tone); color: var(--sheet) }
+.clue[aria-pressed="true"]:not(.met, .broken) { --tone: var(--rope) }
 .clue:hover::before { scale: 1.1 }
 .clue:focus-visible { border-radius: 50%; outline-offset: -4px }
 
@@ -86,3 +91,24 @@
   font-weight: 700;
   line-height: 1;
 }
+
+/* A tick for a clue that's met, or the number of camps by which it's out. */
+.flag {
+  position: absolute;
+  top: 8%;
+  right: 4%;
+  display: grid;
+  place-items: center;
+  min-width: 1.45em;
+  height: 1.45em;
+  padding-inline: 0.15em;
+  border-radius: 1em;
+  background: var(--tone);
+  box-shadow: 0 0 0 2px var(--paper);
+  color: var(--sheet);
+  font-size: max(0.65rem, var(--cell) * 0.18);
+  font-weight: 700;
+  line-height: 1;
+}
+
+.flag :global(svg) { width: 1em; height: 1em; stroke-width: 4 }

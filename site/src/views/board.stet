@@ -1,16 +1,19 @@
 // The map: a grid of cells, with the clues around its edge.
+import icons { Icon }
 import ../game
 import ../rules/chain { blank }
-import ../rules/clues { Team }
 import ../rules/grid { Cell }
+import ../rules/route { Route }
 import ../words
 import ./contours { Contours }
+import ./rope { Rope }
 
 pub view Board() {
   <div class="board" role="group" aria-label="The map" style.--tracks={game.size + 2}>
     <div class="sheet"></div>
     for cell in game.climb.entries.cells() key cell { <Square cell={cell}/> }
-    for team, camps in game.climb.puzzle.clues key team { <Clue team={team} camps={camps}/> }
+    for route in game.routes key route.team { <Clue route={route}/> }
+    if game.selected_route is some(route) { <Rope key={route.team} route={route}/> }
   </div>
 }
 
@@ -34,6 +37,7 @@ view Square(cell: Cell) {
     class="plain cell"
     class.given={@is_given}
     class.repeated={@is_repeated}
+    class.on-route={game.selected_team is some(team) and team.line.has(cell)}
     class.cursor={cell == game.cursor}
     style.grid-row={cell.row + 2}
     style.grid-column={cell.column + 2}
@@ -48,16 +52,23 @@ view Square(cell: Cell) {
   </button>
 }
 
-view Clue(team: Team, camps: Int) {
-  live post = team.cell(-1, game.size)
+view Clue(route: Route) {
+  live post = route.team.cell(-1, game.size)
 
   <button
     class="plain clue"
+    class.met={route.verdict == :met}
+    class.broken={route.verdict.is_broken()}
     style.grid-row={@post.row + 2}
     style.grid-column={@post.column + 2}
-    data-side={words.side(team)}
-    aria-label="{words.team_name(team)}: {camps.with_noun("camp", "camps")}"
+    data-side={words.side(route.team)}
+    data-line={route.team.line.index + 1}
+    aria-label={words.clue_label(route)}
+    aria-pressed={route.team == game.selected_team}
+    on.click={game.toggle_clue(route.team)}
   >
-    <span class="camps">{camps}</span>
+    <span class="camps">{route.clue}</span>
+    if route.verdict == :met { <span class="flag"><Icon name={icons.check}/></span> }
+    if route.verdict.is_broken() { <span class="flag">{words.signed(route.error())}</span> }
   </button>
 }

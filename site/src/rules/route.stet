@@ -1,0 +1,32 @@
+// What's drawn when a clue is selected: a best chain through the entries, and how the clue stands.
+import ./chain { best_chain, is_chain, most_camps }
+import ./clues { Team, Verdict, judge }
+import ./orders { Orders }
+
+// The entries are in the order that the team meets them, and the camps are steps among those.
+pub type Route {
+  pub readonly team: Team,
+  pub readonly clue: Int,
+  pub readonly entries: List<Int>,
+  pub readonly camps: List<Int>,
+  pub readonly verdict: Verdict,
+}
+  claim is_chain(@entries, @camps) and @camps.size == most_camps(@entries)
+  claim (@verdict == :too_long) == (@camps.size > @clue)
+
+pub fn Route.new(team: Team, clue: Int, entries: [Int], orders: Orders) -> Route {
+  require entries.size == orders.size
+  claim result.team == team and result.clue == clue and result.entries == entries
+  claim result.verdict == judge(entries, clue, orders)
+
+  Route { team, clue, entries, camps: best_chain(entries), verdict: judge(entries, clue, orders) }
+}
+
+// How many camps too many the team makes, or how many too few as a negative number.
+pub fn Route.error(self) -> Int {
+  match @verdict {
+    :too_long => @camps.size - @clue
+    :short(best) => most_camps(best) - @clue
+    :open | :met => 0
+  }
+}

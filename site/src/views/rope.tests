@@ -1,0 +1,69 @@
+import test_tabs { BrowserTab, css, open_tab }
+import ../helpers { click_cell, clue, type_row }
+
+with test_tabs
+
+// The rows and columns, counting from 1, of the cells that the rope's rings are drawn on.
+fn ringed(tab: BrowserTab) -> List<(Int, Int)> {
+  List.filled_by(tab.count(css(".rope .camp")), i => {
+    ring = css(".rope .leg:nth-child({i + 1}) .camp")
+    (cell_at(tab.attribute(ring, "cy")), cell_at(tab.attribute(ring, "cx")))
+  })
+}
+
+fn cell_at(coordinate: Text?) -> Int {
+  (coordinate?.to_int() else panic("no coordinate")) / 100 + 1
+}
+
+test "a selected clue draws a best chain from its own end, which follows the entries" {
+  tab = open_tab("/")
+  tab.click(clue("right", 4))
+  expect ringed(tab) == [(4, 3)]
+  type_row(tab, 4, "43.21")
+  expect ringed(tab) == [(4, 5), (4, 4), (4, 2), (4, 1)]
+  tab.click(clue("left", 4))
+  expect ringed(tab) == [(4, 1), (4, 3)]
+  tab.click(clue("bottom", 5))
+  expect ringed(tab) == [(5, 5)]
+  tab.click(clue("top", 5))
+  expect ringed(tab) == [(4, 5), (5, 5)]
+  expect tab.count(css(".on-route")) == 5
+}
+
+test "a second click or Escape lets a clue go" {
+  tab = open_tab("/")
+  tab.click(clue("left", 1))
+  expect tab.attribute(clue("left", 1), "aria-pressed") == "true" and ringed(tab) == [(1, 2)]
+  tab.click(clue("left", 1))
+  expect ringed(tab) == []
+  tab.click(clue("left", 1))
+  tab.press("escape")
+  expect tab.attribute(clue("left", 1), "aria-pressed") == "false" and ringed(tab) == []
+}
+
+test "a clue is only ticked once its line is full" {
+  tab = open_tab("/")
+  type_row(tab, 1, "2.4.5")
+  expect tab.count(css(".clue.met")) == 0
+  type_row(tab, 1, "...3.")
+  expect tab.count(css(".clue.met")) == 1 and tab.is_visible("Row 1 from the left: 3 camps, met")
+}
+
+test "an entry that makes a chain too long shows it, with the extra camp marked" {
+  tab = open_tab("/")
+  type_row(tab, 5, "12")
+  expect tab.is_visible("Row 5 from the left: 2 camps, 1 too many")
+  expect ringed(tab) == [(5, 1), (5, 2), (5, 5)]
+  expect tab.attribute(css(".leg.extra .camp"), "cx") == "450"
+  expect tab.texts(css(".clue[data-side=left] .flag")) == ["+1"]
+  click_cell(tab, 5, 1)
+  tab.press("5")
+  expect tab.count(css(".leg.extra")) == 0 and tab.count(css(".clue[data-side=left] .flag")) == 0
+}
+
+test "a clue that's out of reach shows its shortfall before the line is full" {
+  tab = open_tab("/")
+  type_row(tab, 4, "1...4")
+  expect tab.is_visible("Row 4 from the right: 4 camps, 2 short")
+  expect tab.texts(css(".clue[data-side=right] .flag")) == ["−2"]
+}
