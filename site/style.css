@@ -5,6 +5,7 @@
 /* Each view's own styles are beside it, in src/views. */
 :root {
   --font-heading: "Iowan Old Style", "Palatino Linotype", Palatino, Georgia, "Liberation Serif", serif;
+  --font-size: 15px;
   --radius: 10px;
 
   --paper: light-dark(#f6f0e2, #131c26);
@@ -32,6 +33,17 @@ html, body {
   background: var(--paper);
   color: var(--ink);
 }
+
+.card {
+  border: 1px solid var(--edge);
+  border-radius: 14px;
+  background: var(--sheet);
+  box-shadow: 0 10px 30px -14px #3d2f1052;
+  color: var(--ink);
+}
+
+.card h2 { margin: 0; font-family: var(--font-heading); font-size: 1.35rem }
+.card p { margin: 0 }
 
 @media (prefers-reduced-motion: reduce) {
   *, ::before, ::after { animation: none !important; transition: none !important }

@@ -22,6 +22,7 @@ main {
   gap: 1rem 2rem;
 }
 
+aside { display: grid; gap: 1rem; padding-top: 1.2rem }
 .play { display: grid; justify-items: stretch; gap: 0.6rem }
 
 /* The map and its buttons fit the window's height, so that nobody has to scroll while playing. */

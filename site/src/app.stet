@@ -2,6 +2,7 @@
 // in views/.
 import ./keys
 import ./views/board { Board }
+import ./views/guide { Guide }
 import ./views/keypad { Keypad }
 
 view Page() {
@@ -17,6 +18,7 @@ view Page() {
         <div class="stage"><Board/></div>
         <Keypad/>
       </section>
+      <aside><Guide/></aside>
     </main>
   </div>
 }

@@ -1,4 +1,5 @@
 // What the page calls things. It counts rows and columns from 1.
+import ./rules/chain { blank }
 import ./rules/clues { Team }
 import ./rules/grid { Cell, Line }
 import ./rules/route { Route }
@@ -36,4 +37,33 @@ pub fn clue_label(route: Route) -> Text {
   }
 
   "{team_name(route.team)}: {camps(route.clue)}{standing}"
+}
+
+pub fn headline(route: Route) -> Text {
+  match route.verdict {
+    :open => "{route.camps.size} of {camps(route.clue)} so far."
+    :met => "Just right."
+    :too_long => "{camps(route.error())} too many."
+    :short(_) => "{camps(-route.error())} short."
+  }
+}
+
+pub fn report(route: Route) -> Text {
+  chain = listed(route.camps.map(step => route.entries[step]))
+  match route.verdict {
+    :open if route.camps.is_empty() => "There’s nowhere to camp until this line has a height."
+    :open => "A best chain through these entries camps on {chain}."
+    :met => "The team can camp on {chain}, and no chain is longer."
+    :too_long => "The clue is {route.clue}, but the team can camp on {chain}."
+    :short(_) if route.entries.has(blank) => "The clue is {route.clue}, but however the blanks are filled, the team can make only {route.clue + route.error()}."
+    :short(_) =>
+      "The clue is {route.clue}, but the best that the team can do is to camp on {chain}."
+  }
+}
+
+// Such as "1, 2 and 5".
+pub fn listed(numbers: [Int]) -> Text {
+  names = numbers.map(number => "{number}")
+  if names.size <= 1 { return names.join("") }
+  "{names[..names.size - 1].join(", ")} and {names[names.size - 1]}"
 }

@@ -111,4 +111,7 @@
   line-height: 1;
 }
 
+/* It keeps to the outside, clear of the rope. */
+[data-side="left"] .flag { right: auto; left: 4% }
+[data-side="bottom"] .flag { top: auto; bottom: 8% }
 .flag :global(svg) { width: 1em; height: 1em; stroke-width: 4 }
