@@ -4,6 +4,7 @@ import ./keys
 import ./views/board { Board }
 import ./views/guide { Guide }
 import ./views/keypad { Keypad }
+import ./views/toolbar { Toolbar }
 
 view Page() {
   <div class="page" on.keydown={keys.press(event)}>
@@ -17,6 +18,7 @@ view Page() {
       <section class="play">
         <div class="stage"><Board/></div>
         <Keypad/>
+        <Toolbar/>
       </section>
       <aside><Guide/></aside>
     </main>

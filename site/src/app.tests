@@ -44,3 +44,41 @@ test "both copies of a repeated height are marked" {
   expect tab.is_visible("Row 1, column 3: 5, repeated")
   expect tab.is_visible("Row 4, column 3: 5, given, repeated")
 }
+
+test "notes are pencilled in and out, and an entry rubs out those that it rules out" {
+  tab = open_tab("/")
+  tab.click("Notes")
+  for height in [4, 2, 3, 4] { tab.click("Note {height}") }
+  expect tab.texts(css("#cell-0-0 .notes span")) == ["2", "3"] and shown_map(tab) == fresh_map
+  tab.press("n")
+  type_row(tab, 1, "...3.")
+  expect tab.is_visible("Row 1, column 1: blank, notes 2")
+  tab.press("n")
+  expect tab.is_disabled("Note 2")
+  tab.click("Undo")
+  expect tab.is_visible("Row 1, column 1: blank, notes 2 and 3")
+}
+
+test "undo and redo go a move at a time, and skip presses that did nothing" {
+  tab = open_tab("/")
+  expect tab.is_disabled("Undo") and tab.is_disabled("Redo") and tab.is_disabled("Start over")
+  type_row(tab, 1, "254")
+  tab.press("4")
+  tab.press("ctrl+z")
+  expect shown_map(tab) == "21... ..... ..... ..5.. ....3"
+  tab.click("Undo")
+  expect shown_map(tab) == fresh_map and tab.is_disabled("Undo")
+  tab.press("ctrl+shift+z")
+  expect shown_map(tab) == "21... ..... ..... ..5.. ....3" and tab.is_enabled("Redo")
+  type_row(tab, 2, "1")
+  expect tab.is_disabled("Redo")
+}
+
+test "starting over by mistake can be undone" {
+  tab = open_tab("/")
+  type_row(tab, 1, "2.435")
+  tab.click("Start over")
+  expect shown_map(tab) == fresh_map
+  tab.click("Undo")
+  expect shown_map(tab) == "21435 ..... ..... ..5.. ....3"
+}

@@ -1,4 +1,5 @@
 // The game in progress. The views read it, and change it only through the functions here.
+import extra/undo
 import ./rules/climb { Climb, Mark }
 import ./rules/clues { Team }
 import ./rules/grid { Cell }
@@ -10,9 +11,13 @@ const first_ticket = Ticket { size: 5, grade: :stroll, number: 4 }
 pub var climb = Climb(Puzzle.set(first_ticket))
 pub var cursor = Cell { row: 0, column: 0 }
 pub var selected_team: Team? = none
+pub var is_noting = false
+var history = undo.History<Climb>.new()
 
 pub live size = @climb.entries.size
 pub live is_finished = @climb.is_finished()
+pub live can_undo = @history.can_undo()
+pub live can_redo = @history.can_redo()
 pub live routes = @climb.routes()
 pub live selected_route = @routes.first_where(route => route.team == @selected_team)
 
@@ -27,9 +32,17 @@ pub fn toggle_clue(team: Team) {
 
 pub fn deselect() { @selected_team = none }
 
+pub fn toggle_notes() { @is_noting = not @is_noting }
+
+// Enters a height at the cursor, or a note if notes are on.
 pub fn enter(height: Int) {
-  @climb.place(Mark { cell: @cursor, height })
-  show_broken_clue()
+  mark = Mark { cell: @cursor, height }
+  if @is_noting {
+    make_move((edit next) => next.toggle_note(mark))
+  } else {
+    make_move((edit next) => next.place(mark))
+    show_broken_clue()
+  }
 }
 
 // If the cursor's row or column has a broken clue, the player sees why without having to ask.
@@ -39,4 +52,22 @@ fn show_broken_clue() {
   if broken.first() is some(route) { @selected_team = route.team }
 }
 
-pub fn erase() { @climb.erase(@cursor) }
+pub fn erase() {
+  cell = @cursor
+  make_move((edit next) => next.erase(cell))
+}
+
+// This is a move like any other, so Undo takes it back.
+pub fn start_over() { make_move((edit next) => next = Climb(next.puzzle)) }
+
+pub fn undo_move() { @history.undo(edit @climb) }
+
+pub fn redo_move() { @history.redo(edit @climb) }
+
+// A move that changes nothing leaves nothing to undo.
+fn make_move(change: fn(edit Climb)) {
+  var next = copy @climb
+  change(edit next)
+  if next.entries == @climb.entries and next.notes == @climb.notes { return }
+  @history.record(replace(edit @climb, next))
+}

@@ -1,8 +1,30 @@
 // The keyboard.
+import widgets/shortcuts { Command }
 import ./game
 import ./views/board { step_cursor }
 
+pub type Action = notes | undo | redo | deselect
+
+pub live commands: List<Command<Action>> = [
+  Command { id: :notes, label: "Switch notes on or off", keys: "n" },
+  Command { id: :undo, label: "Undo", keys: "mod+z" },
+  Command { id: :redo, label: "Redo", keys: "mod+shift+z" },
+  Command { id: :deselect, label: "Deselect the clue", keys: "escape" },
+]
+
+var listener = shortcuts.Listener()
+
 pub fn press(key: KeyEvent) {
+  match @listener.press(key, @commands) {
+    some(:notes) => game.toggle_notes()
+    some(:undo) => game.undo_move()
+    some(:redo) => game.redo_move()
+    some(:deselect) => game.deselect()
+    none => press_on_map(key)
+  }
+}
+
+fn press_on_map(key: KeyEvent) {
   if key.ctrl or key.meta or key.alt or key.in_text_field { return }
   match key.key {
     "ArrowUp" => step_cursor(-1, 0)
@@ -10,7 +32,6 @@ pub fn press(key: KeyEvent) {
     "ArrowLeft" => step_cursor(0, -1)
     "ArrowRight" => step_cursor(0, 1)
     "Backspace" | "Delete" | "0" => game.erase()
-    "Escape" => game.deselect()
     else => game.enter(key.key.to_int() else return)
   }
 

@@ -64,6 +64,8 @@ pub fn Climb.placed(self) -> List<Mark> {
   cells.map(cell => Mark { cell, height: @entries.at(cell) })
 }
 
+pub fn Climb.is_untouched(self) -> Bool { @placed().is_empty() and @notes.is_empty() }
+
 // A route for each clue, through the entries as they stand.
 pub fn Climb.routes(self) -> List<Route> {
   claim result.map(route => route.team) == @puzzle.clues.keys()

@@ -60,6 +60,19 @@
 .repeated .height { color: #b3122a; text-decoration: underline }
 .repeated.given .height { background: #b3122a; color: #fff }
 
+.notes {
+  display: flex;
+  flex-wrap: wrap;
+  justify-content: center;
+  gap: 0 0.3em;
+  max-width: 3em;
+  color: var(--faint-ink);
+  font-size: max(0.62rem, var(--cell) * 0.23);
+  font-style: italic;
+  font-weight: 600;
+  line-height: 1.1;
+}
+
 /* A clue is a pin whose point shows which way its team sets out. */
 .clue { --tone: var(--ink); --fill: var(--sheet); background: none; color: var(--tone) }
 .clue[data-side="left"] { --turn: 45deg }

@@ -27,10 +27,12 @@ view Square(cell: Cell) {
   live height = game.climb.entries.at(cell)
   live is_given = not game.climb.is_free(cell)
   live is_repeated = game.climb.entries.is_repeated(cell)
+  live notes = game.climb.notes.filter(note => note.cell == cell).map(note => note.height).sorted()
   live label = words.capitalized(words.cell_name(cell))
     + (if @height == blank { ": blank" } else { ": {@height}" })
     + (if @is_given { ", given" } else { "" })
     + (if @is_repeated { ", repeated" } else { "" })
+    + (if @notes.is_empty() { "" } else { ", notes {words.listed(@notes)}" })
 
   <button
     id="cell-{cell.row}-{cell.column}"
@@ -48,6 +50,10 @@ view Square(cell: Cell) {
     if @height != blank {
       <Contours height={@height} size={game.size} seed={cell.row * 10 + cell.column}/>
       <span class="height">{@height}</span>
+    } else if not @notes.is_empty() {
+      <span class="notes">
+        for note in @notes { <span>{note}</span> }
+      </span>
     }
   </button>
 }

@@ -22,3 +22,11 @@
 }
 
 .key:hover:enabled { filter: brightness(1.05) }
+
+.noting .key {
+  border: 2px dashed var(--faint-ink);
+  background: var(--sheet);
+  color: var(--faint-ink);
+  font-size: 1.05rem;
+  font-style: italic;
+}

@@ -1,0 +1,18 @@
+.toolbar {
+  display: flex;
+  justify-content: center;
+  gap: 2px;
+}
+
+button[aria-pressed="true"] { background: var(--ink); color: var(--paper) }
+
+@media (width < 34rem) {
+  button {
+    flex: 1;
+    flex-direction: column;
+    gap: 0.15rem;
+    height: auto;
+    padding: 0.4rem 0;
+    font-size: 0.8rem;
+  }
+}

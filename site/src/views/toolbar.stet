@@ -1,0 +1,20 @@
+// The row of tools under the keypad.
+import icons { Icon }
+import ../game
+
+pub view Toolbar() {
+  <div class="toolbar" role="group" aria-label="Tools">
+    <button class="ghost" aria-pressed={game.is_noting} on.click={game.toggle_notes()}>
+      <Icon name={icons.pencil}/>"Notes"
+    </button>
+    <button class="ghost" disabled={not game.can_undo} on.click={game.undo_move()}>
+      <Icon name={icons.undo_2}/>"Undo"
+    </button>
+    <button class="ghost" disabled={not game.can_redo} on.click={game.redo_move()}>
+      <Icon name={icons.redo_2}/>"Redo"
+    </button>
+    <button class="ghost" disabled={game.climb.is_untouched()} on.click={game.start_over()}>
+      <Icon name={icons.rotate_ccw}/>"Start over"
+    </button>
+  </div>
+}
