@@ -1,8 +1,10 @@
 // Climbing From Both Sides. The rules are in rules/, the state is in game.stet, and the drawing is
 // in views/.
+import ./game
 import ./keys
 import ./views/board { Board }
 import ./views/guide { Guide }
+import ./views/hint { HintCard }
 import ./views/keypad { Keypad }
 import ./views/toolbar { Toolbar }
 
@@ -20,7 +22,10 @@ view Page() {
         <Keypad/>
         <Toolbar/>
       </section>
-      <aside><Guide/></aside>
+      <aside>
+        if game.hint is some(hint) { <HintCard hint={hint}/> }
+        <Guide/>
+      </aside>
     </main>
   </div>
 }

@@ -1,6 +1,6 @@
 // The game in progress. The views read it, and change it only through the functions here.
 import extra/undo
-import ./rules/climb { Climb, Mark }
+import ./rules/climb { Climb, Hint, Mark }
 import ./rules/clues { Team }
 import ./rules/grid { Cell }
 import ./rules/puzzle { Puzzle }
@@ -12,6 +12,8 @@ pub var climb = Climb(Puzzle.set(first_ticket))
 pub var cursor = Cell { row: 0, column: 0 }
 pub var selected_team: Team? = none
 pub var is_noting = false
+pub var hint: Hint? = none
+pub var is_hint_explained = false
 var history = undo.History<Climb>.new()
 
 pub live size = @climb.entries.size
@@ -60,9 +62,27 @@ pub fn erase() {
 // This is a move like any other, so Undo takes it back.
 pub fn start_over() { make_move((edit next) => next = Climb(next.puzzle)) }
 
-pub fn undo_move() { @history.undo(edit @climb) }
+pub fn undo_move() {
+  if @history.undo(edit @climb) { after_change() }
+}
 
-pub fn redo_move() { @history.redo(edit @climb) }
+pub fn redo_move() {
+  if @history.redo(edit @climb) { after_change() }
+}
+
+// Asking a second time explains the hint that's showing.
+pub fn ask_for_hint() {
+  @is_hint_explained = @hint is not none
+  @hint = @climb.hint()
+  @selected_team = none
+}
+
+pub fn follow_hint() {
+  advice = copy @hint else return
+  make_move((edit next) => next.follow(advice))
+}
+
+pub fn close_hint() { @hint = none }
 
 // A move that changes nothing leaves nothing to undo.
 fn make_move(change: fn(edit Climb)) {
@@ -70,4 +90,7 @@ fn make_move(change: fn(edit Climb)) {
   change(edit next)
   if next.entries == @climb.entries and next.notes == @climb.notes { return }
   @history.record(replace(edit @climb, next))
+  after_change()
 }
+
+fn after_change() { close_hint() }

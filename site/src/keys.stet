@@ -3,10 +3,11 @@ import widgets/shortcuts { Command }
 import ./game
 import ./views/board { step_cursor }
 
-pub type Action = notes | undo | redo | deselect
+pub type Action = notes | hint | undo | redo | deselect
 
 pub live commands: List<Command<Action>> = [
   Command { id: :notes, label: "Switch notes on or off", keys: "n" },
+  Command { id: :hint, label: "Ask for a hint", keys: "h" },
   Command { id: :undo, label: "Undo", keys: "mod+z" },
   Command { id: :redo, label: "Redo", keys: "mod+shift+z" },
   Command { id: :deselect, label: "Deselect the clue", keys: "escape" },
@@ -17,6 +18,7 @@ var listener = shortcuts.Listener()
 pub fn press(key: KeyEvent) {
   match @listener.press(key, @commands) {
     some(:notes) => game.toggle_notes()
+    some(:hint) => game.ask_for_hint()
     some(:undo) => game.undo_move()
     some(:redo) => game.redo_move()
     some(:deselect) => game.deselect()

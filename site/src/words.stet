@@ -1,6 +1,7 @@
 // What the page calls things. It counts rows and columns from 1.
 import ./rules/chain { blank }
 import ./rules/clues { Team }
+import ./rules/deduction { Finding }
 import ./rules/grid { Cell, Line }
 import ./rules/route { Route }
 
@@ -59,6 +60,14 @@ pub fn report(route: Route) -> Text {
     :short(_) =>
       "The clue is {route.clue}, but the best that the team can do is to camp on {chain}."
   }
+}
+
+pub fn reasoning(finding: Finding) -> Text {
+  reading = if finding.line.axis == :row { "left to right" } else { "top to bottom" }
+  place = "{line_name(finding.line)}, its clues and the lines that cross it"
+  if finding.orders.size == 1 { return "Only one order fits {place}. From {reading}:" }
+  agreed = listed(finding.steps.map(step => finding.height_at(step)))
+  "Only {finding.orders.size} orders fit {place}, and they agree on the {agreed}. From {reading}:"
 }
 
 // Such as "1, 2 and 5".

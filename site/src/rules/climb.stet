@@ -100,6 +100,13 @@ pub fn Climb.is_finished(self) -> Bool {
 
 pub type Hint = mistake(Cell) | next_step(Finding)
 
+pub fn Hint.is_about(self, cell: Cell) -> Bool {
+  match self {
+    :mistake(wrong) => wrong == cell
+    :next_step(finding) => finding.line.has(cell)
+  }
+}
+
 // Points out a wrong entry if there is one, since nothing sound follows from it.
 pub fn Climb.hint(self) -> Hint? {
   // A hint never blames a right entry, and never leads to a wrong one.
@@ -122,4 +129,14 @@ pub fn Climb.hint(self) -> Hint? {
 
 fn Climb.is_wrong(self, cell: Cell) -> Bool {
   @entries.at(cell) != blank and @entries.at(cell) != @puzzle.solution.at(cell)
+}
+
+// Takes out the mistake, or writes in what the step found.
+pub fn Climb.follow(edit self, hint: Hint) {
+  match hint {
+    :mistake(cell) => @erase(cell)
+    :next_step(finding) => for step in finding.steps {
+      @place(Mark { cell: finding.line.cell(step), height: finding.height_at(step) })
+    }
+  }
 }

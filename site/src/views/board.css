@@ -28,15 +28,14 @@
 .cell { box-shadow: inset 0 0 0 0.5px var(--edge) }
 
 .cell.on-route { background: color-mix(in srgb, var(--rope) 13%, transparent) }
+.cell.hinted { background: color-mix(in srgb, var(--lamp) 34%, transparent) }
 .cell.repeated { background: color-mix(in srgb, var(--bad) 20%, transparent) }
 
 .cell.cursor {
-  outline: 3px solid var(--lamp);
+  outline: 3px solid var(--ink);
   outline-offset: -3px;
   border-radius: 4px;
 }
-
-.cell.cursor:not(.repeated) { background: color-mix(in srgb, var(--lamp) 16%, transparent) }
 
 .height {
   position: relative;

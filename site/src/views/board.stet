@@ -40,6 +40,7 @@ view Square(cell: Cell) {
     class.given={@is_given}
     class.repeated={@is_repeated}
     class.on-route={game.selected_team is some(team) and team.line.has(cell)}
+    class.hinted={game.hint is some(hint) and hint.is_about(cell)}
     class.cursor={cell == game.cursor}
     style.grid-row={cell.row + 2}
     style.grid-column={cell.column + 2}

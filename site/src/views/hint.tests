@@ -1,0 +1,55 @@
+import test_tabs { css, open_tab }
+import ../helpers { fresh_map, shown_map, solution, type_row }
+
+with test_tabs
+
+// Row 4 needs four camps from the right, and has its 5 in the middle. The 5 can't be one of them,
+// so the other heights have to climb: 4 3 5 2 1.
+test "a hint says where to look, then why, and only writes the heights in when asked" {
+  tab = open_tab("/")
+  tab.click("Hint")
+  expect tab.texts(css(".advice p")) == ["Look at row 4. You can work out 4 heights there."]
+  expect tab.count(css(".hinted")) == 5 and tab.count(css("#cell-3-0.hinted")) == 1
+  tab.click("Show me why")
+  expect tab.texts(css(".orders span")) == ["4", "3", "5", "2", "1"]
+  expect tab.texts(css(".agreed")) == ["4", "3", "2", "1"] and shown_map(tab) == fresh_map
+  tab.click("Write it in")
+  expect shown_map(tab) == ".1... ..... ..... 43521 ....3" and tab.count(css("#hint")) == 0
+  tab.click("Undo")
+  expect shown_map(tab) == fresh_map
+}
+
+test "a hint points out a wrong height that breaks no clue yet" {
+  tab = open_tab("/")
+  type_row(tab, 3, "..2..")
+  expect tab.count(css(".broken, .repeated")) == 0
+  tab.press("h")
+  expect tab.is_visible("The 2 in row 3, column 3 doesn’t belong there.")
+  expect tab.count(css(".hinted")) == 1 and tab.count(css("#cell-2-2.hinted")) == 1
+  tab.click("Take it out")
+  expect shown_map(tab) == fresh_map
+}
+
+test "a hint goes when the map changes, and the next one starts unexplained" {
+  tab = open_tab("/")
+  tab.click("Hint")
+  tab.click("Hint")
+  expect tab.is_visible("Write it in")
+  type_row(tab, 1, "2")
+  expect tab.count(css("#hint")) == 0
+  tab.click("Hint")
+  expect tab.is_visible("Show me why")
+  tab.click("Undo")
+  expect tab.count(css("#hint")) == 0
+}
+
+test "hints alone finish the map, even with notes switched on" {
+  tab = open_tab("/")
+  tab.click("Notes")
+  for _ in 0..22 {
+    if not shown_map(tab).has('.') { break }
+    for label in ["Hint", "Show me why", "Write it in"] { tab.click(label) }
+  }
+
+  expect shown_map(tab) == solution.join(" ")
+}
