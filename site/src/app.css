@@ -15,6 +15,8 @@ header {
 h1 { margin: 0; font-size: clamp(1.5rem, 4vw, 2rem); letter-spacing: -0.01em }
 hgroup p { margin: 0; color: var(--faint-ink) }
 
+.alert { margin-top: 0.8rem }
+
 main {
   display: grid;
   grid-template-columns: minmax(0, 1fr) 25rem;

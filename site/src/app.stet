@@ -16,6 +16,11 @@ view Page() {
         <p>"Place each height once in every row and column."</p>
       </hgroup>
     </header>
+    if game.is_link_broken {
+      <p class="alert warning" role="alert">
+        "That link doesn’t lead to a range, so here’s another."
+      </p>
+    }
     <main>
       <section class="play">
         <div class="stage"><Board/></div>

@@ -1,27 +1,60 @@
 // The game in progress. The views read it, and change it only through the functions here.
+import router
+import storage
 import extra/undo
 import ./rules/climb { Climb, Hint, Mark }
 import ./rules/clues { Team }
 import ./rules/grid { Cell }
+import ./rules/logbook { Logbook, Record }
 import ./rules/puzzle { Puzzle }
 import ./rules/ticket { Ticket }
 
 const first_ticket = Ticket { size: 5, grade: :stroll, number: 4 }
 
-pub var climb = Climb(Puzzle.set(first_ticket))
-pub var cursor = Cell { row: 0, column: 0 }
+live saved = storage.slot("logbook", Logbook {}, on.outside_change: catch_up())
+pub live logbook = @saved.value
+
+// An address that names no range opens the one that was being played when the page loaded.
+var home_ticket = @logbook.records.first()?.ticket else first_ticket
+live linked_ticket = Ticket.from_code(router.query("range") else "")
+live wanted_ticket = @linked_ticket else @home_ticket
+pub live is_link_broken = router.query("range") is not none and @linked_ticket is none
+
+pub var climb = @logbook.resume(Puzzle.set(@wanted_ticket))
+pub var cursor = @climb.first_blank()
 pub var selected_team: Team? = none
 pub var is_noting = false
 pub var hint: Hint? = none
 pub var is_hint_explained = false
 var history = undo.History<Climb>.new()
 
+pub live ticket = @climb.puzzle.ticket
 pub live size = @climb.entries.size
 pub live is_finished = @climb.is_finished()
 pub live can_undo = @history.can_undo()
 pub live can_redo = @history.can_redo()
 pub live routes = @climb.routes()
 pub live selected_route = @routes.first_where(route => route.team == @selected_team)
+
+task follow_address {
+  restart on @wanted_ticket
+
+  if @wanted_ticket == @ticket { return }
+  load(Puzzle.set(@wanted_ticket))
+  (@cursor, @selected_team, @is_noting) = (@climb.first_blank(), none, false)
+}
+
+// Another tab has saved. If it played this range, its moves replace ours, and Undo mustn't lose
+// them.
+fn catch_up() {
+  if @logbook.find(@ticket) is some(record) and record != Record(@climb) { load(@climb.puzzle) }
+}
+
+fn load(take puzzle: Puzzle) {
+  @climb = @logbook.resume(puzzle)
+  @history.clear()
+  close_hint()
+}
 
 pub fn move_to(cell: Cell) {
   if @climb.entries.has(cell) { @cursor = cell }
@@ -93,4 +126,8 @@ fn make_move(change: fn(edit Climb)) {
   after_change()
 }
 
-fn after_change() { close_hint() }
+fn after_change() {
+  close_hint()
+  record = Record(@climb)
+  @saved.change(it => it.write(record))
+}

@@ -64,6 +64,11 @@ pub fn Climb.placed(self) -> List<Mark> {
   cells.map(cell => Mark { cell, height: @entries.at(cell) })
 }
 
+// Where the cursor starts.
+pub fn Climb.first_blank(self) -> Cell {
+  @entries.cells().first_where(cell => @entries.at(cell) == blank) else Cell { row: 0, column: 0 }
+}
+
 pub fn Climb.is_untouched(self) -> Bool { @placed().is_empty() and @notes.is_empty() }
 
 // A route for each clue, through the entries as they stand.

@@ -1,0 +1,76 @@
+import test_tabs { css, open_tab }
+import ./helpers { fresh_map, shown_map, type_row }
+
+with test_tabs
+
+const small_range = "/?range=4-stroll-1"
+
+test "entries and notes outlast a reload, and so does an undo" {
+  tab = open_tab("/")
+  type_row(tab, 1, "2.43")
+  tab.click("Undo")
+  tab.click("Notes")
+  type_row(tab, 2, "3")
+  tab.reload()
+  expect shown_map(tab) == "214.. ..... ..... ..5.. ....3"
+  expect tab.is_visible("Row 2, column 1: blank, notes 3")
+}
+
+test "a link opens its own range, and the plain address opens the one that was played last" {
+  tab = open_tab("/")
+  type_row(tab, 1, "2")
+  tab.visit(small_range)
+  expect shown_map(tab, size: 4) == ".... 4.2. .... ...." and tab.count(css(".cell")) == 16
+  type_row(tab, 1, "1")
+  tab.visit("/")
+  expect shown_map(tab, size: 4) == "1... 4.2. .... ...."
+  tab.visit("/?range=5-stroll-4")
+  expect shown_map(tab) == "21... ..... ..... ..5.. ....3"
+}
+
+test "a broken link says so, and there's still a puzzle to play" {
+  tab = open_tab("/?range=9-trek-1")
+  expect tab.is_visible("That link doesn’t lead to a range, so here’s another.")
+  expect shown_map(tab) == fresh_map
+}
+
+test "two tabs on one range share their moves, and Undo can't erase the other's" {
+  (first, second) = (open_tab("/"), open_tab("/"))
+  type_row(first, 1, "2")
+  type_row(second, 2, "1")
+  expect shown_map(first) == "21... 1.... ..... ..5.. ....3" and first.is_disabled("Undo")
+  expect shown_map(second) == shown_map(first)
+}
+
+test "two tabs on different ranges leave each other alone" {
+  (first, second) = (open_tab("/"), open_tab(small_range))
+  type_row(first, 1, "2")
+  type_row(second, 1, "1")
+  expect shown_map(first) == "21... ..... ..... ..5.. ....3" and first.is_enabled("Undo")
+  type_row(first, 2, "1")
+  second.reload()
+  expect shown_map(second, size: 4) == "1... 4.2. .... ...."
+}
+
+test "a save that's been tampered with can't change a given height" {
+  tab = open_tab("/")
+  type_row(tab, 1, "2")
+  stored = tab.stored(:local, "logbook") else panic("nothing was saved")
+  for text in [
+    stored.replace(`"column":0`, `"column":1`),
+    stored.replace(`"height":2`, `"height":9`),
+    "[",
+  ] {
+    tab.store(:local, "logbook", text, is_heard: false)
+    tab.reload()
+    expect shown_map(tab) == fresh_map
+  }
+}
+
+test "the game goes on when nothing can be saved" {
+  tab = open_tab("/")
+  type_row(tab, 1, "2")
+  tab.set_storage_full(true)
+  type_row(tab, 2, "123")
+  expect shown_map(tab) == "21... 123.. ..... ..5.. ....3"
+}
