@@ -42,7 +42,8 @@ html, body {
   color: var(--ink);
 }
 
-.card h2 { margin: 0; font-family: var(--font-heading); font-size: 1.35rem }
+dialog { background: var(--sheet); color: var(--ink) }
+.card h2, dialog h2 { margin: 0; font-family: var(--font-heading); font-size: 1.35rem }
 .card p { margin: 0 }
 
 @media (prefers-reduced-motion: reduce) {

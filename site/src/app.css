@@ -4,17 +4,6 @@
   padding: 1.1rem 1.5rem 2rem;
 }
 
-header {
-  display: flex;
-  flex-wrap: wrap;
-  align-items: center;
-  justify-content: space-between;
-  gap: 0.6rem 1.5rem;
-}
-
-h1 { margin: 0; font-size: clamp(1.5rem, 4vw, 2rem); letter-spacing: -0.01em }
-hgroup p { margin: 0; color: var(--faint-ink) }
-
 .alert { margin-top: 0.8rem }
 
 main {

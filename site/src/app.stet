@@ -1,21 +1,18 @@
 // Climbing From Both Sides. The rules are in rules/, the state is in game.stet, and the drawing is
 // in views/.
+import widgets/toasts
 import ./game
 import ./keys
 import ./views/board { Board }
 import ./views/guide { Guide }
 import ./views/hint { HintCard }
 import ./views/keypad { Keypad }
+import ./views/masthead { Masthead }
 import ./views/toolbar { Toolbar }
 
 view Page() {
   <div class="page" on.keydown={keys.press(event)}>
-    <header>
-      <hgroup>
-        <h1>"Climbing From Both Sides"</h1>
-        <p>"Place each height once in every row and column."</p>
-      </hgroup>
-    </header>
+    <Masthead/>
     if game.is_link_broken {
       <p class="alert warning" role="alert">
         "That link doesn’t lead to a range, so here’s another."
@@ -32,5 +29,6 @@ view Page() {
         <Guide/>
       </aside>
     </main>
+    <toasts.ToastList/>
   </div>
 }

@@ -7,7 +7,7 @@ import ./rules/clues { Team }
 import ./rules/grid { Cell }
 import ./rules/logbook { Logbook, Record }
 import ./rules/puzzle { Puzzle }
-import ./rules/ticket { Ticket }
+import ./rules/ticket { Grade, Ticket, TicketSize, last_number }
 
 const first_ticket = Ticket { size: 5, grade: :stroll, number: 4 }
 
@@ -35,6 +35,13 @@ pub live can_undo = @history.can_undo()
 pub live can_redo = @history.can_redo()
 pub live routes = @climb.routes()
 pub live selected_route = @routes.first_where(route => route.team == @selected_team)
+
+pub fn set_out(new_size: TicketSize, grade: Grade) {
+  go_to(Ticket { size: new_size, grade, number: 1 + Random.below(last_number) })
+}
+
+// Ranges are opened by way of the address, so that Back returns to the last one.
+pub fn go_to(next: Ticket) { router.push("?range={next.code()}") }
 
 task follow_address {
   restart on @wanted_ticket

@@ -4,6 +4,34 @@ import ./rules/clues { Team }
 import ./rules/deduction { Finding }
 import ./rules/grid { Cell, Line }
 import ./rules/route { Route }
+import ./rules/ticket { Grade, Ticket }
+
+const epithets: List<Text> = [
+  "Ashen", "Silver", "Sleeping", "Whistling", "Crooked", "Amber", "Lonely", "Raven", "Cloudy",
+  "Granite", "Frosted", "Shepherd’s", "Twilight", "Juniper", "Echoing", "Copper", "Marmot",
+]
+
+const landforms: List<Text> = [
+  "Horns", "Fells", "Needles", "Crags", "Spires", "Teeth", "Crowns", "Sisters", "Pikes", "Towers",
+  "Tors",
+]
+
+// The lists' lengths are both prime, so every pairing comes up.
+pub fn range_name(ticket: Ticket) -> Text {
+  "The {epithets[ticket.seed() % epithets.size]} {landforms[ticket.seed() % landforms.size]}"
+}
+
+pub fn dimensions(size: Int) -> Text { "{size} × {size}" }
+
+pub fn ticket_summary(ticket: Ticket) -> Text {
+  "{dimensions(ticket.size)} {ticket.grade.label}, no. {ticket.number}"
+}
+
+pub table grade_summary(grade: Grade) -> Str {
+  :stroll     => "Most of the clues, and a few heights to start from."
+  :trek       => "About half of the clues, and longer steps."
+  :expedition => "Not one clue to spare."
+}
 
 pub fn line_name(line: Line) -> Text { "{line.axis.name} {line.index + 1}" }
 

@@ -1,0 +1,39 @@
+// The top of the page: its title, the range's name, and the buttons that aren't moves.
+import browser
+import icons { Icon }
+import widgets/toasts
+import ../game
+import ../words
+import ./chooser { Chooser }
+
+pub view Masthead() {
+  var is_choosing = false
+
+  <header>
+    <hgroup>
+      <h1>"Climbing From Both Sides"</h1>
+      <p>"Place each height from 1 to {game.size} once in every row and column."</p>
+    </hgroup>
+    <div class="controls">
+      <p class="range">
+        <b>{words.range_name(game.ticket)}</b> <small>{words.ticket_summary(game.ticket)}</small>
+      </p>
+      <button class="icon ghost" aria-label="Copy a link to this range" on.click={copy_link()}>
+        <Icon name={icons.link}/>
+      </button>
+      <button class="primary" on.click={@is_choosing = true}>"New range"</button>
+    </div>
+  </header>
+  if @is_choosing { <Chooser on.close={@is_choosing = false}/> }
+}
+
+action copy_link() {
+  skip if running
+
+  link = "{window.location.origin}{window.location.pathname}?range={game.ticket.code()}"
+  if await Clipboard.write(link) {
+    toasts.show("Link copied. It opens this range without your entries.", kind: :success)
+  } else {
+    toasts.show("This browser wouldn’t copy the link. It’s {link}", kind: :warning, duration: 30s)
+  }
+}
