@@ -1,0 +1,45 @@
+// Turns points in the range into points in a picture. A cell is 1 unit wide, and the origin is the
+// middle of the map, with x to the right, y toward the bottom row and z up.
+
+pub data Point { x: F64, y: F64, z: F64 }
+
+// A place in the picture, where a cell of the flat map is 100 wide. A greater depth is nearer.
+pub data Spot { x: F64, y: F64, depth: F64 }
+
+pub fn Spot.pair(self) -> Text { "{@x.round_to(1)},{@y.round_to(1)}" }
+
+// How far the camera leans from straight down, in degrees, once the range has risen.
+const full_tilt = 52.0
+
+// The width of the ledge around the range, on which the clues lie.
+pub const ledge = 0.8
+
+pub type Camera { turn: (F64, F64), tilt: (F64, F64), rise: F64, scale: F64 }
+
+// At a rise of 0 it sees the flat map, just where that was on the page. At 1 it sees the whole
+// range, turned by `degrees`, and from far enough back that the corners fit at any angle.
+pub fn Camera.new(size: Int, degrees: F64, rise: F64) -> Camera {
+  half = F64(size) / 2.0
+  fitted = (half + 0.95) / ((half + ledge) * 2.0.sqrt())
+  Camera {
+    turn: sine_and_cosine(degrees * rise),
+    tilt: sine_and_cosine(full_tilt * rise),
+    rise,
+    scale: 100.0 * (1.0 + (fitted - 1.0) * rise),
+  }
+}
+
+fn sine_and_cosine(degrees: F64) -> (F64, F64) { (degrees.to_radians().sin(), degrees.to_radians().cos()) }
+
+pub fn Camera.see(self, point: Point) -> Spot {
+  ((turn_sine, turn_cosine), (tilt_sine, tilt_cosine)) = (@turn, @tilt)
+  across = point.x * turn_cosine - point.y * turn_sine
+  near = point.x * turn_sine + point.y * turn_cosine
+
+  // The ground sinks a little as the peaks grow, to keep the picture centered.
+  up = (point.z - 0.4) * @rise
+  Spot { x: across * @scale, y: (near * tilt_cosine - up * tilt_sine) * @scale, depth: near }
+}
+
+// Whether a face whose corners go clockwise, as seen from outside, is turned toward the camera.
+pub fn is_facing(a: Spot, b: Spot, c: Spot) -> Bool { (b.x - a.x) * (c.y - a.y) > (b.y - a.y) * (c.x - a.x) }
