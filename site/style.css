@@ -1,6 +1,6 @@
 @import "stet/look";
 
-@palette { color: #1f5fbf; gray: warm }
+@palette { color: #1f5fbf }
 
 /* Each view's own styles are beside it, in src/views. */
 :root {
@@ -17,6 +17,10 @@
   --good: light-dark(#25744a, #6fd19c);
   --bad: light-dark(#c3283c, #ff8790);
   --lamp: light-dark(#e9a41c, #f2bd4f);
+
+  --secondary: light-dark(#ebe3cf, #2c3b4b);
+  --muted: light-dark(#ebe3cf, #2c3b4b);
+  --accent: light-dark(#ebe3cf, #2c3b4b);
 
   /* A map's tints, from the meadows up to the snow. They're the same by night. */
   --land-1: #9cc98a;

@@ -13,11 +13,11 @@ main {
   gap: 1rem 2rem;
 }
 
-aside { display: grid; gap: 1rem; padding-top: 1.2rem }
-.play { display: grid; justify-items: stretch; gap: 0.6rem }
+aside { display: grid; gap: 1rem; padding-top: 0.8rem }
+.play { display: grid; gap: 0.6rem; padding-top: 0.8rem }
 
 /* The map and its buttons fit the window's height, so that nobody has to scroll while playing. */
-.stage {
+.play :global(.stage) {
   container-type: inline-size;
   width: min(100%, max(22rem, 100dvh - 14rem));
   margin-inline: auto;

@@ -4,6 +4,7 @@ import widgets/toasts
 import ./game
 import ./keys
 import ./views/board { Board }
+import ./views/finale { Finale, SummitCard }
 import ./views/guide { Guide }
 import ./views/hint { HintCard }
 import ./views/keypad { Keypad }
@@ -20,12 +21,17 @@ view Page() {
     }
     <main>
       <section class="play">
-        <div class="stage"><Board/></div>
-        <Keypad/>
-        <Toolbar/>
+        if game.is_finished {
+          <Finale key={game.ticket}/>
+        } else {
+          <div class="stage"><Board/></div>
+          <Keypad/>
+          <Toolbar/>
+        }
       </section>
       <aside>
         if game.hint is some(hint) { <HintCard hint={hint}/> }
+        if game.is_finished { <SummitCard/> }
         <Guide/>
       </aside>
     </main>

@@ -7,7 +7,13 @@
 //     2   4   3  [5]  2   1   4
 //     2   5   4   2   1  [3]
 //         2       3   4   4
-import test_tabs { BrowserTab, css }
+import json
+import test_tabs { BrowserTab, css, open_tab }
+import ./rules/climb { Mark }
+import ./rules/grid { Cell }
+import ./rules/helpers { line_of }
+import ./rules/logbook { Logbook, Record }
+import ./rules/ticket { Ticket }
 
 pub const solution = ["21435", "12354", "35142", "43521", "54213"]
 pub const fresh_map = ".1... ..... ..... ..5.. ....3"
@@ -39,3 +45,27 @@ pub fn shown_map(tab: BrowserTab, size: Int = 5) -> Text {
 
 // A clue, by the side that it's on and the number of its row or column.
 pub fn clue(side: Str, line: Int) -> Text { css(".clue[data-side={side}][data-line='{line}']") }
+
+// Opens the first range with all of its solution saved, but for the 5 at the end of row 1.
+pub fn open_nearly_solved() -> BrowserTab {
+  var placed = List<Mark>()
+  for row, digits in solution {
+    for column, height in line_of(digits) {
+      if (row, column) != (0, 4) { placed.push(Mark { cell: Cell { row, column }, height }) }
+    }
+  }
+
+  ticket = Ticket { size: 5, grade: :stroll, number: 4 }
+  saved = Logbook { records: [Record { ticket, placed, notes: [], is_finished: false }] }
+  tab = open_tab("/")
+  tab.store(:local, "logbook", json.encode(saved))
+  tab
+}
+
+// Opens the first range, solved, and with no wait for it to rise.
+pub fn open_solved() -> BrowserTab {
+  tab = open_nearly_solved()
+  tab.set_reduced_motion(true)
+  type_row(tab, 1, "....5")
+  tab
+}

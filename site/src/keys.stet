@@ -27,7 +27,7 @@ pub fn press(key: KeyEvent) {
 }
 
 fn press_on_map(key: KeyEvent) {
-  if key.ctrl or key.meta or key.alt or key.in_text_field { return }
+  if key.ctrl or key.meta or key.alt or key.in_text_field or game.is_finished { return }
   match key.key {
     "ArrowUp" => step_cursor(-1, 0)
     "ArrowDown" => step_cursor(1, 0)

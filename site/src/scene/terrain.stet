@@ -10,7 +10,9 @@ const points_per_cell = 4
 const reach = 0.95
 
 pub data Color { red: Int, green: Int, blue: Int }
-data Facet { corners: (Int, Int, Int), color: Color }
+
+// A triangle in one square of the lattice, whose corners are positions in the list of points.
+data Facet { across: Int, down: Int, corners: (Int, Int, Int), color: Color }
 
 pub type Terrain { points: List<Point>, facets: List<Facet> }
 
@@ -18,9 +20,15 @@ pub fn Terrain.new(grid: Grid, seed: Int) -> Terrain {
   var rng = random.new(seed)
   side = grid.size * points_per_cell + 1
   points = List.filled_by(side * side, i => ground_point(grid, i % side, i / side, edit rng))
-  facets = triangles(side).map(((a, b, c)) => {
-    Facet { corners: (a, b, c), color: color_of(points[a], points[b], points[c], grid.size) }
-  })
+  var facets = List<Facet>()
+  for down in 0..side - 1 {
+    for across in 0..side - 1 {
+      for (a, b, c) in halves(across, down, side) {
+        color = color_of(points[a], points[b], points[c], grid.size)
+        facets.push(Facet { across, down, corners: (a, b, c), color })
+      }
+    }
+  }
 
   Terrain { points, facets }
 }
@@ -40,11 +48,11 @@ fn ground_point(grid: Grid, across: Int, down: Int, edit rng: Rng) -> Point {
   is_summit = [across, down].all(at => at % points_per_cell == points_per_cell / 2)
   if is_summit { return Point { x, y, z: land_height(grid, x, y) } }
   (rough_x, rough_y) = (x + 0.13 * (rng.float() - 0.5), y + 0.13 * (rng.float() - 0.5))
-  Point {
-    x: rough_x,
-    y: rough_y,
-    z: land_height(grid, rough_x, rough_y) * (0.9 + 0.18 * rng.float()),
-  }
+  z = land_height(grid, rough_x, rough_y) * (0.9 + 0.18 * rng.float())
+
+  // The outermost slopes are eased, or they'd end in a cliff.
+  is_near_edge = half - max(x.abs(), y.abs()) < 0.5
+  Point { x: rough_x, y: rough_y, z: if is_near_edge { z * 0.7 } else { z } }
 }
 
 // The land follows whichever peak's slope is highest here.
@@ -59,21 +67,12 @@ fn land_height(grid: Grid, x: F64, y: F64) -> F64 {
   highest
 }
 
-// Cuts each square of the lattice in two, clockwise. The cuts alternate, so that eight ridges meet
-// at each summit.
-fn triangles(side: Int) -> List<(Int, Int, Int)> {
-  var all = List<(Int, Int, Int)>()
-  for down in 0..side - 1 {
-    for across in 0..side - 1 {
-      a = down * side + across
-      (b, c, d) = (a + 1, a + side + 1, a + side)
-      all.extend(
-        if (down + across) % 2 == 0 { [(a, b, c), (a, c, d)] } else { [(a, b, d), (b, c, d)] }
-      )
-    }
-  }
-
-  all
+// Cuts a square of the lattice into two clockwise triangles. The cuts alternate, so that eight
+// ridges meet at each summit.
+fn halves(across: Int, down: Int, side: Int) -> List<(Int, Int, Int)> {
+  a = down * side + across
+  (b, c, d) = (a + 1, a + side + 1, a + side)
+  if (down + across) % 2 == 0 { [(a, b, c), (a, c, d)] } else { [(a, b, d), (b, c, d)] }
 }
 
 // From the valleys up. `top` is the share of the tallest peak's height at which a band ends.
@@ -92,9 +91,9 @@ fn color_of(a: Point, b: Point, c: Point, size: Int) -> Color {
   band = Band.all.first_where(it => share <= it.top) else :snow
   light = sunlight(a, b, c)
   Color {
-    red: (band.red * (0.52 + 0.54 * light)).to_int_clamped(0, 255),
-    green: (band.green * (0.6 + 0.44 * light)).to_int_clamped(0, 255),
-    blue: (band.blue * (0.76 + 0.24 * light)).to_int_clamped(0, 255),
+    red: (band.red * (0.6 + 0.52 * light)).to_int_clamped(0, 255),
+    green: (band.green * (0.67 + 0.42 * light)).to_int_clamped(0, 255),
+    blue: (band.blue * (0.82 + 0.2 * light)).to_int_clamped(0, 255),
   }
 }
 
@@ -102,7 +101,7 @@ fn color_of(a: Point, b: Point, c: Point, size: Int) -> Color {
 fn sunlight(a: Point, b: Point, c: Point) -> F64 {
   (u, v) = (offset(a, b), offset(a, c))
   (x, y, z) = (u.y * v.z - u.z * v.y, u.z * v.x - u.x * v.z, u.x * v.y - u.y * v.x)
-  max((-0.7 * x + 0.3 * y + 0.65 * z) / x.hypot(y).hypot(z), 0.0)
+  max((-0.6 * x + 0.52 * y + 0.6 * z) / x.hypot(y).hypot(z), 0.0)
 }
 
 fn offset(from: Point, to: Point) -> Point {
@@ -111,18 +110,22 @@ fn offset(from: Point, to: Point) -> Point {
 
 pub data Polygon { points: Text, color: Color }
 
-// The facets that face the camera, farthest first, which is the order to paint them in.
+// The facets in the order to paint them in, which is a sweep of the lattice from its far corner.
+// One that faces away keeps its place but has no points, so that from frame to frame no color
+// changes.
 pub fn Terrain.seen_by(self, camera: Camera) -> List<Polygon> {
   spots = @points.map(point => camera.see(point))
   pairs = spots.map(spot => spot.pair())
-  var visible = List<(F64, Polygon)>()
-  for facet in @facets {
+  (rightward, downward) = camera.toward_viewer()
+  sweep = @facets.sorted_by(facet => (facet.down * downward, facet.across * rightward))
+  sweep.map(facet => {
     (a, b, c) = facet.corners
-    if not is_facing(spots[a], spots[b], spots[c]) { continue }
-    polygon = Polygon { points: "{pairs[a]} {pairs[b]} {pairs[c]}", color: facet.color }
-    visible.push((spots[a].depth + spots[b].depth + spots[c].depth, polygon))
-  }
+    points = if is_facing(spots[a], spots[b], spots[c]) {
+      "{pairs[a]} {pairs[b]} {pairs[c]}"
+    } else {
+      ""
+    }
 
-  visible.sort_with((first, second) => first.0 < second.0)
-  visible.map(((_, polygon)) => polygon)
+    Polygon { points, color: facet.color }
+  })
 }

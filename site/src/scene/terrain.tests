@@ -17,20 +17,29 @@ test "each summit is over its own cell, and as high as its number" (seed: u16) {
 test "before it rises, the range lies on the map, and all of it shows" {
   flat = Camera(4, 30.0, 0.0)
   expect flat.see(summit(Cell { row: 0, column: 3 }, 4, 4)).pair() == "150,-150"
-  expect Terrain(grid_of(heights), 1).seen_by(flat).size == 16 * 32
+  expect Terrain(grid_of(heights), 1).seen_by(flat).count(polygon => not polygon.points.is_empty())
+    == 16 * 32
 }
 
 test "the risen range fits in its picture, however it's turned" {
   for size in 4..=7 {
-    (corner, limit) = (F64(size) / 2.0 + camera.ledge, F64(size + 2) * 50.0)
+    limit = F64(size + 2) * 50.0
+    extremes = camera.slab_corners(size, -0.4) + [summit(Cell { row: 0, column: 0 }, size, size)]
     for degrees in -180..=180 by 5 {
-      risen = Camera(size, F64(degrees), 1.0)
-      for point in [
-        Point { x: corner, y: corner, z: -0.4 },
-        summit(Cell { row: 0, column: 0 }, size, size),
-      ] {
-        expect risen.see(point).x.abs() < limit and risen.see(point).y.abs() < limit
-      }
+      spots = extremes.map(point => Camera(size, F64(degrees), 1.0).see(point))
+      expect spots.all(spot => spot.x.abs() < limit and spot.y.abs() < limit)
     }
+  }
+}
+
+fn first_y(polygon: Polygon) -> F64 {
+  polygon.points.cut(' ').0.cut(',').1?.to_float() else panic("no point")
+}
+
+test "the far corner is painted first and the near one last, from any side" {
+  level_ground = Terrain(Grid.empty(4), 1)
+  for degrees in [-135.0, -45.0, 45.0, 135.0] {
+    polygons = level_ground.seen_by(Camera(4, degrees, 1.0))
+    expect first_y(polygons[0]) < -90.0 and first_y(polygons[polygons.size - 1]) > 140.0
   }
 }

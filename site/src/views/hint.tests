@@ -47,9 +47,10 @@ test "hints alone finish the map, even with notes switched on" {
   tab = open_tab("/")
   tab.click("Notes")
   for _ in 0..22 {
-    if not shown_map(tab).has('.') { break }
+    if tab.is_visible("Summit!") { break }
     for label in ["Hint", "Show me why", "Write it in"] { tab.click(label) }
   }
 
+  tab.click("Map")
   expect shown_map(tab) == solution.join(" ")
 }

@@ -1,0 +1,46 @@
+// What takes the place of the map and the keypad once the puzzle is solved.
+import icons { Icon }
+import ../game
+import ../words
+import ./board { Board }
+import ./range { Range }
+
+pub view Finale() {
+  var shows_map = false
+  var degrees = 30.0
+
+  <div class="stage">
+    if @shows_map { <Board/> } else { <div class="sky"><Range degrees={edit @degrees}/></div> }
+  </div>
+  <div class="viewing">
+    <div class="segmented" role="group" aria-label="View">
+      <button aria-pressed={not @shows_map} on.click={@shows_map = false}>"Range"</button>
+      <button aria-pressed={@shows_map} on.click={@shows_map = true}>"Map"</button>
+    </div>
+    <Icon name={icons.rotate_3d}/>
+    <input
+      type="range"
+      aria-label="Turn the range"
+      min="-180"
+      max="180"
+      disabled={@shows_map}
+      value={edit @degrees}
+    />
+  </div>
+}
+
+pub view SummitCard() {
+  <section class="card summit" role="status">
+    <h2><Icon name={icons.flag}/>"Summit!"</h2>
+    <p>
+      "You’ve mapped " <i>{words.range_name(game.ticket)}</i>
+      ", and all {game.routes.size} clues are exact. Drag the range to turn it, or select a clue to follow its team."
+    </p>
+    <div class="row">
+      <button class="primary" on.click={game.set_out(game.ticket.size, game.ticket.grade)}>
+        "Another like this"
+      </button>
+      <button on.click={game.start_over()}>"Climb it again"</button>
+    </div>
+  </section>
+}

@@ -1,0 +1,78 @@
+import test_tabs { BrowserTab, css, wait }
+import ../helpers {
+  click_cell, fresh_map, open_nearly_solved, open_solved, shown_map, solution, type_row,
+}
+
+with test_tabs
+
+test "a full map only rises once it's right" {
+  tab = open_nearly_solved()
+  tab.set_frame_rate(12)
+  type_row(tab, 1, "....4")
+  expect not tab.is_visible("Summit!") and tab.count(css(".range-view")) == 0
+  tab.press("5")
+  expect tab.is_visible("Summit!") and tab.has_text(css(".summit"), "all 15 clues are exact")
+
+  // It starts flat, with each number where it was on the map.
+  expect tab.texts(css(".fading text")).join("") == solution.join("")
+  flat = tab.attribute(css(".ledge"), "points")
+  wait(3s)
+  expect tab.count(css(".fading")) == 0 and tab.attribute(css(".ledge"), "points") != flat
+}
+
+test "a clue on the range draws its team's chain over the summits" {
+  tab = open_solved()
+  tab.type("Turn the range", "0")
+  tab.click("Row 4 from the right: 4 camps, met")
+  expect tab.texts(css(".high-route text")) == ["1", "2", "3", "4"]
+
+  // Seen square on, a cell is 82.6 wide. The rope leaves from beyond column 5, and skips column 3.
+  points =
+    (tab.attribute(css(".high-rope"), "points") else "").words().list().map(pair => pair.cut(','))
+  expect points.map(((x, _)) => x) == ["247.8", "165.2", "82.6", "-82.6", "-165.2"]
+  climbed = points.map(((_, y)) => -(y?.to_float() else 0.0))
+  expect climbed.is_sorted()
+  tab.press_in("Column 1 from the bottom: 2 camps, met", "enter")
+  expect tab.texts(css(".high-route text")) == ["1", "2"]
+}
+
+fn degrees(tab: BrowserTab) -> Text { tab.value("Turn the range") }
+
+test "dragging turns the range, until the pointer is let go or taken away" {
+  tab = open_solved()
+
+  // The picture is 700 units wide, so each 100 is 40 degrees.
+  sky = css(".range-view")
+  tab.point_at(sky, 200.0, 20.0)
+  tab.pointer_down()
+  tab.point_at(sky, 100.0, 20.0)
+  tab.pointer_up()
+  tab.point_at(sky, 50.0, 20.0)
+  expect degrees(tab) == "70"
+  tab.finger_down(sky, 300.0, 20.0)
+  tab.finger_move(sky, 0.0, 20.0)
+  tab.cancel_touch()
+  tab.point_at(sky, 200.0, 20.0)
+  expect degrees(tab) == "-170"
+}
+
+test "a finished map can be looked at but not changed, and is still finished after a reload" {
+  tab = open_solved()
+  tab.click("Map")
+  click_cell(tab, 1, 1)
+  for key in ["3", "delete"] { tab.press(key) }
+  expect shown_map(tab) == solution.join(" ") and tab.count(css(".clue.met")) == 15
+  tab.reload()
+  tab.click("New range")
+  expect tab.is_visible("Summit!") and tab.texts(css(".progress")) == ["Climbed"]
+}
+
+test "from the summit, the same range can be climbed again, or another like it" {
+  tab = open_solved()
+  tab.click("Climb it again")
+  expect shown_map(tab) == fresh_map
+  tab.click("Undo")
+  tab.click("Another like this")
+  expect tab.address().starts_with("/?range=5-stroll-") and shown_map(tab) != fresh_map
+  expect not tab.is_visible("Summit!")
+}
