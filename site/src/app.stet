@@ -1,6 +1,7 @@
 // Climbing From Both Sides. The rules are in rules/, the state is in game.stet, and the drawing is
 // in views/.
 import widgets/toasts
+import widgets/tooltips
 import ./game
 import ./keys
 import ./views/board { Board }
@@ -36,5 +37,6 @@ view Page() {
       </aside>
     </main>
     <toasts.ToastList/>
+    <tooltips.Tooltips/>
   </div>
 }

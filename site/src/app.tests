@@ -82,3 +82,20 @@ test "starting over by mistake can be undone" {
   tab.click("Undo")
   expect shown_map(tab) == "21435 ..... ..... ..5.. ....3"
 }
+
+test "the largest range and its buttons fit a small phone" {
+  tab = open_tab("/?range=7-stroll-1")
+  tab.resize(360, 640)
+  expect not tab.overflows_horizontally(css("html"))
+  expect tab.bounding_box(css("#cell-0-0")).width >= 36.0
+  keypad = tab.bounding_box(css(".keypad"))
+  expect keypad.y + keypad.height <= 640.0
+  tab.click("Hint")
+  card = tab.bounding_box(css("#hint"))
+  expect card.y + card.height <= 641.0
+}
+
+test "no clicking or typing makes the page panic" {
+  set_time_limit(120s)
+  open_tab("/").run_random_steps(60)
+}

@@ -6,6 +6,9 @@ import ../rules/deduction { Finding }
 import ../words
 
 pub view HintCard(hint: Hint) {
+  // On a phone, the card may be below the edge of the screen.
+  task come_into_view { Window.scroll_into_view("hint") }
+
   <section id="hint" class="card hint" aria-label="Hint">
     <Icon name={icons.lightbulb} class="lamp"/>
     <div class="advice" role="status">
@@ -18,7 +21,7 @@ pub view HintCard(hint: Hint) {
         }
         :next_step(finding) => if game.is_hint_explained {
           <Reasoning finding={finding}/>
-          <button on.click={game.follow_hint()}>"Write it in"</button>
+          <button autofocus on.click={game.follow_hint()}>"Write it in"</button>
         } else {
           <p>
             "Look at " <b>{words.line_name(finding.line)}</b> ". "

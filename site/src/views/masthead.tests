@@ -57,3 +57,12 @@ test "the largest, hardest range is set and played" {
   for label in ["Hint", "Show me why", "Write it in"] { tab.click(label) }
   expect shown_map(tab, size: 7).bytes.count(byte => byte == '.') < blanks
 }
+
+test "the help is about the size that's being played, and closing it keeps the selected clue" {
+  tab = open_tab("/")
+  tab.click(clue("left", 1))
+  tab.click("How to play")
+  expect tab.is_visible("A clue of 5 climbs all the way, and a clue of 1 only goes down.")
+  tab.press("escape")
+  expect not tab.is_visible(role(:dialog)) and tab.is_visible("Row 1 from the left")
+}
