@@ -41,16 +41,15 @@ pub fn Verdict.is_broken(self) -> Bool { self is :too_long | :short(_) }
 pub fn judge(entries: [Int], clue: Int, orders: Orders) -> Verdict {
   require entries.size == orders.size
   claim (result == :too_long) == (most_camps(entries) > clue)
-  claim (result == :met) == (not entries.has(blank) and most_camps(entries) == clue)
+  claim (result == :met) == (is_order(entries) and most_camps(entries) == clue)
   claim if result is :short(best) {
     completes(best, entries) and most_camps(best) < clue and every heights: List<Int> {
       if can_finish(entries, heights) { most_camps(heights) <= most_camps(best) }
     }
   }
 
-  // No shortfall is missed: an open line has blanks, and if it can be finished, it can reach its
-  // clue.
-  claim if result == :open { entries.has(blank) }
+  // No shortfall is missed, either in a full line or in one that can still be finished.
+  claim if result == :open and not entries.has(blank) { most_camps(entries) == clue }
   claim if result == :open and any heights: List<Int> { can_finish(entries, heights) } {
     any order in orders.all {
       completes(order.heights, entries) and order.camps_forward >= clue
@@ -70,9 +69,8 @@ pub fn judge(entries: [Int], clue: Int, orders: Orders) -> Verdict {
 
   camps = most_camps(entries)
   if camps > clue { return :too_long }
-  if not entries.has(blank) {
-    return if camps == clue { :met } else { :short(entries) }
-  }
+  if not entries.has(blank) and camps < clue { return :short(entries) }
+  if is_order(entries) { return :met }
 
   // A line with a repeat can't be finished. That's the fault of its cells, and not of this clue.
   best = best_finish(entries, orders) else return :open

@@ -15,6 +15,7 @@ test verdict {
   ".5.1.", 4 => :short([2, 5, 3, 1, 4])
   "11...", 5 => :open
   "112..", 1 => :too_long
+  "55321", 1 => :open
   "11111", 2 => :short([1, 1, 1, 1, 1])
 }
 

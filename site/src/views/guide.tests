@@ -61,3 +61,12 @@ test "a shortfall shows the best that the blanks could do" {
     == "2 camps short. The clue is 4, but the best that the team can do is to camp on 4 and 5."
   expect tents(tab, "imagined").is_empty()
 }
+
+test "a full line that repeats a height isn't ticked, even if its count is right" {
+  tab = open_tab("/")
+  type_row(tab, 1, "1.255")
+  tab.click(clue("left", 1))
+  expect report(tab)
+    == "3 of 3 camps so far. The team can camp on 1, 2 and 5, but this line repeats a height."
+  expect tab.count(css(".clue.met")) == 0
+}
