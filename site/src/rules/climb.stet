@@ -89,17 +89,10 @@ pub fn Climb.routes(self) -> List<Route> {
 // It's the rules that say when a climb is over, and only the setter's solution satisfies them.
 pub fn Climb.is_finished(self) -> Bool {
   claim result == solves(@entries, @puzzle.clues)
-  claim if result {
-    every cell: Cell { @entries.at(cell) == @puzzle.solution.at(cell) }
-  }
+  claim result == (@entries == @puzzle.solution)
 
   is_solved = solves(@entries, @puzzle.clues)
-  prove if is_solved {
-    every cell: Cell { @entries.at(cell) == @puzzle.solution.at(cell) }
-  } by {
-    has_one_answer(@puzzle, @entries)
-  }
-
+  prove if is_solved { @entries == @puzzle.solution } by { has_one_answer(@puzzle, @entries) }
   is_solved
 }
 

@@ -116,3 +116,19 @@ pub fn Grid.is_repeated(self, cell: Cell) -> Bool {
       and @at(other) == height
   })
 }
+
+pub proof fn same_heights_are_equal(a: Grid, b: Grid) {
+  require a.size == b.size and every cell: Cell { a.at(cell) == b.at(cell) }
+  claim a == b
+
+  prove every row in 0..a.size { a.rows[row] == b.rows[row] } by {
+    prove every column in 0..a.size { a.rows[row][column] == b.rows[row][column] } by {
+      same_height_at(a, b, Cell { row, column })
+    }
+  }
+}
+
+proof fn same_height_at(a: Grid, b: Grid, cell: Cell) {
+  require every other: Cell { a.at(other) == b.at(other) }
+  claim a.at(cell) == b.at(cell)
+}

@@ -4,7 +4,7 @@ import random { Rng }
 import ./chain { blank, most_camps }
 import ./clues { Clues, Heading, Team, solves }
 import ./deduction { deduce, is_answer }
-import ./grid { Cell, Grid }
+import ./grid { Grid, same_heights_are_equal }
 import ./landscape { random_landscape }
 import ./orders { Orders }
 import ./ticket { Ticket }
@@ -25,7 +25,9 @@ pub type Puzzle {
 // The harm would be a second answer, which a player could find and be told is wrong.
 pub proof fn has_one_answer(puzzle: Puzzle, answer: Grid) {
   require is_answer(answer, puzzle.givens, puzzle.clues)
-  claim every cell: Cell { answer.at(cell) == puzzle.solution.at(cell) }
+  claim answer == puzzle.solution
+
+  same_heights_are_equal(answer, puzzle.solution)
 }
 
 fn finishes(givens: Grid, clues: Clues, orders: Orders, max_orders: Int) -> Bool {
