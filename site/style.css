@@ -18,9 +18,9 @@
   --bad: light-dark(#c3283c, #ff8790);
   --lamp: light-dark(#e9a41c, #f2bd4f);
 
-  --secondary: light-dark(#ebe3cf, #2c3b4b);
-  --muted: light-dark(#ebe3cf, #2c3b4b);
-  --accent: light-dark(#ebe3cf, #2c3b4b);
+  --secondary: light-dark(#efe8d6, #243140);
+  --muted: light-dark(#efe8d6, #243140);
+  --accent: light-dark(#efe8d6, #243140);
 
   /* A map's tints, from the meadows up to the snow. They're the same by night. */
   --land-1: #9cc98a;

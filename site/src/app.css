@@ -25,5 +25,7 @@ aside { display: grid; gap: 1rem; padding-top: 0.8rem }
 
 @media (width < 56rem) {
   .page { padding: 0.8rem 0.6rem 2rem }
-  main { grid-template-columns: minmax(0, 1fr) }
+  main { grid-template-columns: minmax(0, 1fr); max-width: 38rem; margin-inline: auto }
+  aside { padding-top: 0 }
+  .play { padding-top: 0.3rem }
 }

@@ -81,7 +81,8 @@ pub fn report(route: Route) -> Text {
   chain = listed(route.camps.map(step => route.entries[step]))
   match route.verdict {
     :open if route.camps.is_empty() => "There’s nowhere to camp until this line has a height."
-    :open if not route.entries.has(blank) => "The team can camp on {chain}, but this line repeats a height."
+    :open if not route.entries.has(blank) =>
+      "The team can camp on {chain}, but this line repeats a height."
     :open => "A best chain through these entries camps on {chain}."
     :met => "The team can camp on {chain}, and no chain is longer."
     :too_long => "The clue is {route.clue}, but the team can camp on {chain}."

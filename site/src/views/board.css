@@ -28,8 +28,8 @@
 .cell { box-shadow: inset 0 0 0 0.5px var(--edge) }
 
 .cell.on-route { background: color-mix(in srgb, var(--rope) 13%, transparent) }
-.cell.hinted { background: color-mix(in srgb, var(--lamp) 34%, transparent) }
 .cell.repeated { background: color-mix(in srgb, var(--bad) 20%, transparent) }
+.cell.hinted { background: color-mix(in srgb, var(--lamp) 34%, transparent) }
 
 .cell.cursor {
   outline: 3px solid var(--ink);
@@ -41,11 +41,11 @@
   position: relative;
   display: grid;
   place-items: center;
-  width: calc(var(--cell) * 0.4);
+  width: max(1.15rem, var(--cell) * 0.4);
   aspect-ratio: 1;
   border-radius: 50%;
   color: var(--land-ink);
-  font-size: calc(var(--cell) * 0.35);
+  font-size: max(1rem, var(--cell) * 0.35);
   font-weight: 700;
   line-height: 1;
 }
@@ -53,7 +53,7 @@
 .given .height {
   background: var(--land-ink);
   color: #fff;
-  font-size: calc(var(--cell) * 0.3);
+  font-size: max(0.85rem, var(--cell) * 0.3);
 }
 
 .repeated .height { color: #b3122a; text-decoration: underline }
@@ -99,7 +99,7 @@
 
 .camps {
   position: relative;
-  font-size: calc(var(--cell) * 0.33);
+  font-size: max(0.95rem, var(--cell) * 0.33);
   font-weight: 700;
   line-height: 1;
 }
@@ -122,6 +122,10 @@
   font-weight: 700;
   line-height: 1;
 }
+
+.met .flag { font-size: calc(var(--cell) * 0.17) }
+
+.broken .flag { margin: -0.3em }
 
 /* It keeps to the outside, clear of the rope. */
 [data-side="left"] .flag { right: auto; left: 4% }

@@ -9,7 +9,10 @@ pub view Finale() {
   var shows_map = false
   var degrees = 30.0
 
-  <div class="stage">
+  // On a phone, the last move may have been made with the map scrolled away.
+  task come_into_view { Window.scroll_into_view("finale") }
+
+  <div id="finale" class="stage">
     if @shows_map { <Board/> } else { <div class="sky"><Range degrees={edit @degrees}/></div> }
   </div>
   <div class="viewing">
@@ -34,7 +37,7 @@ pub view SummitCard() {
     <h2><Icon name={icons.flag}/>"Summit!"</h2>
     <p>
       "You’ve mapped " <i>{words.range_name(game.ticket)}</i>
-      ", and all {game.routes.size} clues are exact. Drag the range to turn it, or select a clue to follow its team."
+      ", and every clue is exact. Drag the range to turn it, or select a clue to follow its team."
     </p>
     <div class="row">
       <button class="primary" on.click={game.set_out(game.ticket.size, game.ticket.grade)}>

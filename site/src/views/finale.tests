@@ -11,7 +11,7 @@ test "a full map only rises once it's right" {
   type_row(tab, 1, "....4")
   expect not tab.is_visible("Summit!") and tab.count(css(".range-view")) == 0
   tab.press("5")
-  expect tab.is_visible("Summit!") and tab.has_text(css(".summit"), "all 15 clues are exact")
+  expect tab.is_visible("Summit!") and tab.has_text(css(".summit"), "You’ve mapped The Cloudy Tors")
 
   // It starts flat, with each number where it was on the map.
   expect tab.texts(css(".fading text")).join("") == solution.join("")
@@ -75,4 +75,14 @@ test "from the summit, the same range can be climbed again, or another like it" 
   tab.click("Another like this")
   expect tab.address().starts_with("/?range=5-stroll-") and shown_map(tab) != fresh_map
   expect not tab.is_visible("Summit!")
+}
+
+test "on a phone, the range comes into view even if a hint had scrolled it away" {
+  tab = open_nearly_solved()
+  tab.set_reduced_motion(true)
+  tab.resize(360, 480)
+  for label in ["Hint", "Show me why"] { tab.click(label) }
+  expect tab.bounding_box(css(".stage")).y < 0.0
+  tab.click("Write it in")
+  expect tab.bounding_box(css(".sky")).y >= -1.0
 }

@@ -10,6 +10,7 @@ header {
   gap: 0.2rem 0.6rem;
 }
 
+b { white-space: nowrap }
 .first { color: var(--rope) }
 .second { color: light-dark(#8e3ba8, #dba4ee) }
 .good { color: var(--good) }
@@ -20,3 +21,10 @@ header {
 .made { color: var(--rope) }
 .extra { color: var(--bad) }
 .cross { stroke: var(--bad); stroke-width: 2.5; stroke-linecap: round }
+
+/* Below the map, there's only room for the top of the card, so the words come first. */
+@media (width < 56rem) {
+  .guide { display: flex; flex-direction: column-reverse }
+  header { padding-right: 2rem }
+  .close { top: 0.8rem }
+}

@@ -31,9 +31,7 @@ view Example() {
       "From the left, passing the 4 by allows " <b class="first">"3 camps"</b> ", on 1, 2 and 5. "
       "From the right, nothing beats " <b class="second">"2 camps"</b> ", such as 3 and 4."
     </p>
-    <p class="prompt">
-      "Select a clue to see its team’s best chain, or take a hint to get started."
-    </p>
+    <p class="prompt">"Select a clue to see its team’s best chain."</p>
   </div>
 }
 

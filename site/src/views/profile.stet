@@ -14,7 +14,7 @@ pub view Profile(heights: [Int], ghosts: [Int], label: Str, children: view()) {
   live size = heights.size
 
   <svg class="profile" viewBox="0 0 {width} 210" role="img" aria-label={label}>
-    <circle class="sun" cx="62" cy="42" r="17"/>
+    <circle class="sun" cx="28" cy="28" r="13"/>
     <path
       class="far"
       d="M0 130 40 96 70 116 122 62 170 112 205 88 250 120 312 54 366 108 400 84V180H0Z"

@@ -6,17 +6,16 @@
   pointer-events: none;
 }
 
-/* The map's tints are always light, so the rope keeps its daytime colors. */
 .leg {
-  color: #1f5fbf;
+  color: light-dark(#1f5fbf, #4f9bff);
   fill: none;
   stroke-linecap: round;
   animation: appear 0.12s calc(var(--order) * 0.12s) backwards;
 }
 
-.leg.extra { color: #c3283c }
-.casing { stroke: #fffcf4; stroke-width: 8 }
-.pitch, .camp { stroke: currentColor; stroke-width: 4 }
+.leg.extra { color: light-dark(#c3283c, #ff5c6c) }
+.casing { stroke: var(--sheet); stroke-width: 9 }
+.pitch, .camp { stroke: currentColor; stroke-width: 5 }
 
 .pitch {
   stroke-dasharray: 1;
