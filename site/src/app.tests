@@ -1,5 +1,5 @@
 import test_tabs { css, open_tab }
-import ./helpers { click_cell, fresh_map, shown_map, type_row }
+import ./helpers { click_cell, clue, fresh_map, shown_map, type_row }
 
 with test_tabs
 
@@ -10,6 +10,24 @@ test "the page opens on a puzzle, with each clue at its own end of its line" {
   expect tab.texts(css(".clue[data-side=right] .camps")) == ["2", "3", "4"]
   expect tab.texts(css(".clue[data-side=top] .camps")) == ["4", "4", "2", "2", "2"]
   expect tab.texts(css(".clue[data-side=bottom] .camps")) == ["2", "3", "4", "4"]
+}
+
+test "cells are laid out in reading order, and each clue is beside its own line's end" {
+  tab = open_tab("/")
+  corner = tab.bounding_box(css("#cell-0-0"))
+  places = [
+    (css("#cell-1-3"), 1.0, 3.0),
+    (clue("left", 4), 3.0, -1.0),
+    (clue("right", 2), 1.0, 5.0),
+    (clue("top", 2), -1.0, 1.0),
+    (clue("bottom", 4), 5.0, 3.0),
+  ]
+
+  for (target, down, across) in places {
+    box = tab.bounding_box(target)
+    expect box.x.is_near(corner.x + across * corner.width, 1.0)
+    expect box.y.is_near(corner.y + down * corner.height, 1.0)
+  }
 }
 
 test "heights go in by the keypad or the keyboard, and come out again" {

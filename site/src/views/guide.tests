@@ -70,3 +70,16 @@ test "a full line that repeats a height isn't ticked, even if its count is right
     == "3 of 3 camps so far. The team can camp on 1, 2 and 5, but this line repeats a height."
   expect tab.count(css(".clue.met")) == 0
 }
+
+test "each mountain stands over its own number, at its own height" {
+  tab = open_tab("/")
+  type_row(tab, 3, "3..42")
+  tab.click(clue("right", 3))
+  peaks = tab.bounding_boxes(css(".mountain .outline")).sorted_by(box => box.x + box.width / 2.0)
+  numbers = tab.bounding_boxes(css(".entry:not(.unknown)"))
+  expect peaks.size == 3
+  for i, height in [3.0, 4.0, 2.0] {
+    expect (peaks[i].x + peaks[i].width / 2.0).is_near(numbers[i].x + numbers[i].width / 2.0, 1.5)
+    expect peaks[i].height.is_near(28.0 * height, 3.0)
+  }
+}

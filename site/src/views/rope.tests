@@ -67,3 +67,27 @@ test "a clue that's out of reach shows its shortfall before the line is full" {
   expect tab.is_visible("Row 4 from the right: 4 camps, 2 short")
   expect tab.texts(css(".clue[data-side=right] .flag")) == ["−2"]
 }
+
+test "the rope runs from the clue to each camp in turn, over the peaks that it skips" {
+  tab = open_tab("/")
+  type_row(tab, 1, "2.435")
+  tab.click(clue("left", 1))
+  expect ringed(tab) == [(1, 1), (1, 3), (1, 5)]
+  pitches =
+    [1, 2, 3].map(leg => tab.attribute(css(".rope .leg:nth-child({leg}) .pitch"), "d") else "")
+  expect pitches
+    == ["M -30 29 C -8 2 8 2 30 29", "M 70 29 C 92 2 208 2 230 29", "M 270 29 C 292 2 408 2 430 29"]
+}
+
+test "a broken clue takes the selection only from a clue that isn't broken by the same cell" {
+  tab = open_tab("/")
+  tab.click(clue("bottom", 5))
+
+  // This leaves both the row and the column short.
+  type_row(tab, 4, "....4")
+  expect tab.count(css(".broken")) == 2
+    and tab.attribute(clue("bottom", 5), "aria-pressed") == "true"
+  tab.click(clue("left", 1))
+  type_row(tab, 1, "2")
+  expect tab.attribute(clue("left", 1), "aria-pressed") == "true"
+}
