@@ -76,6 +76,4 @@ proof fn never_overtakes(heights: [Int], chains: [List<Int>], camps: [Int]) {
   require chains.size == heights.size and are_best_chains(heights, chains)
   require is_chain(heights, camps)
   claim every i in 0..camps.size { i < chains[camps[i]].size }
-
-  prove every i in 0..camps.size { i < chains[camps[i]].size }
 }

@@ -120,6 +120,8 @@ pub fn Climb.hint(self) -> Hint? {
 
   wrong = @entries.cells().first_where(cell => @is_wrong(cell))
   if wrong is some(cell) { return :mistake(cell) }
+
+  // With no wrong entry, the solution is still an answer, and no step rules an answer out.
   prove is_answer(@puzzle.solution, @entries, @puzzle.clues)
   max_orders = @puzzle.ticket.grade.max_orders
   :next_step(try easiest_finding(@entries, @puzzle.clues, @puzzle.orders.value, max_orders))

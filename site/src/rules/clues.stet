@@ -64,6 +64,7 @@ pub fn judge(entries: [Int], clue: Int, orders: Orders) -> Verdict {
   prove every heights: List<Int> {
     if completes(heights, entries) { most_camps(entries) <= most_camps(heights) }
   } by {
+    // Filling in the blanks can't spoil a chain that's already there.
     prove is_chain(heights, best_chain(entries))
   }
 

@@ -109,7 +109,6 @@ fn fitting_orders(
       }
     }
   } by {
-    prove is_order(answer.along(line))
     prove every order in orders.all {
       if order.heights == answer.along(line) { evidence.allows(order) }
     } by {
@@ -142,18 +141,12 @@ pub fn deduce(start: Grid, clues: Clues, orders: Orders, max_orders: Int) -> Gri
 
   var grid = copy start
   loop {
-    invariant grid.size == start.size
     invariant every answer: Grid {
       if is_answer(answer, start, clues) { grid.leads_to(answer) }
     }
 
     var has_changed = false
     for line in start.lines() {
-      invariant grid.size == start.size
-      invariant every answer: Grid {
-        if is_answer(answer, start, clues) { grid.leads_to(answer) }
-      }
-
       finding = examine(grid, line, clues, orders, max_orders) else continue
       write_in(edit grid, finding)
       has_changed = true

@@ -61,7 +61,7 @@ pub fn Orders.new(size: GridSize) -> Orders {
 
   var starts: List<List<Int>> = [[]]
   for length in 0..size {
-    invariant every start in starts { start.size == length and is_start(start, size) }
+    // The list has the beginning of every order, up to this length.
     invariant every heights: List<Int> {
       if heights.size == size and is_order(heights) { starts.has(heights[..length]) }
     }
@@ -70,7 +70,6 @@ pub fn Orders.new(size: GridSize) -> Orders {
     prove every heights: List<Int> {
       if heights.size == size and is_order(heights) { longer.has(heights[..length + 1]) }
     } by {
-      prove heights[..length + 1] == heights[..length] + [heights[length]]
       prove not heights[..length].has(heights[length])
     }
 

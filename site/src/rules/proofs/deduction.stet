@@ -8,17 +8,12 @@ proof fn answer_is_allowed(answer: Grid, grid: Grid, line: Line, clues: Clues, o
   claim Evidence(grid, line, clues).allows(order)
 
   line_is_completed(answer, grid, line)
-  prove Team { line, heading: :forward }.sees(answer) == order.heights
-  prove Team { line, heading: :backward }.sees(answer) == order.heights.reversed()
   prove every step in 0..grid.size {
     if grid.along(line)[step] == blank {
       not grid.along(line.crossing(step)).has(order.heights[step])
     }
   } by {
     spec crossing = line.crossing(step)
-    prove crossing.cell(line.index) == line.cell(step)
-    prove is_order(answer.along(crossing))
-    line_is_completed(answer, grid, crossing)
     is_not_entered_elsewhere(answer.along(crossing), grid.along(crossing), line.index)
   }
 }
