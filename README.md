@@ -31,9 +31,7 @@ These are proved, in site/src/rules:
   is longer. Every clue of a puzzle is the length of such a chain in its solution, which has each
   height once in each line.
 - **Line-by-line deduction finishes every puzzle.** The setter can't drop a clue or a given height
-  otherwise. One step looks at one line, and lists the orders that fit its clues, its entries and
-  the entries that cross it. It enters a height only where they all agree, and only if there are no
-  more than 3 of them for a Stroll, 4 for a Trek or 6 for an Expedition.
+  otherwise. No step of that deduction rules out an answer.
 - **Every puzzle has just one answer,** and a climb is finished exactly when the map is that answer.
 - **A broken clue is really broken.** It's too long exactly when the entries already hold a longer
   chain. It's short exactly when the line is full and falls short, or could still be completed but
@@ -49,6 +47,7 @@ These are only tested:
 
 - Which cells make up a line, and which end a team starts from. The claims use the same code for
   that as the rules do.
+- That a puzzle is no harder than its grade (below).
 - That there's always a hint until the map is finished, that "Write it in" enters what the hint
   found, and that an Expedition has no clue to spare.
 - Everything that's drawn or said, including the ropes, the number by which a clue is out and the
@@ -56,6 +55,9 @@ These are only tested:
 
 ## Where the brief was silent
 
+- One step of deduction looks at one line, and lists the orders that fit its clues, its entries and
+  the entries that cross it. It enters a height where they all agree. So that a person can follow,
+  it gives up past 3 orders in a Stroll, 4 in a Trek or 6 in an Expedition.
 - Edge clues alone seldom pin a grid down, so most puzzles give a few heights. The setter drops
   heights first and clues second. A Stroll keeps at least three quarters of its clues, and a Trek at
   least half.

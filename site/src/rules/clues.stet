@@ -42,6 +42,7 @@ pub fn judge(entries: [Int], clue: Int, orders: Orders) -> Verdict {
   require entries.size == orders.size
   claim (result == :too_long) == (most_camps(entries) > clue)
   claim (result == :met) == (is_order(entries) and most_camps(entries) == clue)
+  claim if result is :short(best) { is_order(best) or not entries.has(blank) }
   claim if result is :short(best) {
     completes(best, entries) and most_camps(best) < clue and every heights: List<Int> {
       if can_finish(entries, heights) { most_camps(heights) <= most_camps(best) }
