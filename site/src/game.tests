@@ -28,6 +28,26 @@ test "a link opens its own range, and the plain address opens the one that was p
   expect shown_map(tab) == "21... ..... ..... ..5.. ....3"
 }
 
+// The text is what the page saved when this test was written. rules/links.tests has the same
+// puzzle, and this shows that the page's JavaScript agrees.
+test "an old save opens the map that it was made on" {
+  tab = open_tab("/")
+  old_save = """
+    \{"records":[\{"ticket":\{"size":7,"grade":"trek","number":2027},
+    "placed":[\{"cell":\{"row":0,"column":0},"height":5},\{"cell":\{"row":0,"column":2},"height":2}],
+    "notes":[\{"cell":\{"row":1,"column":0},"height":6}],"is_finished":false}]}
+    """
+  tab.store(:local, "logbook", old_save, is_heard: false)
+  tab.reload()
+  expect shown_map(tab, size: 7) == "572..2. ..2.... .2..... 3...... ...1... 7...... ......."
+  expect tab.is_visible("Row 2, column 1: blank, notes 6") and tab.is_visible("The Twilight Pikes")
+  clues = ["left", "right", "top", "bottom"].map(side => {
+    tab.texts(css(".clue[data-side={side}] .camps")).join("")
+  })
+
+  expect clues == ["342", "4534", "2523", "346"]
+}
+
 test "a broken link says so, and there's still a puzzle to play" {
   tab = open_tab("/?range=9-trek-1")
   expect tab.is_visible("That link doesn’t lead to a range, so here’s another.")
