@@ -1,5 +1,8 @@
 // Makes the finished grid that a puzzle starts from. Nothing here is proved, so the setter checks
 // it.
+//
+// A ticket has to give the same grid for good. Stet promises that of `below`, `float` and `shuffle`
+// from one release to the next, but not of `choice` or `chance`, so the setter doesn't use those.
 import random { Rng }
 import ./chain { most_camps }
 import ./grid { Axis, Grid, Line }
@@ -22,7 +25,8 @@ pub fn random_landscape(orders: Orders, edit rng: Rng) -> Grid {
 // there's always one left.
 fn random_square(orders: Orders, edit rng: Rng) -> Grid {
   var choices = orders.all.map(order => order.heights), rows = List<List<Int>>()
-  while rng.choice(choices) is some(row) {
+  while not choices.is_empty() {
+    row = copy choices[rng.below(choices.size)]
     choices.retain(choice => not shares_a_height(choice, row))
     rows.push(row)
   }
@@ -39,7 +43,7 @@ fn shares_a_height(row: [Int], other: [Int]) -> Bool {
 }
 
 fn with_two_lines_swapped(grid: Grid, edit rng: Rng) -> Grid {
-  axis = if rng.chance(0.5) { Axis.row } else { :column }
+  axis = if rng.float() < 0.5 { Axis.row } else { :column }
   first = Line { axis, index: rng.below(grid.size) }
   second = Line { axis, index: rng.below(grid.size) }
   var swapped = copy grid
