@@ -1,7 +1,7 @@
 // Line-by-line deduction. One step looks at a single line, and lists the orders that fit its
 // clues, its entries and the entries in the lines that cross it. Where they all agree on a blank,
 // that's its height. There's no guessing, and nothing to remember but the grid.
-import ./chain { blank }
+import ./chain { blank, most_camps }
 import ./clues { Clues, Team, solves }
 import ./grid { Cell, Grid, Line }
 import ./orders { Order, Orders, completes, is_order }
@@ -11,6 +11,33 @@ part proofs/deduction
 // One way to finish this grid that keeps all the rules.
 pub spec fn is_answer(answer: Grid, grid: Grid, clues: Clues) -> Bool {
   grid.leads_to(answer) and solves(answer, clues)
+}
+
+// Whether a line could hold these heights, going only by its two clues, its own entries and the
+// entries that share a row or a column with its blanks.
+pub spec fn fits(heights: [Int], grid: Grid, line: Line, clues: Clues) -> Bool {
+  heights.size == grid.size
+    and is_order(heights)
+    and (if clues.get(Team { line, heading: :forward }) is some(camps) {
+      most_camps(heights) == camps
+    })
+    and (if clues.get(Team { line, heading: :backward }) is some(camps) {
+      most_camps(heights.reversed()) == camps
+    })
+    and every step, height in heights { can_hold(grid, line.cell(step), height) }
+}
+
+spec fn can_hold(grid: Grid, cell: Cell, height: Int) -> Bool {
+  if grid.at(cell) != blank { return grid.at(cell) == height }
+  every other: Cell {
+    if other.row == cell.row or other.column == cell.column { grid.at(other) != height }
+  }
+}
+
+// Whether these are all the orders that fit the line, each listed once, and no others.
+pub spec fn lists_what_fits(listed: [List<Int>], grid: Grid, line: Line, clues: Clues) -> Bool {
+  listed.all_distinct(heights => heights)
+    and every heights: List<Int> { listed.has(heights) == fits(heights, grid, line, clues) }
 }
 
 // What one line gives away: the orders that fit it, and the blank steps on which they agree.
@@ -40,6 +67,8 @@ pub fn examine(grid: Grid, line: Line, clues: Clues, orders: Orders, max_orders:
       finding.orders.has(answer.along(line))
     }
   }
+
+  claim if result is some(finding) { lists_what_fits(finding.orders, grid, line, clues) }
 
   entries = grid.along(line)
   if not entries.has(blank) { return none }
@@ -101,7 +130,15 @@ fn fitting_orders(
     }
   }
 
+  claim if result is some(fitting) { lists_what_fits(fitting, grid, line, clues) }
+
   evidence = Evidence(grid, line, clues)
+  prove every order in orders.all {
+    evidence.allows(order) == fits(order.heights, grid, line, clues)
+  } by {
+    allows_what_fits(grid, line, clues, order)
+  }
+
   prove every answer: Grid {
     if is_answer(answer, grid, clues) {
       any order in orders.all {
@@ -122,6 +159,12 @@ fn fitting_orders(
       if evidence.allows(earlier) { fitting.has(earlier.heights) }
     }
 
+    invariant fitting.all_distinct(heights => heights)
+    invariant every heights in fitting {
+      any earlier in orders.all[..at] { earlier.heights == heights and evidence.allows(earlier) }
+    }
+
+    prove not fitting.has(order.heights)
     if not evidence.allows(order) { continue }
     if fitting.size >= max_orders { return none }
     fitting.push(order.heights)

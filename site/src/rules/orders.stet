@@ -55,6 +55,7 @@ pub type Orders { pub readonly size: GridSize, pub readonly all: List<Order> }
       any order in @all { order.heights == heights }
     }
   }
+  claim @all.all_distinct(order => order.heights)
 
 pub fn Orders.new(size: GridSize) -> Orders {
   claim result.size == size
@@ -89,14 +90,30 @@ spec fn is_start(start: [Int], size: Int) -> Bool {
 // Continues each start with each height that it hasn't used yet.
 fn lengthened(starts: [List<Int>], length: Int, size: GridSize) -> List<List<Int>> {
   proved require every start in starts { start.size == length and is_start(start, size) }
+  proved require starts.all_distinct(start => start)
+  claim result.all_distinct(start => start)
   claim every start in result { start.size == length + 1 and is_start(start, size) }
   claim every start in starts {
     every height in 1..=size { start.has(height) or result.has(start + [height]) }
   }
 
   var longer = List<List<Int>>()
-  for start in starts {
+  for at, start in starts {
+    invariant longer.all_distinct(it => it)
+    invariant every other in longer {
+      other.size == length + 1 and starts[..at].has(other[..length])
+    }
+
+    prove not starts[..at].has(start)
     for height in 1..=size {
+      invariant longer.all_distinct(it => it)
+      invariant every other in longer {
+        other.size == length + 1
+          and (starts[..at].has(other[..length])
+            or (other[..length] == start and other[length] < height))
+      }
+
+      prove not longer.has(start + [height])
       if not start.has(height) { longer.push(start + [height]) }
     }
   }

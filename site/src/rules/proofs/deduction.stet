@@ -1,4 +1,4 @@
-// The lemmas which show that a step of deduction is sound.
+// The lemmas which show that a step of deduction is sound, and lists just what fits.
 part of deduction
 
 // The evidence never rules out the order that an answer really has.
@@ -38,4 +38,52 @@ proof fn is_not_entered_elsewhere(heights: [Int], entries: [Int], step: Int) {
   require is_order(heights) and completes(heights, entries)
   require 0 <= step < entries.size and entries[step] == blank
   claim not entries.has(heights[step])
+}
+
+proof fn allows_what_fits(grid: Grid, line: Line, clues: Clues, order: Order) {
+  require 0 <= line.index < grid.size
+    and order.heights.size == grid.size
+    and is_order(order.heights)
+  claim Evidence(grid, line, clues).allows(order) == fits(order.heights, grid, line, clues)
+
+  prove every step in 0..grid.size {
+    can_hold(grid, line.cell(step), order.heights[step])
+      == if grid.along(line)[step] != blank {
+        grid.along(line)[step] == order.heights[step]
+      } else {
+        not grid.along(line).has(order.heights[step])
+          and not grid.along(line.crossing(step)).has(order.heights[step])
+      }
+  } by {
+    holds_unless_entered(grid, line, step, order.heights[step])
+  }
+}
+
+proof fn holds_unless_entered(grid: Grid, line: Line, step: Int, height: Int) {
+  require height != blank
+  claim if grid.at(line.cell(step)) == blank {
+    can_hold(grid, line.cell(step), height)
+      == (not grid.along(line).has(height) and not grid.along(line.crossing(step)).has(height))
+  }
+
+  line_has(grid, line, height)
+  line_has(grid, line.crossing(step), height)
+}
+
+proof fn line_has(grid: Grid, line: Line, height: Int) {
+  require height != blank
+  claim grid.along(line).has(height)
+    == any cell: Cell { line.has(cell) and grid.at(cell) == height }
+
+  if grid.along(line).find(height) is some(step) { is_witness(grid, line, line.cell(step), height) }
+  prove every cell: Cell {
+    if line.has(cell) and grid.at(cell) == height { grid.along(line).has(height) }
+  } by {
+    prove grid.along(line)[if line.axis == :row { cell.column } else { cell.row }] == height
+  }
+}
+
+proof fn is_witness(grid: Grid, line: Line, found: Cell, height: Int) {
+  require line.has(found) and grid.at(found) == height
+  claim any cell: Cell { line.has(cell) and grid.at(cell) == height }
 }
