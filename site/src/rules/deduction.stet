@@ -40,6 +40,30 @@ pub spec fn lists_what_fits(listed: [List<Int>], grid: Grid, line: Line, clues: 
     and every heights: List<Int> { listed.has(heights) == fits(heights, grid, line, clues) }
 }
 
+// Whether no more than `max_orders` different orders fit the line.
+spec fn has_few_orders(grid: Grid, line: Line, clues: Clues, max_orders: Int) -> Bool {
+  every listed: List<List<Int>> {
+    if are_different_fits(listed, grid, line, clues) { listed.size <= max_orders }
+  }
+}
+
+spec fn are_different_fits(listed: [List<Int>], grid: Grid, line: Line, clues: Clues) -> Bool {
+  listed.all_distinct(heights => heights)
+    and every heights in listed { fits(heights, grid, line, clues) }
+}
+
+// One step of line-by-line deduction: few enough orders fit the line, and they agree on this blank.
+pub spec fn gives_away(grid: Grid, line: Line, step: Int, clues: Clues, max_orders: Int) -> Bool {
+  grid.has(line.cell(step))
+    and grid.at(line.cell(step)) == blank
+    and has_few_orders(grid, line, clues, max_orders)
+    and any first: List<Int> {
+      fits(first, grid, line, clues) and every other: List<Int> {
+        if fits(other, grid, line, clues) { other[step] == first[step] }
+      }
+    }
+}
+
 // What one line gives away: the orders that fit it, and the blank steps on which they agree.
 pub type Finding {
   pub readonly line: Line,
@@ -47,6 +71,7 @@ pub type Finding {
   pub readonly steps: List<Int>,
 }
   claim not @orders.is_empty() and not @steps.is_empty()
+  claim @steps.all_distinct(step => step)
   claim every step in @steps {
     every order in @orders { order.get(step) == @orders[0].get(step) }
   }
@@ -70,12 +95,25 @@ pub fn examine(grid: Grid, line: Line, clues: Clues, orders: Orders, max_orders:
 
   claim if result is some(finding) { lists_what_fits(finding.orders, grid, line, clues) }
 
+  // It finds all that the line gives away, and no more.
+  claim every step: Int {
+    gives_away(grid, line, step, clues, max_orders)
+      == (result is some(finding) and finding.steps.has(step))
+  }
+
   entries = grid.along(line)
   if not entries.has(blank) { return none }
   fitting = try fitting_orders(grid, line, clues, orders, max_orders)
   first = try fitting.first()
+  proof are_few(fitting, grid, line, clues, max_orders)
   var steps = List<Int>()
   for step, entry in entries {
+    invariant steps.all_distinct(it => it)
+    invariant every other: Int {
+      steps.has(other) == (0 <= other < step and gives_away(grid, line, other, clues, max_orders))
+    }
+
+    proof agreed_is_given_away(fitting, grid, line, step, clues, max_orders)
     if entry == blank and fitting.all(order => order[step] == first[step]) { steps.push(step) }
   }
 
@@ -131,6 +169,7 @@ fn fitting_orders(
   }
 
   claim if result is some(fitting) { lists_what_fits(fitting, grid, line, clues) }
+  claim if result is none { not has_few_orders(grid, line, clues, max_orders) }
 
   evidence = Evidence(grid, line, clues)
   prove every order in orders.all {
@@ -166,6 +205,7 @@ fn fitting_orders(
 
     prove not fitting.has(order.heights)
     if not evidence.allows(order) { continue }
+    prove are_different_fits(fitting + [order.heights], grid, line, clues)
     if fitting.size >= max_orders { return none }
     fitting.push(order.heights)
   }

@@ -87,3 +87,32 @@ proof fn is_witness(grid: Grid, line: Line, found: Cell, height: Int) {
   require line.has(found) and grid.at(found) == height
   claim any cell: Cell { line.has(cell) and grid.at(cell) == height }
 }
+
+proof fn are_few(fitting: [List<Int>], grid: Grid, line: Line, clues: Clues, max_orders: Int) {
+  require lists_what_fits(fitting, grid, line, clues) and fitting.size <= max_orders
+  claim has_few_orders(grid, line, clues, max_orders)
+
+  prove every listed: List<List<Int>> {
+    if are_different_fits(listed, grid, line, clues) { listed.size <= max_orders }
+  } by {
+    pigeonhole(listed, heights => heights, fitting)
+  }
+}
+
+proof fn agreed_is_given_away(
+  fitting: [List<Int>],
+  grid: Grid,
+  line: Line,
+  step: Int,
+  clues: Clues,
+  max_orders: Int,
+) {
+  require lists_what_fits(fitting, grid, line, clues) and not fitting.is_empty()
+  require has_few_orders(grid, line, clues, max_orders) and grid.has(line.cell(step))
+  claim gives_away(grid, line, step, clues, max_orders)
+    == (grid.at(line.cell(step)) == blank
+      and every order in fitting { order[step] == fitting[0][step] })
+
+  prove fits(fitting[0], grid, line, clues)
+  prove every order in fitting { fits(order, grid, line, clues) }
+}
