@@ -10,6 +10,11 @@ pub data Team { line: Line, heading: Heading }
 // The most camps that each team could make. A team whose clue was dropped has no entry.
 pub type Clues = Map<Team, Int>
 
+// Whether dropping clues from `more`, or dropping none, can leave `fewer`.
+pub spec fn are_among(fewer: Clues, more: Clues) -> Bool {
+  every team, camps in fewer { more.get(team) == camps }
+}
+
 // The line's heights, in the order that the team meets them.
 pub fn Team.sees(self, grid: Grid) -> List<Int> {
   heights = grid.along(@line)

@@ -2,11 +2,12 @@
 // clues, its entries and the entries in the lines that cross it. Where they all agree on a blank,
 // that's its height. There's no guessing, and nothing to remember but the grid.
 import ./chain { blank, most_camps }
-import ./clues { Clues, Team, solves }
+import ./clues { Clues, Team, are_among, solves }
 import ./grid { Cell, Grid, Line }
 import ./orders { Order, Orders, completes, is_order }
 
 part proofs/deduction
+part proofs/progress
 
 // One way to finish this grid that keeps all the rules.
 pub spec fn is_answer(answer: Grid, grid: Grid, clues: Clues) -> Bool {
@@ -64,6 +65,18 @@ pub spec fn gives_away(grid: Grid, line: Line, step: Int, clues: Clues, max_orde
     }
 }
 
+// No line gives anything away. That's so of a full grid too.
+pub spec fn is_stuck(grid: Grid, clues: Clues, max_orders: Int) -> Bool {
+  every line: Line {
+    every step: Int { not gives_away(grid, line, step, clues, max_orders) }
+  }
+}
+
+// Whether right entries alone, added to `start`, can make this grid.
+pub spec fn is_on_the_way(grid: Grid, start: Grid, answer: Grid) -> Bool {
+  start.leads_to(grid) and grid.leads_to(answer)
+}
+
 // What one line gives away: the orders that fit it, and the blank steps on which they agree.
 pub type Finding {
   pub readonly line: Line,
@@ -77,6 +90,10 @@ pub type Finding {
   }
 
 pub fn Finding.height_at(self, step: Int) -> Int { @orders[0][step] }
+
+pub spec fn Finding.finds(self, cell: Cell) -> Bool {
+  @line.has(cell) and @steps.has(@line.step_to(cell))
+}
 
 // Returns none if the line gives nothing away, or has more than `max_orders` orders to weigh.
 pub fn examine(grid: Grid, line: Line, clues: Clues, orders: Orders, max_orders: Int) -> Finding? {
@@ -222,16 +239,32 @@ pub fn deduce(start: Grid, clues: Clues, orders: Orders, max_orders: Int) -> Gri
     if is_answer(answer, start, clues) { result.leads_to(answer) }
   }
 
+  // It goes on until it's stuck, and it never gets past a grid on which a player would be stuck. A
+  // search of the whole grid, or a guess, would.
+  claim start.leads_to(result) and is_stuck(result, clues, max_orders)
+  claim passes_no_stuck_grid(result, start, clues, max_orders)
+
   var grid = copy start
   loop {
+    invariant start.leads_to(grid) and passes_no_stuck_grid(grid, start, clues, max_orders)
     invariant every answer: Grid {
       if is_answer(answer, start, clues) { grid.leads_to(answer) }
     }
 
     var has_changed = false
-    for line in start.lines() {
+    lines = start.lines()
+    for at, line in lines {
+      invariant start.leads_to(grid) and passes_no_stuck_grid(grid, start, clues, max_orders)
+      invariant if not has_changed {
+        every earlier in lines[..at] {
+          every step: Int { not gives_away(grid, earlier, step, clues, max_orders) }
+        }
+      }
+
       finding = examine(grid, line, clues, orders, max_orders) else continue
+      spec before = grid
       write_in(edit grid, finding)
+      proof step_passes_no_stuck_grid(before, grid, start, line, clues, max_orders)
       has_changed = true
     }
 
@@ -239,8 +272,29 @@ pub fn deduce(start: Grid, clues: Clues, orders: Orders, max_orders: Int) -> Gri
   }
 }
 
+spec fn passes_no_stuck_grid(grid: Grid, start: Grid, clues: Clues, max_orders: Int) -> Bool {
+  every answer: Grid {
+    every stuck: Grid {
+      if solves(answer, clues)
+          and is_on_the_way(stuck, start, answer)
+          and is_stuck(stuck, clues, max_orders) {
+        grid.leads_to(stuck)
+      }
+    }
+  }
+}
+
 fn write_in(edit grid: Grid, finding: Finding) {
   claim grid.size == old grid.size
+  claim every cell: Cell {
+    grid.at(cell)
+      == if finding.finds(cell) {
+        finding.height_at(finding.line.step_to(cell))
+      } else {
+        old grid.at(cell)
+      }
+  }
+
   claim every answer: Grid {
     if (old grid).leads_to(answer) and finding.orders.has(answer.along(finding.line)) {
       grid.leads_to(answer)

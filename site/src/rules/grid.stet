@@ -18,6 +18,10 @@ pub fn Line.cell(self, step: Int) -> Cell {
   }
 }
 
+pub spec fn Line.step_to(self, cell: Cell) -> Int {
+  if @axis == :row { cell.column } else { cell.row }
+}
+
 // The other line through that cell.
 pub fn Line.crossing(self, step: Int) -> Line {
   Line { axis: if @axis == :row { :column } else { :row }, index: step }

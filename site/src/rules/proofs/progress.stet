@@ -1,0 +1,148 @@
+// The lemmas which show that knowing more never makes a step of deduction harder. So it doesn't
+// matter which steps come first, or which right heights a player finds in some other way.
+part of deduction
+
+// An order that fits a fuller grid with more clues also fits an emptier one with fewer.
+proof fn fits_with_less(
+  heights: [Int],
+  emptier: Grid,
+  fewer: Clues,
+  fuller: Grid,
+  more: Clues,
+  answer: Grid,
+  line: Line,
+) {
+  require is_on_the_way(fuller, emptier, answer) and solves(answer, more) and are_among(fewer, more)
+  require 0 <= line.index < answer.size and fits(heights, fuller, line, more)
+  claim fits(heights, emptier, line, fewer)
+
+  prove every step, height in heights { can_hold(emptier, line.cell(step), height) } by {
+    holds_with_less(line.cell(step), height, emptier, fuller, answer, more)
+  }
+}
+
+proof fn holds_with_less(
+  cell: Cell,
+  height: Int,
+  emptier: Grid,
+  fuller: Grid,
+  answer: Grid,
+  clues: Clues,
+) {
+  require is_on_the_way(fuller, emptier, answer) and solves(answer, clues)
+  require height != blank and can_hold(fuller, cell, height)
+  claim can_hold(emptier, cell, height)
+
+  prove every other: Cell {
+    if emptier.at(cell) == blank and (other.row == cell.row or other.column == cell.column) {
+      emptier.at(other) != height
+    }
+  } by {
+    never_repeats(answer, clues, cell, other)
+  }
+}
+
+proof fn never_repeats(answer: Grid, clues: Clues, cell: Cell, other: Cell) {
+  require solves(answer, clues) and (other.row == cell.row or other.column == cell.column)
+  claim other == cell or answer.at(cell) == blank or answer.at(other) != answer.at(cell)
+
+  spec line = if other.row == cell.row {
+    Line { axis: :row, index: cell.row }
+  } else {
+    Line { axis: :column, index: cell.column }
+  }
+
+  if answer.has(cell) and answer.has(other) {
+    prove is_order(answer.along(line))
+    prove answer.along(line)[line.step_to(cell)] == answer.at(cell)
+    prove answer.along(line)[line.step_to(other)] == answer.at(other)
+  }
+}
+
+proof fn answer_fits(answer: Grid, grid: Grid, line: Line, clues: Clues) {
+  require is_answer(answer, grid, clues) and 0 <= line.index < grid.size
+  claim fits(answer.along(line), grid, line, clues)
+
+  prove every step, height in answer.along(line) { can_hold(grid, line.cell(step), height) } by {
+    holds_with_less(line.cell(step), height, grid, answer, answer, clues)
+  }
+}
+
+proof fn is_still_given_away(
+  emptier: Grid,
+  fewer: Clues,
+  fuller: Grid,
+  more: Clues,
+  answer: Grid,
+  line: Line,
+  step: Int,
+  max_orders: Int,
+) {
+  require is_on_the_way(fuller, emptier, answer) and solves(answer, more) and are_among(fewer, more)
+  require gives_away(emptier, line, step, fewer, max_orders) and fuller.at(line.cell(step)) == blank
+  claim gives_away(fuller, line, step, more, max_orders)
+
+  answer_fits(answer, fuller, line, more)
+  prove every heights: List<Int> {
+    if fits(heights, fuller, line, more) { fits(heights, emptier, line, fewer) }
+  } by {
+    fits_with_less(heights, emptier, fewer, fuller, more, answer, line)
+  }
+
+  prove every listed: List<List<Int>> {
+    if are_different_fits(listed, fuller, line, more) { listed.size <= max_orders }
+  } by {
+    prove are_different_fits(listed, emptier, line, fewer)
+  }
+}
+
+// A stuck grid that has the entries from before a step must have those that the step found too, or
+// the same line would give them away.
+proof fn step_passes_no_stuck_grid(
+  before: Grid,
+  after: Grid,
+  start: Grid,
+  line: Line,
+  clues: Clues,
+  max_orders: Int,
+) {
+  require before.size == after.size and passes_no_stuck_grid(before, start, clues, max_orders)
+  require every answer: Grid {
+    if is_answer(answer, before, clues) { after.leads_to(answer) }
+  }
+
+  require every cell: Cell {
+    after.at(cell) == before.at(cell)
+      or (line.has(cell) and gives_away(before, line, line.step_to(cell), clues, max_orders))
+  }
+
+  claim passes_no_stuck_grid(after, start, clues, max_orders)
+
+  prove every answer: Grid {
+    every stuck: Grid {
+      if solves(answer, clues)
+          and is_on_the_way(stuck, start, answer)
+          and is_stuck(stuck, clues, max_orders) {
+        after.leads_to(stuck)
+      }
+    }
+  } by {
+    prove before.leads_to(stuck)
+    prove is_answer(answer, before, clues)
+    prove after.leads_to(answer)
+    prove every cell: Cell { after.at(cell) == blank or after.at(cell) == stuck.at(cell) } by {
+      if after.at(cell) != before.at(cell) and stuck.at(cell) == blank {
+        is_still_given_away(
+          before,
+          clues,
+          stuck,
+          clues,
+          answer,
+          line,
+          line.step_to(cell),
+          max_orders,
+        )
+      }
+    }
+  }
+}
