@@ -1,7 +1,7 @@
 // A puzzle that's being played: the heights that have been entered, and the pencilled notes.
 import ./chain { blank }
 import ./clues { solves }
-import ./deduction { Finding, easiest_finding, is_answer }
+import ./deduction { Finding, answer_is_full, easiest_finding, is_answer, is_step }
 import ./grid { Cell, Grid }
 import ./puzzle { Puzzle, has_one_answer }
 import ./route { Route }
@@ -118,11 +118,19 @@ pub fn Climb.hint(self) -> Hint? {
     }
   }
 
+  // There's a hint until the map is finished, and it's about a wrong entry if there is one.
+  claim (result is none) == (@entries == @puzzle.solution)
+  claim (result is some(:mistake(_))) == not @entries.leads_to(@puzzle.solution)
+  claim if result is some(:next_step(finding)) {
+    is_step(finding, @entries, @puzzle.clues, @puzzle.ticket.grade.max_orders)
+  }
+
   wrong = @entries.cells().first_where(cell => @is_wrong(cell))
   if wrong is some(cell) { return :mistake(cell) }
 
   // With no wrong entry, the solution is still an answer, and no step rules an answer out.
   prove is_answer(@puzzle.solution, @entries, @puzzle.clues)
+  proof answer_is_full(@puzzle.solution, @puzzle.clues)
   max_orders = @puzzle.ticket.grade.max_orders
   :next_step(try easiest_finding(@entries, @puzzle.clues, @puzzle.orders.value, max_orders))
 }

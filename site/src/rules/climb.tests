@@ -1,4 +1,6 @@
-import ./ticket { Grade, Ticket, TicketNumber }
+import ./clues { Clues, Team }
+import ./grid { Line }
+import ./ticket { Grade, Ticket, TicketNumber, TicketSize }
 
 fn new_climb() -> Climb {
   Climb(Puzzle.set(Ticket { size: 4, grade: :stroll, number: 1 }))
@@ -58,4 +60,56 @@ test "hints finish a puzzle, whichever right entries came first" (
   }
 
   expect climb.is_finished()
+}
+
+// Tries every selection of the peaks.
+fn camps_slowly(heights: [Int], last_camp: Int = 0) -> Int {
+  first = heights.first() else return 0
+  skipping = camps_slowly(heights[1..], last_camp: last_camp)
+  if first <= last_camp { return skipping }
+  max(skipping, 1 + camps_slowly(heights[1..], last_camp: first))
+}
+
+// Lists the orders that fit a line and begin with `start`, with none of the deduction's code.
+fn orders_slowly(grid: Grid, line: Line, clues: Clues, start: [Int]) -> List<List<Int>> {
+  if start.size == grid.size {
+    (forward, backward) = (camps_slowly(start), camps_slowly(start.reversed()))
+    if (clues.get(Team { line, heading: :forward }) else forward) != forward { return [] }
+    if (clues.get(Team { line, heading: :backward }) else backward) != backward { return [] }
+    return [start]
+  }
+
+  (row, column) = if line.axis == :row {
+    (line.index, start.size)
+  } else {
+    (start.size, line.index)
+  }
+
+  entry = grid.at(Cell { row, column })
+  in_sight = grid.cells().filter(it => it.row == row or it.column == column).map(it => grid.at(it))
+  var found = List<List<Int>>()
+  for height in 1..=grid.size {
+    is_possible = height == entry or (entry == 0 and not in_sight.has(height))
+    if is_possible and not start.has(height) {
+      found.append(orders_slowly(grid, line, clues, start + [height]))
+    }
+  }
+
+  found
+}
+
+test "hints finish every size, and list what a plain search finds, within the grade's limit" {
+  set_time_limit(120s)
+  size = TicketSize(each(4..=7))
+  (grade, limit) = each((Grade.stroll, 3), (Grade.trek, 4), (Grade.expedition, 6))
+  for number in 1..=5 {
+    var climb = Climb(Puzzle.set(Ticket { size, grade, number }))
+    while climb.hint() is some(:next_step(finding)) {
+      expected = orders_slowly(climb.entries, finding.line, climb.puzzle.clues, [])
+      expect finding.orders.sorted() == expected and expected.size <= limit
+      climb.follow(:next_step(finding))
+    }
+
+    expect climb.is_finished()
+  }
 }

@@ -3,7 +3,7 @@
 // that's its height. There's no guessing, and nothing to remember but the grid.
 import ./chain { blank, most_camps }
 import ./clues { Clues, Team, are_among, solves }
-import ./grid { Cell, Grid, Line }
+import ./grid { Cell, Grid, Line, same_heights_are_equal }
 import ./orders { Order, Orders, completes, is_order }
 
 part proofs/deduction
@@ -77,6 +77,13 @@ pub spec fn is_on_the_way(grid: Grid, start: Grid, answer: Grid) -> Bool {
   start.leads_to(grid) and grid.leads_to(answer)
 }
 
+// The brief's rule: line-by-line deduction finishes, whichever right entries come first.
+pub spec fn is_never_stuck(start: Grid, answer: Grid, clues: Clues, max_orders: Int) -> Bool {
+  every grid: Grid {
+    if is_on_the_way(grid, start, answer) and is_stuck(grid, clues, max_orders) { grid == answer }
+  }
+}
+
 // What one line gives away: the orders that fit it, and the blank steps on which they agree.
 pub type Finding {
   pub readonly line: Line,
@@ -93,6 +100,15 @@ pub fn Finding.height_at(self, step: Int) -> Int { @orders[0][step] }
 
 pub spec fn Finding.finds(self, cell: Cell) -> Bool {
   @line.has(cell) and @steps.has(@line.step_to(cell))
+}
+
+// Whether a finding is one whole step on this grid, as a hint describes it.
+pub spec fn is_step(finding: Finding, grid: Grid, clues: Clues, max_orders: Int) -> Bool {
+  lists_what_fits(finding.orders, grid, finding.line, clues)
+    and finding.orders.size <= max_orders
+    and every step: Int {
+      finding.steps.has(step) == gives_away(grid, finding.line, step, clues, max_orders)
+    }
 }
 
 // Returns none if the line gives nothing away, or has more than `max_orders` orders to weigh.
@@ -272,7 +288,7 @@ pub fn deduce(start: Grid, clues: Clues, orders: Orders, max_orders: Int) -> Gri
   }
 }
 
-spec fn passes_no_stuck_grid(grid: Grid, start: Grid, clues: Clues, max_orders: Int) -> Bool {
+pub spec fn passes_no_stuck_grid(grid: Grid, start: Grid, clues: Clues, max_orders: Int) -> Bool {
   every answer: Grid {
     every stuck: Grid {
       if solves(answer, clues)
@@ -313,6 +329,13 @@ pub fn easiest_finding(grid: Grid, clues: Clues, orders: Orders, max_orders: Int
     }
   }
 
+  claim (result is none) == is_stuck(grid, clues, max_orders)
+  claim if result is some(finding) { is_step(finding, grid, clues, max_orders) }
+
   findings = grid.lines().filter_map(line => examine(grid, line, clues, orders, max_orders))
+  prove every finding in findings {
+    gives_away(grid, finding.line, finding.steps[0], clues, max_orders)
+  }
+
   findings.min_by(finding => (finding.orders.size, grid.along(finding.line).count(h => h == blank)))
 }

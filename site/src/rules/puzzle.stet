@@ -3,7 +3,7 @@
 import random { Rng }
 import ./chain { blank, most_camps }
 import ./clues { Clues, Heading, Team, solves }
-import ./deduction { deduce, is_answer }
+import ./deduction { deduce, finishes_unless_stuck, is_answer, is_never_stuck }
 import ./grid { Grid, same_heights_are_equal }
 import ./landscape { random_landscape }
 import ./orders { Orders }
@@ -21,6 +21,7 @@ pub type Puzzle {
   claim is_answer(@solution, @givens, @clues)
   // Deduction fills the whole grid, within the limit of the puzzle's grade.
   claim finishes(@givens, @clues, @orders.value, @ticket.grade.max_orders)
+  claim is_never_stuck(@givens, @solution, @clues, @ticket.grade.max_orders)
 
 // The harm would be a second answer, which a player could find and be told is wrong.
 pub proof fn has_one_answer(puzzle: Puzzle, answer: Grid) {
@@ -31,6 +32,20 @@ pub proof fn has_one_answer(puzzle: Puzzle, answer: Grid) {
 }
 
 fn finishes(givens: Grid, clues: Clues, orders: Orders, max_orders: Int) -> Bool {
+  claim every answer: Grid {
+    if givens.size == orders.size and is_answer(answer, givens, clues) {
+      result == is_never_stuck(givens, answer, clues, max_orders)
+    }
+  } by {
+    finishes_unless_stuck(
+      givens,
+      deduce(givens, clues, orders, max_orders),
+      answer,
+      clues,
+      max_orders,
+    )
+  }
+
   givens.size == orders.size and deduce(givens, clues, orders, max_orders).is_full()
 }
 

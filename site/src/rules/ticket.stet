@@ -15,6 +15,11 @@ pub table Grade | label: Str   | max_orders: Int | clue_percent: Int | height_pe
   expedition    | "Expedition" | 6               | 0                 | 0
 }
 
+// README.md promises these limits. They're repeated here because the other claims read the table.
+claim Grade.stroll.max_orders == 3
+  and Grade.trek.max_orders == 4
+  and Grade.expedition.max_orders == 6
+
 pub data Ticket { size: TicketSize, grade: Grade, number: TicketNumber }
 
 // How it's written in a link, such as "5-trek-120".

@@ -146,3 +146,34 @@ proof fn step_passes_no_stuck_grid(
     }
   }
 }
+
+pub proof fn finishes_unless_stuck(
+  start: Grid,
+  end: Grid,
+  answer: Grid,
+  clues: Clues,
+  max_orders: Int,
+) {
+  require solves(answer, clues) and is_on_the_way(end, start, answer)
+  require is_stuck(end, clues, max_orders) and passes_no_stuck_grid(end, start, clues, max_orders)
+  claim end.is_full() == is_never_stuck(start, answer, clues, max_orders)
+
+  answer_is_full(answer, clues)
+  prove every grid: Grid {
+    if end.is_full() and is_on_the_way(grid, start, answer) and is_stuck(grid, clues, max_orders) {
+      grid == answer
+    }
+  } by {
+    prove end.leads_to(grid)
+    same_heights_are_equal(grid, answer)
+  }
+}
+
+pub proof fn answer_is_full(answer: Grid, clues: Clues) {
+  require solves(answer, clues)
+  claim every cell: Cell {
+    if answer.has(cell) { 1 <= answer.at(cell) <= answer.size }
+  } by {
+    prove answer.along(Line { axis: :row, index: cell.row })[cell.column] == answer.at(cell)
+  }
+}
