@@ -3,7 +3,7 @@
 // that's its height. There's no guessing, and nothing to remember but the grid.
 import ./chain { blank, most_camps }
 import ./clues { Clues, Team, are_among, solves }
-import ./grid { Cell, Grid, Line, same_heights_are_equal }
+import ./grid { Cell, Grid, Line, has_fewer_blanks, same_heights_are_equal }
 import ./orders { Order, Orders, completes, is_order }
 
 part proofs/deduction
@@ -259,6 +259,8 @@ pub fn deduce(start: Grid, clues: Clues, orders: Orders, max_orders: Int) -> Gri
   // search of the whole grid, or a guess, would.
   claim start.leads_to(result) and is_stuck(result, clues, max_orders)
   claim passes_no_stuck_grid(result, start, clues, max_orders)
+  claim terminates
+  claim never panics
 
   var grid = copy start
   loop {
@@ -267,10 +269,14 @@ pub fn deduce(start: Grid, clues: Clues, orders: Orders, max_orders: Int) -> Gri
       if is_answer(answer, start, clues) { grid.leads_to(answer) }
     }
 
+    decreases grid.blank_count()
+
+    spec blanks = grid.blank_count()
     var has_changed = false
     lines = start.lines()
     for at, line in lines {
       invariant start.leads_to(grid) and passes_no_stuck_grid(grid, start, clues, max_orders)
+      invariant grid.blank_count() <= blanks - Int(has_changed)
       invariant if not has_changed {
         every earlier in lines[..at] {
           every step: Int { not gives_away(grid, earlier, step, clues, max_orders) }
@@ -281,6 +287,7 @@ pub fn deduce(start: Grid, clues: Clues, orders: Orders, max_orders: Int) -> Gri
       spec before = grid
       write_in(edit grid, finding)
       proof step_passes_no_stuck_grid(before, grid, start, line, clues, max_orders)
+      proof has_fewer_blanks(before, grid, line.cell(finding.steps[0]))
       has_changed = true
     }
 

@@ -136,3 +136,22 @@ proof fn same_height_at(a: Grid, b: Grid, cell: Cell) {
   require every other: Cell { a.at(other) == b.at(other) }
   claim a.at(cell) == b.at(cell)
 }
+
+pub proof fn has_fewer_blanks(before: Grid, after: Grid, filled: Cell) {
+  require before.leads_to(after) and before.at(filled) == blank and after.at(filled) != blank
+  claim after.blank_count() < before.blank_count()
+
+  prove after.cells() == before.cells()
+
+  fewer_blanks_among(before.cells(), before, after)
+}
+
+proof fn fewer_blanks_among(cells: [Cell], before: Grid, after: Grid) {
+  require before.leads_to(after)
+
+  spec is_any_filled = any cell in cells { before.at(cell) == blank and after.at(cell) != blank }
+  claim cells.count(cell => after.at(cell) == blank) + Int(is_any_filled)
+    <= cells.count(cell => before.at(cell) == blank)
+
+  if not cells.is_empty() { fewer_blanks_among(cells[..cells.size - 1], before, after) }
+}
