@@ -84,6 +84,22 @@ pub spec fn is_never_stuck(start: Grid, answer: Grid, clues: Clues, max_orders: 
   }
 }
 
+// Whether deduction gets stuck without this team's clue, whichever of the others are dropped too.
+pub spec fn is_needed(
+  team: Team,
+  start: Grid,
+  answer: Grid,
+  clues: Clues,
+  max_orders: Int,
+) -> Bool {
+  opaque
+  every fewer: Clues {
+    if are_among(fewer, clues) and not fewer.has(team) {
+      not is_never_stuck(start, answer, fewer, max_orders)
+    }
+  }
+}
+
 // What one line gives away: the orders that fit it, and the blank steps on which they agree.
 pub type Finding {
   pub readonly line: Line,

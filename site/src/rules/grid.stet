@@ -84,6 +84,7 @@ pub fn Grid.cells(self) -> List<Cell> {
 // The rows, and then the columns.
 pub fn Grid.lines(self) -> List<Line> {
   claim every line: Line { result.has(line) == (0 <= line.index < @size) }
+  claim result.size == 2 * @size and result.all_distinct(line => line)
 
   List.filled_by(@size, index => Line { axis: :row, index })
     + List.filled_by(@size, index => Line { axis: :column, index })

@@ -3,7 +3,10 @@
 import random { Rng }
 import ./chain { blank, most_camps }
 import ./clues { Clues, Heading, Team, solves }
-import ./deduction { deduce, finishes_unless_stuck, is_answer, is_never_stuck }
+import ./deduction {
+  deduce, finishes_unless_stuck, is_answer, is_needed, is_never_stuck, needed_if_stuck,
+  still_needed,
+}
 import ./grid { Grid, same_heights_are_equal }
 import ./landscape { random_landscape }
 import ./orders { Orders }
@@ -49,8 +52,20 @@ fn finishes(givens: Grid, clues: Clues, orders: Orders, max_orders: Int) -> Bool
   givens.size == orders.size and deduce(givens, clues, orders, max_orders).is_full()
 }
 
+spec fn Puzzle.needs(self, team: Team) -> Bool {
+  is_needed(team, @givens, @solution, @clues, @ticket.grade.max_orders)
+}
+
 pub fn Puzzle.set(ticket: Ticket) -> Puzzle {
   claim result.ticket == ticket
+
+  // The full set has four clues for each unit of size. A Stroll keeps three quarters and a Trek
+  // half.
+  claim match ticket.grade {
+    :stroll => result.clues.size >= 3 * ticket.size
+    :trek => result.clues.size >= 2 * ticket.size
+    :expedition => every team, _ in result.clues { result.needs(team) }
+  }
 
   var rng = random.new(ticket.seed())
   orders = Frozen.of(Orders(ticket.size))
@@ -68,12 +83,25 @@ pub fn Puzzle.set(ticket: Ticket) -> Puzzle {
 }
 
 fn all_clues(solution: Grid) -> Clues {
-  teams = solution.lines().flat_map(line => Heading.all.map(heading => Team { line, heading }))
-  Map.of(teams, team => (team, most_camps(team.sees(solution))))
+  claim result.size == 4 * solution.size
+
+  var clues = Clues()
+  lines = solution.lines()
+  for at, line in lines {
+    invariant clues.size == 2 * at and every team, _ in clues { lines[..at].has(team.line) }
+
+    prove not lines[..at].has(line)
+    for heading in [Heading.forward, :backward] {
+      team = Team { line, heading }
+      clues[team] = most_camps(team.sees(solution))
+    }
+  }
+
+  clues
 }
 
 fn Puzzle.drop_heights(edit self, edit rng: Rng) {
-  claim @ticket == old @ticket
+  claim @ticket == old @ticket and identical(@clues, old @clues)
 
   var cells = @givens.cells()
   rng.shuffle(edit cells)
@@ -88,14 +116,44 @@ fn Puzzle.drop_heights(edit self, edit rng: Rng) {
 
 fn Puzzle.drop_clues(edit self, edit rng: Rng) {
   claim @ticket == old @ticket
+  spec share = old @clues.size * old @ticket.grade.clue_percent / 100
+  claim @clues.size >= share
+  claim @clues.size == share or every team, _ in @clues { @needs(team) }
 
   var teams = @clues.keys()
   rng.shuffle(edit teams)
   fewest = teams.size * @ticket.grade.clue_percent / 100
-  for team in teams {
+  for at, team in teams {
+    invariant @clues.size >= fewest and @ticket == old @ticket
+    invariant every kept, _ in @clues { teams[at..].has(kept) or @needs(kept) }
+
     if @clues.size <= fewest { return }
-    var fewer = copy @clues
-    fewer.retain((other, _) => other != team)
-    if finishes(@givens, fewer, @orders.value, @ticket.grade.max_orders) { @clues = fewer }
+    @drop_if_spare(team)
   }
+}
+
+fn Puzzle.drop_if_spare(edit self, team: Team) {
+  claim @ticket == old @ticket and @clues.size >= old @clues.size - 1
+  claim every kept, _ in @clues {
+    (old @clues).has(kept) and if kept == team or (old self).needs(kept) { @needs(kept) }
+  }
+
+  max_orders = @ticket.grade.max_orders
+  fewer = without(@clues, team)
+  prove is_answer(@solution, @givens, fewer)
+  proof still_needed(@givens, @solution, fewer, @clues, max_orders)
+  proof needed_if_stuck(team, @givens, @solution, fewer, @clues, max_orders)
+  if finishes(@givens, fewer, @orders.value, max_orders) { @clues = fewer }
+}
+
+fn without(clues: Clues, team: Team) -> Clues {
+  claim every other: Team {
+    result.get(other) == if other == team { none } else { clues.get(other) }
+  }
+
+  claim result.size == clues.size - Int(clues.has(team))
+
+  var fewer = copy clues
+  fewer.retain((other, _) => other != team)
+  fewer
 }

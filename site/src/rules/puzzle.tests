@@ -1,5 +1,5 @@
 import ./grid { Line }
-import ./ticket { Grade, TicketNumber }
+import ./ticket { Grade, TicketNumber, TicketSize }
 
 // Counts a puzzle's answers by trying every height in every blank, with none of the deduction's
 // code.
@@ -36,11 +36,18 @@ test "the setter leaves a real puzzle at every size and grade" {
   }
 }
 
+fn has_clue_to_spare(puzzle: Puzzle) -> Bool {
+  puzzle.clues.keys().any(team => {
+    finishes(puzzle.givens, without(puzzle.clues, team), puzzle.orders.value, 6)
+  })
+}
+
 test "an expedition has no clue to spare" (number: TicketNumber) {
-  puzzle = Puzzle.set(Ticket { size: 4, grade: :expedition, number })
-  for team, _ in puzzle.clues {
-    var fewer = copy puzzle.clues
-    fewer.retain((other, _) => other != team)
-    expect not finishes(puzzle.givens, fewer, puzzle.orders.value, 6)
-  }
+  expect not has_clue_to_spare(Puzzle.set(Ticket { size: 4, grade: :expedition, number }))
+}
+
+test "a larger expedition has no clue to spare either, though a stroll does" {
+  (size, number) = (TicketSize(each(5..=7)), TicketNumber(each(1..=5)))
+  expect not has_clue_to_spare(Puzzle.set(Ticket { size, grade: :expedition, number }))
+  expect has_clue_to_spare(Puzzle.set(Ticket { size, grade: :stroll, number }))
 }

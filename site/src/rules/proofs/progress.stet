@@ -177,3 +177,72 @@ pub proof fn answer_is_full(answer: Grid, clues: Clues) {
     prove answer.along(Line { axis: :row, index: cell.row })[cell.column] == answer.at(cell)
   }
 }
+
+proof fn more_clues_never_hurt(
+  start: Grid,
+  answer: Grid,
+  fewer: Clues,
+  more: Clues,
+  max_orders: Int,
+) {
+  require solves(answer, more) and are_among(fewer, more)
+  claim if is_never_stuck(start, answer, fewer, max_orders) {
+    is_never_stuck(start, answer, more, max_orders)
+  }
+
+  prove every grid: Grid {
+    if is_on_the_way(grid, start, answer) and is_stuck(grid, more, max_orders) {
+      is_stuck(grid, fewer, max_orders)
+    }
+  } by {
+    prove every line: Line {
+      every step: Int { not gives_away(grid, line, step, fewer, max_orders) }
+    } by {
+      if gives_away(grid, line, step, fewer, max_orders) {
+        is_still_given_away(grid, fewer, grid, more, answer, line, step, max_orders)
+      }
+    }
+  }
+}
+
+// A clue that couldn't be dropped at one time can't be dropped later, when there are fewer.
+pub proof fn needed_if_stuck(
+  team: Team,
+  start: Grid,
+  answer: Grid,
+  others: Clues,
+  clues: Clues,
+  max_orders: Int,
+) {
+  require solves(answer, clues)
+  require every other: Team {
+    others.get(other) == if other == team { none } else { clues.get(other) }
+  }
+
+  claim is_never_stuck(start, answer, others, max_orders)
+    or is_needed(team, start, answer, clues, max_orders)
+
+  prove solves(answer, others)
+  prove every fewer: Clues {
+    if are_among(fewer, clues)
+        and not fewer.has(team)
+        and is_never_stuck(start, answer, fewer, max_orders) {
+      is_never_stuck(start, answer, others, max_orders)
+    }
+  } by {
+    more_clues_never_hurt(start, answer, fewer, others, max_orders)
+  }
+}
+
+pub proof fn still_needed(start: Grid, answer: Grid, others: Clues, clues: Clues, max_orders: Int) {
+  require are_among(others, clues)
+  claim every team: Team {
+    if is_needed(team, start, answer, clues, max_orders) {
+      is_needed(team, start, answer, others, max_orders)
+    }
+  }
+
+  prove every fewer: Clues {
+    if are_among(fewer, others) { are_among(fewer, clues) }
+  }
+}
