@@ -15,17 +15,38 @@ pub type Climb {
 }
   // No move changes a given height.
   claim @puzzle.givens.leads_to(@entries)
+  claim every method { identical(@puzzle, old @puzzle) }
+  claim every cell: Cell { blank <= @entries.at(cell) <= @entries.size }
+  // A note is only ever on a blank cell, and is there once.
+  claim every note in @notes {
+    @entries.has(note.cell)
+      and @entries.at(note.cell) == blank
+      and 1 <= note.height <= @entries.size
+  }
+  claim @notes.all_distinct(note => note)
 
 pub fn Climb.new(take puzzle: Puzzle) -> Climb {
+  claim identical(result.puzzle, old puzzle)
+    and result.entries == result.puzzle.givens
+    and result.notes.is_empty()
+
+  proof answer_is_full(puzzle.solution, puzzle.clues)
   Climb { entries: puzzle.givens, puzzle, notes: [] }
 }
 
 // Whether it's the player who fills this cell.
 pub fn Climb.is_free(self, cell: Cell) -> Bool {
+  claim result
+    == (0 <= cell.row < @entries.size
+      and 0 <= cell.column < @entries.size
+      and @puzzle.givens.at(cell) == blank)
+
   @entries.has(cell) and @puzzle.givens.at(cell) == blank
 }
 
 fn Climb.accepts(self, mark: Mark) -> Bool {
+  claim result == (@is_free(mark.cell) and 1 <= mark.height <= @puzzle.ticket.size)
+
   @is_free(mark.cell) and 1 <= mark.height <= @entries.size
 }
 
@@ -36,17 +57,39 @@ pub fn Climb.place(edit self, mark: Mark) {
       == if cell == mark.cell and old @accepts(mark) { mark.height } else { old @entries.at(cell) }
   }
 
+  claim every note: Mark {
+    @notes.has(note)
+      == ((old @notes).has(note) and not (old @accepts(mark) and rules_out(mark, note)))
+  }
+
   if not @accepts(mark) { return }
   @entries.set(mark.cell, mark.height)
   @notes.retain(note => not rules_out(mark, note))
 }
 
 fn rules_out(entry: Mark, note: Mark) -> Bool {
+  claim result
+    == if note.height == entry.height {
+      note.cell.row == entry.cell.row or note.cell.column == entry.cell.column
+    } else {
+      note.cell == entry.cell
+    }
+
   shares_line = note.cell.row == entry.cell.row or note.cell.column == entry.cell.column
   note.cell == entry.cell or (shares_line and note.height == entry.height)
 }
 
 pub fn Climb.erase(edit self, cell: Cell) {
+  claim every other: Cell {
+    @entries.at(other)
+      == if other == cell { @puzzle.givens.at(cell) } else { old @entries.at(other) }
+  }
+
+  // The other cells keep their notes.
+  claim every note: Mark {
+    @notes.has(note) == ((old @notes).has(note) and note.cell != cell)
+  }
+
   if not @is_free(cell) { return }
   @entries.set(cell, blank)
   @notes.retain(note => note.cell != cell)
@@ -54,6 +97,12 @@ pub fn Climb.erase(edit self, cell: Cell) {
 
 // Only a blank cell takes notes.
 pub fn Climb.toggle_note(edit self, mark: Mark) {
+  claim @entries == old @entries
+  claim every note: Mark {
+    (@notes.has(note) != (old @notes).has(note))
+      == (note == mark and @accepts(mark) and @entries.at(mark.cell) == blank)
+  }
+
   if not @accepts(mark) or @entries.at(mark.cell) != blank { return }
   if @notes.has(mark) { @notes.retain(note => note != mark) } else { @notes.push(mark) }
 }

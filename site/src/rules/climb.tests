@@ -34,6 +34,18 @@ test "an entry rubs out its own cell's notes, and the same note along its row an
   expect climb.placed() == [mark(0, 0, 2)]
 }
 
+test "erasing a cell clears its entry or its notes, and leaves the other cells alone" {
+  var climb = new_climb()
+  for note in [mark(0, 0, 1), mark(0, 1, 1), mark(0, 0, 3), mark(2, 0, 3)] {
+    climb.toggle_note(note)
+  }
+
+  for entry in [mark(0, 2, 4), mark(0, 3, 2)] { climb.place(entry) }
+  climb.erase(Cell { row: 0, column: 0 })
+  climb.erase(Cell { row: 0, column: 2 })
+  expect climb.notes == [mark(0, 1, 1), mark(2, 0, 3)] and climb.placed() == [mark(0, 3, 2)]
+}
+
 test "a wrong entry is the first thing that a hint points out" {
   var climb = new_climb()
   cell = Cell { row: 1, column: 1 }
