@@ -109,8 +109,16 @@ pub fn Climb.toggle_note(edit self, mark: Mark) {
 
 // The heights that the player has entered.
 pub fn Climb.placed(self) -> List<Mark> {
+  claim every mark: Mark { result.has(mark) == @has_entered(mark) }
+
   cells = @entries.cells().filter(cell => @is_free(cell) and @entries.at(cell) != blank)
   cells.map(cell => Mark { cell, height: @entries.at(cell) })
+}
+
+pub spec fn Climb.has_entered(self, mark: Mark) -> Bool {
+  mark.height != blank
+    and @entries.at(mark.cell) == mark.height
+    and @puzzle.givens.at(mark.cell) == blank
 }
 
 // Where the cursor starts.

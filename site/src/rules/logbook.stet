@@ -2,6 +2,7 @@
 // that's saved can make a bad puzzle, or change a given height.
 import json { Json }
 import ./climb { Climb, Mark }
+import ./grid { Cell }
 import ./puzzle { Puzzle }
 import ./ticket { Ticket }
 
@@ -9,7 +10,16 @@ pub const max_records = 30
 
 pub data Record { ticket: Ticket, placed: List<Mark>, notes: List<Mark>, is_finished: Bool }
 
+// Whether a record has all that the player has done in this climb, and nothing else.
+pub spec fn Record.is_of(self, climb: Climb) -> Bool {
+  @ticket == climb.puzzle.ticket
+    and @notes == climb.notes
+    and every mark: Mark { @placed.has(mark) == climb.has_entered(mark) }
+}
+
 pub fn Record.new(climb: Climb) -> Record {
+  claim result.is_of(climb) and result.is_finished == (climb.entries == climb.puzzle.solution)
+
   Record {
     ticket: climb.puzzle.ticket,
     placed: climb.placed(),
@@ -23,10 +33,24 @@ pub data Logbook { records: List<Record> = [] }
 Logbook is Json
 
 pub fn Logbook.find(self, ticket: Ticket) -> Record? {
+  claim (result is none) == every record in @records { record.ticket != ticket }
+  claim if result is some(record) { record.ticket == ticket and @records.has(record) }
+
   @records.first_where(record => record.ticket == ticket)
 }
 
 pub fn Logbook.write(edit self, take record: Record) {
+  spec others = (old @records).filter(other => other.ticket != old record.ticket)
+  claim @records == [old record] + others[..min(others.size, 29)]
+  claim @find(old record.ticket) == old record
+
+  // The harm: saving one range never alters another, and only a full logbook forgets one.
+  claim every ticket: Ticket {
+    ticket == old record.ticket
+      or @find(ticket) == old @find(ticket)
+      or (@find(ticket) is none and old @records.size >= 30)
+  }
+
   @records.retain(other => other.ticket != record.ticket)
   @records.insert(0, record)
   @records.truncate(max_records)
@@ -34,9 +58,52 @@ pub fn Logbook.write(edit self, take record: Record) {
 
 // Plays the saved moves again, so any that the puzzle wouldn't allow are left out.
 pub fn Logbook.resume(self, take puzzle: Puzzle) -> Climb {
+  claim identical(result.puzzle, old puzzle)
+  claim if @find(old puzzle.ticket) is none {
+    result.entries == result.puzzle.givens and result.notes.is_empty()
+  }
+
+  // A climb that was saved on this puzzle comes back as it was left.
+  claim every left: Climb {
+    if identical(left.puzzle, old puzzle)
+        and @find(old puzzle.ticket) is some(record)
+        and record.is_of(left) {
+      (every cell: Cell { result.entries.at(cell) == left.entries.at(cell) })
+        and every note: Mark { result.notes.has(note) == left.notes.has(note) }
+    }
+  }
+
   var climb = Climb(puzzle)
   record = @find(climb.puzzle.ticket) else return climb
-  for mark in record.placed { climb.place(mark) }
-  for note in record.notes { climb.toggle_note(note) }
+  for at, mark in record.placed {
+    invariant identical(climb.puzzle, old puzzle) and climb.notes.is_empty()
+    invariant every left: Climb {
+      if identical(left.puzzle, old puzzle) and record.is_of(left) {
+        every cell: Cell {
+          climb.entries.at(cell)
+            == if record.placed[..at].has(Mark { cell, height: left.entries.at(cell) }) {
+              left.entries.at(cell)
+            } else {
+              left.puzzle.givens.at(cell)
+            }
+        }
+      }
+    }
+
+    climb.place(mark)
+  }
+
+  for at, note in record.notes {
+    invariant identical(climb.puzzle, old puzzle)
+    invariant every left: Climb {
+      if identical(left.puzzle, old puzzle) and record.is_of(left) {
+        (every cell: Cell { climb.entries.at(cell) == left.entries.at(cell) })
+          and every other: Mark { climb.notes.has(other) == record.notes[..at].has(other) }
+      }
+    }
+
+    climb.toggle_note(note)
+  }
+
   climb
 }

@@ -1,4 +1,3 @@
-import ./grid { Cell }
 import ./ticket { TicketNumber }
 
 fn puzzle_number(number: TicketNumber) -> Puzzle {

@@ -34,4 +34,6 @@ pub fn Ticket.from_code(code: Str) -> Ticket? {
   }
 }
 
+pub proof fn code_reads_back(ticket: Ticket) { claim Ticket.from_code(ticket.code()) == ticket }
+
 pub fn Ticket.seed(self) -> Int { (@number * 10 + @size) * 10 + Int(@grade) }
