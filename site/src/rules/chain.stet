@@ -30,7 +30,14 @@ pub fn best_chain(heights: [Int]) -> List<Int> {
 }
 
 // What a clue counts.
-pub fn most_camps(heights: [Int]) -> Int { best_chain(heights).size }
+pub fn most_camps(heights: [Int]) -> Int {
+  claim any camps: List<Int> { is_chain(heights, camps) and camps.size == result }
+  claim every camps: List<Int> {
+    if is_chain(heights, camps) { camps.size <= result }
+  }
+
+  best_chain(heights).size
+}
 
 // For each peak, finds a longest chain that ends there. A blank gets an empty one.
 fn chains_to_each_peak(heights: [Int]) -> List<List<Int>> {

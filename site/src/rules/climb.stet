@@ -1,6 +1,6 @@
 // A puzzle that's being played: the heights that have been entered, and the pencilled notes.
 import ./chain { blank }
-import ./clues { solves }
+import ./clues { judge, solves }
 import ./deduction { Finding, answer_is_full, easiest_finding, is_answer, is_step }
 import ./grid { Cell, Grid }
 import ./puzzle { Puzzle, has_one_answer }
@@ -133,6 +133,10 @@ pub fn Climb.routes(self) -> List<Route> {
   claim result.map(route => route.team) == @puzzle.clues.keys()
   claim every route in result {
     route.entries == route.team.sees(@entries) and @puzzle.clues.get(route.team) == route.clue
+  }
+
+  claim every route in result {
+    route.verdict == judge(route.entries, route.clue, @puzzle.orders.value)
   }
 
   var routes = List<Route>()

@@ -15,14 +15,32 @@ pub spec fn are_among(fewer: Clues, more: Clues) -> Bool {
   every team, camps in fewer { more.get(team) == camps }
 }
 
+// Whether the team stands on this cell after this many steps.
+pub spec fn Team.stands_on(self, cell: Cell, step: Int, size: Int) -> Bool {
+  match (@line.axis, @heading) {
+    (:row, :forward) => cell.row == @line.index and cell.column == step  // From the left.
+    (:row, :backward) => cell.row == @line.index and cell.column == size - 1 - step
+    (:column, :forward) => cell.column == @line.index and cell.row == step  // From the top.
+    (:column, :backward) => cell.column == @line.index and cell.row == size - 1 - step
+  }
+}
+
 // The line's heights, in the order that the team meets them.
 pub fn Team.sees(self, grid: Grid) -> List<Int> {
+  claim result.size == grid.size and every step, height in result {
+    every cell: Cell {
+      if @stands_on(cell, step, grid.size) { height == grid.at(cell) }
+    }
+  }
+
   heights = grid.along(@line)
   if @heading == :forward { heights } else { heights.reversed() }
 }
 
 // The cell that the team reaches after this many steps. Step -1 is its clue, outside the grid.
 pub fn Team.cell(self, step: Int, size: Int) -> Cell {
+  claim @stands_on(result, step, size)
+
   @line.cell(if @heading == :forward { step } else { size - 1 - step })
 }
 
@@ -84,7 +102,7 @@ pub fn judge(entries: [Int], clue: Int, orders: Orders) -> Verdict {
   if most_camps(best) < clue { :short(best) } else { :open }
 }
 
-spec fn can_finish(entries: [Int], heights: [Int]) -> Bool {
+pub spec fn can_finish(entries: [Int], heights: [Int]) -> Bool {
   is_order(heights) and completes(heights, entries)
 }
 

@@ -22,6 +22,7 @@ pub type Puzzle {
   claim @givens.size == @ticket.size and @orders.size == @ticket.size
   // The solution has the given heights, has each height once in each line, and meets each clue.
   claim is_answer(@solution, @givens, @clues)
+  claim every team, _ in @clues { 0 <= team.line.index < @ticket.size }
   // Deduction fills the whole grid, within the limit of the puzzle's grade.
   claim finishes(@givens, @clues, @orders.value, @ticket.grade.max_orders)
   claim is_never_stuck(@givens, @solution, @clues, @ticket.grade.max_orders)
@@ -84,6 +85,7 @@ pub fn Puzzle.set(ticket: Ticket) -> Puzzle {
 
 fn all_clues(solution: Grid) -> Clues {
   claim result.size == 4 * solution.size
+  claim every team, _ in result { 0 <= team.line.index < solution.size }
 
   var clues = Clues()
   lines = solution.lines()

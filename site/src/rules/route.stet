@@ -1,7 +1,7 @@
 // What's drawn when a clue is selected: a best chain through the entries, and how the clue stands.
 import ./chain { best_chain, is_chain, most_camps }
-import ./clues { Team, Verdict, judge }
-import ./orders { Orders }
+import ./clues { Team, Verdict, can_finish, judge }
+import ./orders { Orders, completes }
 
 // The entries are in the order that the team meets them, and the camps are steps among those.
 pub type Route {
@@ -13,6 +13,11 @@ pub type Route {
 }
   claim is_chain(@entries, @camps) and @camps.size == most_camps(@entries)
   claim (@verdict == :too_long) == (@camps.size > @clue)
+  claim if @verdict is :short(best) {
+    completes(best, @entries) and most_camps(best) < @clue and every heights: List<Int> {
+      if can_finish(@entries, heights) { most_camps(heights) <= most_camps(best) }
+    }
+  }
 
 pub fn Route.new(team: Team, clue: Int, entries: [Int], orders: Orders) -> Route {
   require entries.size == orders.size
@@ -24,6 +29,16 @@ pub fn Route.new(team: Team, clue: Int, entries: [Int], orders: Orders) -> Route
 
 // How many camps too many the team makes, or how many too few as a negative number.
 pub fn Route.error(self) -> Int {
+  claim (result > 0) == (@verdict == :too_long) and (result != 0) == @verdict.is_broken()
+  claim if result > 0 { most_camps(@entries) == @clue + result }
+
+  // A shortfall is what's still missing when the blanks are filled in the best way.
+  claim if @verdict is :short(best) {
+    most_camps(best) == @clue + result and every heights: List<Int> {
+      if can_finish(@entries, heights) { most_camps(heights) <= @clue + result }
+    }
+  }
+
   match @verdict {
     :too_long => @camps.size - @clue
     :short(best) => most_camps(best) - @clue
