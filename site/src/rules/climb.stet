@@ -123,10 +123,16 @@ pub spec fn Climb.has_entered(self, mark: Mark) -> Bool {
 
 // Where the cursor starts.
 pub fn Climb.first_blank(self) -> Cell {
+  claim @entries.has(result) and (@entries.at(result) == blank or @entries.is_full())
+
   @entries.cells().first_where(cell => @entries.at(cell) == blank) else Cell { row: 0, column: 0 }
 }
 
-pub fn Climb.is_untouched(self) -> Bool { @placed().is_empty() and @notes.is_empty() }
+pub fn Climb.is_untouched(self) -> Bool {
+  claim result == (@notes.is_empty() and every mark: Mark { not @has_entered(mark) })
+
+  @placed().is_empty() and @notes.is_empty()
+}
 
 // A route for each clue, through the entries as they stand.
 pub fn Climb.routes(self) -> List<Route> {
@@ -160,6 +166,11 @@ pub fn Climb.is_finished(self) -> Bool {
 pub type Hint = mistake(Cell) | next_step(Finding)
 
 pub fn Hint.is_about(self, cell: Cell) -> Bool {
+  claim if self is :mistake(wrong) { result == (cell == wrong) }
+  claim if self is :next_step(finding) {
+    result == (cell == finding.line.cell(finding.line.step_to(cell)))
+  }
+
   match self {
     :mistake(wrong) => wrong == cell
     :next_step(finding) => finding.line.has(cell)
