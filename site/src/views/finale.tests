@@ -1,4 +1,4 @@
-import test_tabs { BrowserTab, css, wait }
+import test_tabs { BrowserTab, css, open_tab, wait }
 import ../helpers {
   click_cell, fresh_map, open_nearly_solved, open_solved, shown_map, solution, type_row,
 }
@@ -34,6 +34,18 @@ test "a clue on the range draws its team's chain over the summits" {
   expect climbed.is_sorted()
   tab.press_in("Column 1 from the bottom: 2 camps, met", "enter")
   expect tab.texts(css(".high-route text")) == ["1", "2"]
+}
+
+test "the land has a summit under each camp, and each clue lies where its rope starts" {
+  tab = open_solved()
+  tab.type("Turn the range", "0")
+  post = "Row 4 from the right: 4 camps, met"
+  tab.click(post)
+  expect tab.texts(css(".post[aria-pressed=true] text")) == ["4"]
+  expect (tab.attribute(post, "transform") else "").starts_with("translate(247.8,")
+  camps = (tab.attribute(css(".high-rope"), "points") else "").words().list()[1..]
+  expect camps.size == 4
+  for camp in camps { expect tab.count(css(".land polygon[points*='{camp}']")) > 0 }
 }
 
 fn degrees(tab: BrowserTab) -> Text { tab.value("Turn the range") }
@@ -75,6 +87,14 @@ test "from the summit, the same range can be climbed again, or another like it" 
   tab.click("Another like this")
   expect tab.address().starts_with("/?range=5-stroll-") and shown_map(tab) != fresh_map
   expect not tab.is_visible("Summit!")
+}
+
+test "another like this has the finished range's size and grade" {
+  tab = open_tab("/?range=4-trek-2027")
+  tab.set_reduced_motion(true)
+  for row, digits in ["2134", "134.", ".421", "4213"] { type_row(tab, row + 1, digits) }
+  tab.click("Another like this")
+  expect tab.address().starts_with("/?range=4-trek-") and tab.address() != "/?range=4-trek-2027"
 }
 
 test "on a phone, the range comes into view even if a hint had scrolled it away" {

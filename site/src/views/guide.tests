@@ -62,6 +62,26 @@ test "a shortfall shows the best that the blanks could do" {
   expect tents(tab, "imagined").is_empty()
 }
 
+test "a chain that's two camps too long says so" {
+  tab = open_tab("/")
+  type_row(tab, 4, "12.34")
+  tab.press("escape")
+  tab.click(clue("left", 4))
+  expect report(tab) == "2 camps too many. The clue is 2, but the team can camp on 1, 2, 3 and 4."
+  expect tab.texts(css(".report .bad")) == ["2 camps too many."]
+}
+
+// From the bottom, column 5 begins 3, 4. That's two camps so far, and the 5 could make a third.
+test "a shortfall counts the camps that the blanks could still add" {
+  tab = open_tab("/")
+  type_row(tab, 4, "....4")
+  tab.press("escape")
+  tab.click(clue("bottom", 5))
+  expect report(tab)
+    == "1 camp short. The clue is 4, but however the blanks are filled, the team can make only 3."
+  expect tents(tab, "plain").size == 2 and tents(tab, "imagined").size == 3
+}
+
 test "a full line that repeats a height isn't ticked, even if its count is right" {
   tab = open_tab("/")
   type_row(tab, 1, "1.255")

@@ -1,5 +1,5 @@
 import test_tabs { css, open_tab }
-import ../helpers { fresh_map, shown_map, solution, type_row }
+import ../helpers { clue, fresh_map, shown_map, solution, type_row }
 
 with test_tabs
 
@@ -11,12 +11,31 @@ test "a hint says where to look, then why, and only writes the heights in when a
   expect tab.texts(css(".advice p")) == ["Look at row 4. You can work out 4 heights there."]
   expect tab.count(css(".hinted")) == 5 and tab.count(css("#cell-3-0.hinted")) == 1
   tab.click("Show me why")
+  expect tab.texts(css(".advice p"))
+    == ["Only one order fits row 4, its clues and the lines that cross it. From left to right:"]
   expect tab.texts(css(".orders span")) == ["4", "3", "5", "2", "1"]
   expect tab.texts(css(".agreed")) == ["4", "3", "2", "1"] and shown_map(tab) == fresh_map
   tab.click("Write it in")
   expect shown_map(tab) == ".1... ..... ..... 43521 ....3" and tab.count(css("#hint")) == 0
   tab.click("Undo")
   expect shown_map(tab) == fresh_map
+}
+
+// Column 1 ends in a 4 and has two camps from the top, so its 3, 2 and 1 come in that order. It has
+// three from the bottom, so the 5 can go anywhere among them but first.
+test "a hint shows every order that fits, and writes in only the height that they agree on" {
+  tab = open_tab("/?range=5-expedition-5")
+  tab.click(clue("top", 1))
+  tab.click("Hint")
+  expect tab.texts(css(".advice p")) == ["Look at column 1. You can work out 1 height there."]
+  expect tab.count(css(".hinted")) == 5 and tab.count(css(".hinted[id$='-0']")) == 5
+  expect tab.count(css(".rope")) == 0
+  tab.click("Show me why")
+  expect tab.texts(css(".orders span")).chunks(5).map(order => order.join(""))
+    == ["32154", "32514", "35214"]
+  expect tab.texts(css(".agreed")) == ["3", "3", "3"]
+  tab.click("Write it in")
+  expect shown_map(tab) == "3.... ..1.. ..... ..... 4...."
 }
 
 test "a hint points out a wrong height that breaks no clue yet" {

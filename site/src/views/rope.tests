@@ -79,6 +79,15 @@ test "the rope runs from the clue to each camp in turn, over the peaks that it s
     == ["M -30 29 C -8 2 8 2 30 29", "M 70 29 C 92 2 208 2 230 29", "M 270 29 C 292 2 408 2 430 29"]
 }
 
+test "a rope from the bottom goes up its own column, and marks just that column" {
+  tab = open_tab("/")
+  tab.click(clue("bottom", 5))
+  expect tab.attribute(css(".rope .pitch"), "d") == "M 429 530 C 402 508 402 492 429 470"
+  expect tab.count(css(".on-route")) == 5 and tab.count(css(".on-route[id$='-4']")) == 5
+  tab.click(clue("right", 2))
+  expect tab.count(css(".on-route")) == 5 and tab.count(css(".on-route[id^='cell-1-']")) == 5
+}
+
 test "a broken clue takes the selection only from a clue that isn't broken by the same cell" {
   tab = open_tab("/")
   tab.click(clue("bottom", 5))
