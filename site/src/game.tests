@@ -1,5 +1,7 @@
+import json
 import test_tabs { css, open_tab }
 import ./helpers { fresh_map, shown_map, type_row }
+import ./rules/ticket { TicketNumber }
 
 with test_tabs
 
@@ -52,6 +54,34 @@ test "a broken link says so, and there's still a puzzle to play" {
   tab = open_tab("/?range=9-trek-1")
   expect tab.is_visible("That link doesn’t lead to a range, so here’s another.")
   expect shown_map(tab) == fresh_map
+  for address in ["/", small_range] {
+    tab.visit(address)
+    expect not tab.is_visible("That link doesn’t lead to a range, so here’s another.")
+  }
+}
+
+test "the page keeps the last 30 ranges that had a move, and only looking at one forgets none" {
+  records = List.filled_by(30, i => {
+    Record {
+      ticket: Ticket { size: 4, grade: :trek, number: TicketNumber(i + 1) },
+      placed: [],
+      notes: [],
+      is_finished: false,
+    }
+  })
+
+  tab = open_tab("/")
+  tab.store(:local, "logbook", json.encode(Logbook { records }))
+  tab.visit(small_range)
+  tab.click("New range")
+  before = tab.texts(css(".logbook small"))
+  expect before.size == 30 and before[29] == "4 × 4 Trek, no. 30"
+  tab.click("Cancel")
+  type_row(tab, 1, "1")
+  tab.reload()
+  tab.click("New range")
+  after = tab.texts(css(".logbook small"))
+  expect after[0] == "4 × 4 Stroll, no. 1" and after[1..] == before[..29]
 }
 
 test "two tabs on one range share their moves, and Undo can't erase the other's" {
@@ -93,4 +123,29 @@ test "the game goes on when nothing can be saved" {
   tab.set_storage_full(true)
   type_row(tab, 2, "123")
   expect shown_map(tab) == "21... 123.. ..... ..5.. ....3"
+}
+
+test "moves that couldn't be saved are saved with the next one, once there's room" {
+  tab = open_tab("/")
+  tab.set_storage_full(true)
+  type_row(tab, 2, "123")
+  tab.set_storage_full(false)
+  type_row(tab, 3, "3")
+  tab.reload()
+  expect shown_map(tab) == ".1... 123.. 3.... ..5.. ....3"
+}
+
+// Stet's storage keeps such a tab from saving again until it's reloaded.
+test "a tab whose save failed says so, keeps its moves, and never erases another tab's" {
+  (first, second) = (open_tab("/"), open_tab(small_range))
+  type_row(first, 1, "2")
+  first.set_storage_full(true)
+  type_row(first, 2, "123")
+  first.set_storage_full(false)
+  type_row(second, 1, "1")
+  type_row(first, 3, "3")
+  expect shown_map(first) == "21... 123.. 3.... ..5.. ....3"
+  expect first.has_text(css("body"), "Your changes couldn't be saved on this device.")
+  second.reload()
+  expect shown_map(second, size: 4) == "1... 4.2. .... ...."
 }

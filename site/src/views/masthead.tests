@@ -16,6 +16,18 @@ test "a new range has the size and grade that were chosen, and Back returns to t
   expect shown_map(tab) == ".1... ..... ..... ..5.. 54.13"
 }
 
+test "each new range is a different one, and starts with notes off" {
+  tab = open_tab("/")
+  var addresses = Set<Text>()
+  for _ in 0..3 {
+    for label in ["Notes", "New range", "Set out"] { tab.click(label) }
+    expect tab.attribute("Notes", "aria-pressed") == "false"
+    addresses.add(tab.address())
+  }
+
+  expect addresses.size == 3
+}
+
 test "the map takes no keys while the dialog is open, and Cancel changes nothing" {
   tab = open_tab("/")
   for label in ["New range", "7 × 7"] { tab.click(label) }
@@ -45,6 +57,9 @@ test "a copied link gives a friend the same range, with none of the entries" {
   expect tab.is_visible("Link copied. It opens this range without your entries.")
   expect (tab.copied() else "").ends_with("/?range=5-stroll-4")
   expect shown_map(open_tab("/?range=5-stroll-4", browser: "friend")) == fresh_map
+  tab.visit("/?range=6-expedition-99999")
+  tab.click("Copy a link to this range")
+  expect (tab.copied() else "").ends_with("/?range=6-expedition-99999")
 }
 
 test "the largest, hardest range is set and played" {
