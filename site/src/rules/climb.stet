@@ -247,12 +247,7 @@ pub fn Climb.follow(edit self, hint: Hint) {
       }
 
       proof answer_is_full(@puzzle.solution, @puzzle.clues)
-      prove if (old self).is_next_step(finding) {
-        @accepts(Mark {
-          cell: finding.line.cell(step),
-          height: @puzzle.solution.at(finding.line.cell(step)),
-        })
-      }
+      prove if (old self).is_next_step(finding) { @accepts(@right_mark(finding.line.cell(step))) }
 
       @place(Mark { cell: finding.line.cell(step), height: finding.height_at(step) })
     }
@@ -272,14 +267,11 @@ spec fn Climb.has_written(self, finding: Finding, steps: [Int], before: Climb) -
   })
     and every note: Mark {
       @notes.has(note)
-        == (before.notes.has(note) and every step in steps {
-          not rules_out(
-            Mark {
-              cell: finding.line.cell(step),
-              height: @puzzle.solution.at(finding.line.cell(step)),
-            },
-            note,
-          )
-        })
+        == (before.notes.has(note)
+          and every step in steps { not rules_out(@right_mark(finding.line.cell(step)), note) })
     }
+}
+
+spec fn Climb.right_mark(self, cell: Cell) -> Mark {
+  Mark { cell, height: @puzzle.solution.at(cell) }
 }

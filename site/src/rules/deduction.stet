@@ -228,17 +228,9 @@ fn fitting_orders(
   }
 
   prove every answer: Grid {
-    if is_answer(answer, grid, clues) {
-      any order in orders.all {
-        order.heights == answer.along(line) and evidence.allows(order)
-      }
-    }
+    if is_answer(answer, grid, clues) { fits(answer.along(line), grid, line, clues) }
   } by {
-    prove every order in orders.all {
-      if order.heights == answer.along(line) { evidence.allows(order) }
-    } by {
-      answer_is_allowed(answer, grid, line, clues, order)
-    }
+    answer_fits(answer, grid, line, clues)
   }
 
   var fitting = List<List<Int>>()
@@ -311,6 +303,8 @@ pub fn deduce(start: Grid, clues: Clues, orders: Orders, max_orders: Int) -> Gri
   }
 }
 
+// Whether each grid on which a player could be stuck, with only right entries, has all that this
+// one has.
 pub spec fn passes_no_stuck_grid(grid: Grid, start: Grid, clues: Clues, max_orders: Int) -> Bool {
   every answer: Grid {
     every stuck: Grid {

@@ -18,6 +18,7 @@ pub fn Line.cell(self, step: Int) -> Cell {
   }
 }
 
+// How many steps along the line one of its cells is.
 pub spec fn Line.step_to(self, cell: Cell) -> Int {
   if @axis == :row { cell.column } else { cell.row }
 }
@@ -138,6 +139,7 @@ proof fn same_height_at(a: Grid, b: Grid, cell: Cell) {
   claim a.at(cell) == b.at(cell)
 }
 
+// This is why deduction ends.
 pub proof fn has_fewer_blanks(before: Grid, after: Grid, filled: Cell) {
   require before.leads_to(after) and before.at(filled) == blank and after.at(filled) != blank
   claim after.blank_count() < before.blank_count()

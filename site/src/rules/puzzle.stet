@@ -25,6 +25,8 @@ pub type Puzzle {
   claim every team, _ in @clues { 0 <= team.line.index < @ticket.size }
   // Deduction fills the whole grid, within the limit of the puzzle's grade.
   claim finishes(@givens, @clues, @orders.value, @ticket.grade.max_orders)
+  // The same rule without the solver: until a rightly filled grid is done, one line gives more
+  // away.
   claim is_never_stuck(@givens, @solution, @clues, @ticket.grade.max_orders)
 
 // The harm would be a second answer, which a player could find and be told is wrong.

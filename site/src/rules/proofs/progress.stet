@@ -59,6 +59,7 @@ proof fn never_repeats(answer: Grid, clues: Clues, cell: Cell, other: Cell) {
   }
 }
 
+// No step rules out the order that an answer really has.
 proof fn answer_fits(answer: Grid, grid: Grid, line: Line, clues: Clues) {
   require is_answer(answer, grid, clues) and 0 <= line.index < grid.size
   claim fits(answer.along(line), grid, line, clues)
