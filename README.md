@@ -25,33 +25,49 @@ one has only been tried in Chromium.
 
 ## The rules that it keeps
 
-These are proved, in site/src/rules:
+These are proved, in site/src/rules, for every size, grade and number:
 
 - **A clue is exact.** The chain that's found for a line rises all the way, and no rising selection
-  is longer. Every clue of a puzzle is the length of such a chain in its solution, which has each
-  height once in each line.
-- **Line-by-line deduction finishes every puzzle.** The setter can't drop a clue or a given height
-  otherwise. No step of that deduction rules out an answer.
+  is longer. Every clue of a puzzle is the length of such a chain in its solution, counted from the
+  clue's own end of its row or column. The solution has each height once in each line.
+- **Line-by-line deduction finishes every puzzle.** Whichever right heights have been entered so
+  far, some single line gives another away, with at most 3 orders to weigh in a Stroll, 4 in a Trek
+  or 6 in an Expedition. The setter can't drop a clue or a given height otherwise. Its solver always
+  ends, and never gets past a grid on which such steps are stuck.
+- **A grade keeps its share of the clues.** A Stroll has at least three quarters of them, and a Trek
+  at least half. An Expedition has none to spare: without any one, those steps get stuck.
 - **Every puzzle has just one answer,** and a climb is finished exactly when the map is that answer.
 - **A broken clue is really broken.** It's too long exactly when the entries already hold a longer
   chain. It's short exactly when the line is full and falls short, or could still be completed but
-  not with enough camps. Nobody is told that a clue is broken while some order for its line could
-  meet it.
-- **No move changes a given height,** and nor does a saved game that's been tampered with.
-- **A hint never blames a right entry,** and the heights that it finds are the solution's.
+  not with enough camps. The number by which it's out is exact. Nobody is told that a clue is broken
+  while some order for its line could meet it.
+- **There's a hint until the map is finished.** It points out a wrong entry if there is one, and
+  never blames a right one. Otherwise it lists exactly the orders that fit one line, once each, and
+  finds every blank on which they agree. Following it enters the solution's heights there, and
+  changes no other entry.
+- **A move changes only what it should.** An entry rubs out its own cell's notes and the same note
+  along its row and column. Erasing clears one cell, and a note goes in or out of one blank cell.
+  No move changes a given height, and nor does a saved game that's been tampered with.
+- **A climb's record brings back its entries and notes,** given the same puzzle. Writing one in the
+  logbook alters no other, and forgets only those past the newest 30.
+- **A link's code reads back** as the same size, grade and number.
 
-The proofs are about calls that return. The random grid that the setter starts from isn't proved to
-have each height once in each line, so that's checked on every call.
+The proofs stop at site/src/rules, and most are about calls that return. They don't cover
+game.stet, keys.stet or the views, which pass the rules their values and show the results.
+
+One rule is checked on every call, and not proved: that the random grid which the setter starts from
+has each height once in each line. The setter would panic otherwise.
 
 These are only tested:
 
-- Which cells make up a line, and which end a team starts from. The claims use the same code for
-  that as the rules do.
-- That a puzzle is no harder than its grade (below).
-- That there's always a hint until the map is finished, that "Write it in" enters what the hint
-  found, and that an Expedition has no clue to spare.
-- Everything that's drawn or said, including the ropes, the number by which a clue is out and the
-  risen range. So are notes, undo, saving, links, and playing in two tabs.
+- **That a link or a save opens the same puzzle as before.** rules/links.tests pins 41 puzzles of
+  each size and grade, and a page test opens an old save. A change that alters only a rare puzzle
+  could still get past them.
+- Entries, notes, the cursor, undo, starting over and saving on the page, which play.tests compares
+  with a plain model on a 4 × 4 map, with a second tab watching.
+- That a hint takes the easiest line, and that the setter leaves most of the heights blank.
+- The JSON that a save is written in, and what happens when storage is full.
+- Everything that's drawn or said, including the ropes, the hint's words and the risen range.
 
 ## Where the brief was silent
 
@@ -65,13 +81,17 @@ These are only tested:
 - A repeated height is marked on its cells. Its line's clues are never ticked, and show a shortfall
   only once the line is full.
 - A link or a saved game holds a size, a grade and a number, and the setter makes the puzzle again
-  from those. So a change to the setter changes what old links and saves open.
+  from those. So the setter must go on making the same puzzles, and a different one would need a
+  new kind of link.
+- If a save fails, the page says so and play goes on. The next move tries again, unless another tab
+  has saved meanwhile. Then this tab saves nothing until it's reloaded, so as not to erase that.
 
 ## The code
 
 | In site/src | |
 |-|-|
 | rules/ | Chains, clues, deduction, the setter and moves, with their claims. It has no vars or views |
+| rules/proofs/ | The lemmas about deduction. What a step means is defined at the top of rules/deduction.stet |
 | scene/ | The geometry of the risen range |
 | game.stet, keys.stet | The page's state, and the keyboard |
 | views/, words.stet | What's drawn, each with its styles beside it, and what's said |
