@@ -159,6 +159,8 @@ pub fn Climb.is_finished(self) -> Bool {
   claim result == (@entries == @puzzle.solution)
 
   is_solved = solves(@entries, @puzzle.clues)
+
+  // The entries keep the given heights, so if they keep the rules too, they're an answer.
   prove if is_solved { @entries == @puzzle.solution } by { has_one_answer(@puzzle, @entries) }
   is_solved
 }
@@ -241,7 +243,6 @@ pub fn Climb.follow(edit self, hint: Hint) {
   match hint {
     :mistake(cell) => @erase(cell)
     :next_step(finding) => for at, step in finding.steps {
-      invariant identical(@puzzle, old @puzzle)
       invariant if (old self).is_next_step(finding) {
         @has_written(finding, finding.steps[..at], old self)
       }

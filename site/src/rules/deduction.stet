@@ -157,7 +157,6 @@ pub fn examine(grid: Grid, line: Line, clues: Clues, orders: Orders, max_orders:
   proof are_few(fitting, grid, line, clues, max_orders)
   var steps = List<Int>()
   for step, entry in entries {
-    invariant steps.all_distinct(it => it)
     invariant every other: Int {
       steps.has(other) == (0 <= other < step and gives_away(grid, line, other, clues, max_orders))
     }
@@ -244,7 +243,6 @@ fn fitting_orders(
       any earlier in orders.all[..at] { earlier.heights == heights and evidence.allows(earlier) }
     }
 
-    prove not fitting.has(order.heights)
     if not evidence.allows(order) { continue }
     prove are_different_fits(fitting + [order.heights], grid, line, clues)
     if fitting.size >= max_orders { return none }

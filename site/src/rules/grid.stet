@@ -144,8 +144,6 @@ pub proof fn has_fewer_blanks(before: Grid, after: Grid, filled: Cell) {
   require before.leads_to(after) and before.at(filled) == blank and after.at(filled) != blank
   claim after.blank_count() < before.blank_count()
 
-  prove after.cells() == before.cells()
-
   fewer_blanks_among(before.cells(), before, after)
 }
 

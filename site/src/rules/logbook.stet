@@ -94,7 +94,6 @@ pub fn Logbook.resume(self, take puzzle: Puzzle) -> Climb {
   }
 
   for at, note in record.notes {
-    invariant identical(climb.puzzle, old puzzle)
     invariant every left: Climb {
       if identical(left.puzzle, old puzzle) and record.is_of(left) {
         (every cell: Cell { climb.entries.at(cell) == left.entries.at(cell) })

@@ -99,21 +99,13 @@ fn lengthened(starts: [List<Int>], length: Int, size: GridSize) -> List<List<Int
 
   var longer = List<List<Int>>()
   for at, start in starts {
-    invariant longer.all_distinct(it => it)
-    invariant every other in longer {
-      other.size == length + 1 and starts[..at].has(other[..length])
-    }
-
-    prove not starts[..at].has(start)
     for height in 1..=size {
-      invariant longer.all_distinct(it => it)
       invariant every other in longer {
         other.size == length + 1
           and (starts[..at].has(other[..length])
             or (other[..length] == start and other[length] < height))
       }
 
-      prove not longer.has(start + [height])
       if not start.has(height) { longer.push(start + [height]) }
     }
   }

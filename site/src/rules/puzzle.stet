@@ -34,6 +34,7 @@ pub proof fn has_one_answer(puzzle: Puzzle, answer: Grid) {
   require is_answer(answer, puzzle.givens, puzzle.clues)
   claim answer == puzzle.solution
 
+  // Deduction fills every cell and rules out no answer, so any two agree in every cell.
   same_heights_are_equal(answer, puzzle.solution)
 }
 
@@ -128,7 +129,6 @@ fn Puzzle.drop_clues(edit self, edit rng: Rng) {
   rng.shuffle(edit teams)
   fewest = teams.size * @ticket.grade.clue_percent / 100
   for at, team in teams {
-    invariant @clues.size >= fewest and @ticket == old @ticket
     invariant every kept, _ in @clues { teams[at..].has(kept) or @needs(kept) }
 
     if @clues.size <= fewest { return }

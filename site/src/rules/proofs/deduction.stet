@@ -29,6 +29,7 @@ proof fn holds_unless_entered(grid: Grid, line: Line, step: Int, height: Int) {
       == (not grid.along(line).has(height) and not grid.along(line.crossing(step)).has(height))
   }
 
+  // A cell's row and column are its line and the one that crosses it.
   line_has(grid, line, height)
   line_has(grid, line.crossing(step), height)
 }
@@ -75,7 +76,4 @@ proof fn agreed_is_given_away(
   claim gives_away(grid, line, step, clues, max_orders)
     == (grid.at(line.cell(step)) == blank
       and every order in fitting { order[step] == fitting[0][step] })
-
-  prove fits(fitting[0], grid, line, clues)
-  prove every order in fitting { fits(order, grid, line, clues) }
 }

@@ -53,7 +53,6 @@ proof fn never_repeats(answer: Grid, clues: Clues, cell: Cell, other: Cell) {
   }
 
   if answer.has(cell) and answer.has(other) {
-    prove is_order(answer.along(line))
     prove answer.along(line)[line.step_to(cell)] == answer.at(cell)
     prove answer.along(line)[line.step_to(other)] == answer.at(other)
   }
@@ -89,12 +88,6 @@ proof fn is_still_given_away(
   } by {
     fits_with_less(heights, emptier, fewer, fuller, more, answer, line)
   }
-
-  prove every listed: List<List<Int>> {
-    if are_different_fits(listed, fuller, line, more) { listed.size <= max_orders }
-  } by {
-    prove are_different_fits(listed, emptier, line, fewer)
-  }
 }
 
 // A stuck grid that has the entries from before a step must have those that the step found too, or
@@ -128,9 +121,6 @@ proof fn step_passes_no_stuck_grid(
       }
     }
   } by {
-    prove before.leads_to(stuck)
-    prove is_answer(answer, before, clues)
-    prove after.leads_to(answer)
     prove every cell: Cell { after.at(cell) == blank or after.at(cell) == stuck.at(cell) } by {
       if after.at(cell) != before.at(cell) and stuck.at(cell) == blank {
         is_still_given_away(
@@ -165,7 +155,6 @@ pub proof fn finishes_unless_stuck(
       grid == answer
     }
   } by {
-    prove end.leads_to(grid)
     same_heights_are_equal(grid, answer)
   }
 }
@@ -223,7 +212,6 @@ pub proof fn needed_if_stuck(
   claim is_never_stuck(start, answer, others, max_orders)
     or is_needed(team, start, answer, clues, max_orders)
 
-  prove solves(answer, others)
   prove every fewer: Clues {
     if are_among(fewer, clues)
         and not fewer.has(team)
@@ -241,9 +229,5 @@ pub proof fn still_needed(start: Grid, answer: Grid, others: Clues, clues: Clues
     if is_needed(team, start, answer, clues, max_orders) {
       is_needed(team, start, answer, others, max_orders)
     }
-  }
-
-  prove every fewer: Clues {
-    if are_among(fewer, others) { are_among(fewer, clues) }
   }
 }
