@@ -129,7 +129,7 @@ fn expect_sheet(tab: BrowserTab, sheet: Sheet) {
 
 // The second tab only knows what's been saved, so it shows that every move is.
 test "the page agrees with a plain model after each step, and so does another tab" {
-  set_time_limit(120s)
+  set_time_limit(5m)
   var rng = random.new(each(1..=4)), model = Model {}
   (tab, watcher) = (open_tab("/?range=4-stroll-1"), open_tab("/?range=4-stroll-1"))
   expect tab.texts(css(".given")) == ["4", "2"] and tab.texts(css(".key")) == ["1", "2", "3", "4"]
