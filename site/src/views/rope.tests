@@ -68,6 +68,12 @@ test "a clue that's out of reach shows its shortfall before the line is full" {
   expect tab.texts(css(".clue[data-side=right] .flag")) == ["−2"]
 }
 
+test "a shortfall still shows when its line repeats a height too" {
+  tab = open_tab("/")
+  type_row(tab, 4, "1..44")
+  expect tab.attribute(clue("right", 4), "aria-label") == "Row 4 from the right: 4 camps, 2 short"
+}
+
 test "the rope runs from the clue to each camp in turn, over the peaks that it skips" {
   tab = open_tab("/")
   type_row(tab, 1, "2.435")
