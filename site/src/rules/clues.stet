@@ -72,13 +72,9 @@ pub fn judge(entries: [Int], clue: Int, orders: Orders) -> Verdict {
     }
   }
 
-  // No shortfall is missed, either in a full line or in one that can still be finished.
-  claim if result == :open and not entries.has(blank) { most_camps(entries) == clue }
-  claim if result == :open and any heights: List<Int> { can_finish(entries, heights) } {
-    any order in orders.all {
-      completes(order.heights, entries) and order.camps_forward >= clue
-    }
-  }
+  // No shortfall is missed, whatever else is wrong with the line.
+  claim result.is_broken()
+    or any heights: List<Int> { can_finish(entries, heights) and most_camps(heights) >= clue }
 
   // The harm: nobody is told that a clue is broken while they could still meet it.
   claim every heights: List<Int> {
@@ -102,8 +98,15 @@ pub fn judge(entries: [Int], clue: Int, orders: Orders) -> Verdict {
   if most_camps(best) < clue { :short(best) } else { :open }
 }
 
+// Whether `heights` keeps the entries, and gives each blank a height that's nowhere else in the
+// line. Unless the entries repeat a height themselves, that makes an order.
 pub spec fn can_finish(entries: [Int], heights: [Int]) -> Bool {
-  is_order(heights) and completes(heights, entries)
+  completes(heights, entries) and every step, height in heights {
+    if entries[step] == blank {
+      1 <= height <= heights.size
+        and every other in 0..heights.size { other == step or heights[other] != height }
+    }
+  }
 }
 
 fn best_finish(entries: [Int], orders: Orders) -> List<Int>? {
