@@ -38,9 +38,9 @@ These are proved, in site/src/rules, for every size, grade and number:
   at least half. An Expedition has none to spare: without any one, those steps get stuck.
 - **Every puzzle has just one answer,** and a climb is finished exactly when the map is that answer.
 - **A broken clue is really broken.** It's too long exactly when the entries already hold a longer
-  chain. It's short exactly when the line is full and falls short, or could still be completed but
-  not with enough camps. The number by which it's out is exact. Nobody is told that a clue is broken
-  while some order for its line could meet it.
+  chain. It's short exactly when no way of filling its blanks with the line's unused heights makes
+  enough camps. The number by which it's out is exact. Nobody is told that a clue is broken while
+  some order for its line could meet it.
 - **There's a hint until the map is finished.** It points out a wrong entry if there is one, and
   never blames a right one. Otherwise it lists exactly the orders that fit one line, once each, and
   finds every blank on which they agree. Following it enters the solution's heights there, and
@@ -78,8 +78,8 @@ These are only tested:
   heights first and clues second. A Stroll keeps at least three quarters of its clues, and a Trek at
   least half.
 - A shortfall shows as soon as it's certain from that line alone, and doesn't wait for a full line.
-- A repeated height is marked on its cells. Its line's clues are never ticked, and show a shortfall
-  only once the line is full.
+- A repeated height is marked on its cells. Its line's clues are never ticked, but they still show a
+  chain that's too long, or a shortfall.
 - A link or a saved game holds a size, a grade and a number, and the setter makes the puzzle again
   from those. So the setter must go on making the same puzzles, and a different one would need a
   new kind of link.

@@ -141,14 +141,10 @@ pub fn Climb.routes(self) -> List<Route> {
     route.entries == route.team.sees(@entries) and @puzzle.clues.get(route.team) == route.clue
   }
 
-  claim every route in result {
-    route.verdict == judge(route.entries, route.clue, @puzzle.orders.value)
-  }
+  claim every route in result { route.verdict == judge(route.entries, route.clue) }
 
   var routes = List<Route>()
-  for team, clue in @puzzle.clues {
-    routes.push(Route(team, clue, team.sees(@entries), @puzzle.orders.value))
-  }
+  for team, clue in @puzzle.clues { routes.push(Route(team, clue, team.sees(@entries))) }
 
   routes
 }

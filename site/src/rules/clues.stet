@@ -1,7 +1,7 @@
 // The clues around the edge, what it takes to satisfy them, and how one can be broken.
 import ./chain { best_chain, blank, is_chain, most_camps }
 import ./grid { Cell, Grid, Line }
-import ./orders { Orders, completes, is_order }
+import ./orders { completes, is_order }
 
 // A team walks forward from a line's left or top end, or backward from the other.
 pub type Heading = forward | backward
@@ -61,13 +61,11 @@ pub type Verdict = open | met | too_long | short(best: List<Int>)
 pub fn Verdict.is_broken(self) -> Bool { self is :too_long | :short(_) }
 
 // Judges a clue by the entries that its team sees, which may have blanks and repeats.
-pub fn judge(entries: [Int], clue: Int, orders: Orders) -> Verdict {
-  require entries.size == orders.size
+pub fn judge(entries: [Int], clue: Int) -> Verdict {
   claim (result == :too_long) == (most_camps(entries) > clue)
   claim (result == :met) == (is_order(entries) and most_camps(entries) == clue)
-  claim if result is :short(best) { is_order(best) or not entries.has(blank) }
   claim if result is :short(best) {
-    completes(best, entries) and most_camps(best) < clue and every heights: List<Int> {
+    can_finish(entries, best) and most_camps(best) < clue and every heights: List<Int> {
       if can_finish(entries, heights) { most_camps(heights) <= most_camps(best) }
     }
   }
@@ -78,7 +76,9 @@ pub fn judge(entries: [Int], clue: Int, orders: Orders) -> Verdict {
 
   // The harm: nobody is told that a clue is broken while they could still meet it.
   claim every heights: List<Int> {
-    if can_finish(entries, heights) and most_camps(heights) == clue { not result.is_broken() }
+    if is_order(heights) and completes(heights, entries) and most_camps(heights) == clue {
+      not result.is_broken()
+    }
   }
 
   prove every heights: List<Int> {
@@ -88,14 +88,10 @@ pub fn judge(entries: [Int], clue: Int, orders: Orders) -> Verdict {
     prove is_chain(heights, best_chain(entries))
   }
 
-  camps = most_camps(entries)
-  if camps > clue { return :too_long }
-  if not entries.has(blank) and camps < clue { return :short(entries) }
-  if is_order(entries) { return :met }
-
-  // A line with a repeat can't be finished. That's the fault of its cells, and not of this clue.
-  best = best_finish(entries, orders) else return :open
-  if most_camps(best) < clue { :short(best) } else { :open }
+  if most_camps(entries) > clue { return :too_long }
+  best = best_finish(entries, clue)
+  if most_camps(best) < clue { return :short(best) }
+  if is_order(entries) { :met } else { :open }
 }
 
 // Whether `heights` keeps the entries, and gives each blank a height that's nowhere else in the
@@ -109,17 +105,50 @@ pub spec fn can_finish(entries: [Int], heights: [Int]) -> Bool {
   }
 }
 
-fn best_finish(entries: [Int], orders: Orders) -> List<Int>? {
-  claim (result is none) == not orders.all.any(order => completes(order.heights, entries))
-  claim if result is some(best) {
-    (any order in orders.all { order.heights == best })
-      and completes(best, entries)
-      and every order in orders.all {
-        if completes(order.heights, entries) { order.camps_forward <= most_camps(best) }
-      }
+// Fills the blanks so as to make the most camps, but stops looking once it has enough.
+fn best_finish(entries: [Int], enough: Int) -> List<Int> {
+  claim can_finish(entries, result)
+  claim most_camps(result) >= enough or every heights: List<Int> {
+    if can_finish(entries, heights) { most_camps(heights) <= most_camps(result) }
   }
 
-  finishes = orders.all.filter(order => completes(order.heights, entries))
-  best = try finishes.max_by(order => order.camps_forward)
-  best.heights
+  claim terminates
+  claim never panics except ["deep recursion"]
+  decreases entries.count(entry => entry == blank)
+
+  step = entries.find(blank) else return entries
+  proof has_height_to_spare(entries)
+  var best: List<Int>? = none
+  for height in 1..=entries.size {
+    invariant if best is none {
+      every lower in 1..height { entries.has(lower) }
+    }
+
+    invariant if best is some(leader) { can_finish(entries, leader) }
+    invariant every heights: List<Int> {
+      if can_finish(entries, heights) and heights[step] < height {
+        best is some(leader) and most_camps(heights) <= most_camps(leader)
+      }
+    }
+
+    if entries.has(height) { continue }
+    var fuller: List<Int> = copy entries
+    fuller[step] = height
+    finish = best_finish(fuller, enough)
+    if most_camps(finish) >= enough { return finish }
+    if best is some(leader) and most_camps(leader) >= most_camps(finish) { continue }
+    best = finish
+  }
+
+  best else panic("a line with a blank has a height to spare")
+}
+
+// A line is too short to hold every height and a blank as well.
+proof fn has_height_to_spare(entries: [Int]) {
+  require entries.has(blank)
+  claim any height in 1..=entries.size { not entries.has(height) }
+
+  if every height in 1..=entries.size { entries.has(height) } {
+    pigeonhole(range_list(0, entries.size + 1), height => height, entries)
+  }
 }

@@ -1,6 +1,6 @@
 import ./helpers { grid_of, line_of }
 
-fn verdict(entries: Str, clue: Int) -> Verdict { judge(line_of(entries), clue, Orders(5)) }
+fn verdict(entries: Str, clue: Int) -> Verdict { judge(line_of(entries), clue) }
 
 test verdict {
   ".....", 5 => :open
@@ -13,7 +13,9 @@ test verdict {
   "5....", 5 => :short([5, 1, 2, 3, 4])
   ".5.1.", 3 => :open
   ".5.1.", 4 => :short([2, 5, 3, 1, 4])
-  "11...", 5 => :open
+  "11...", 4 => :open
+  "11...", 5 => :short([1, 1, 2, 3, 4])
+  "3..3.", 5 => :short([3, 1, 2, 3, 4])
   "112..", 1 => :too_long
   "55321", 1 => :open
   "11111", 2 => :short([1, 1, 1, 1, 1])

@@ -1,7 +1,6 @@
 // What's drawn when a clue is selected: a best chain through the entries, and how the clue stands.
 import ./chain { best_chain, is_chain, most_camps }
 import ./clues { Team, Verdict, can_finish, judge }
-import ./orders { Orders, completes }
 
 // The entries are in the order that the team meets them, and the camps are steps among those.
 pub type Route {
@@ -14,17 +13,16 @@ pub type Route {
   claim is_chain(@entries, @camps) and @camps.size == most_camps(@entries)
   claim (@verdict == :too_long) == (@camps.size > @clue)
   claim if @verdict is :short(best) {
-    completes(best, @entries) and most_camps(best) < @clue and every heights: List<Int> {
+    can_finish(@entries, best) and most_camps(best) < @clue and every heights: List<Int> {
       if can_finish(@entries, heights) { most_camps(heights) <= most_camps(best) }
     }
   }
 
-pub fn Route.new(team: Team, clue: Int, entries: [Int], orders: Orders) -> Route {
-  require entries.size == orders.size
+pub fn Route.new(team: Team, clue: Int, entries: [Int]) -> Route {
   claim result.team == team and result.clue == clue and result.entries == entries
-  claim result.verdict == judge(entries, clue, orders)
+  claim result.verdict == judge(entries, clue)
 
-  Route { team, clue, entries, camps: best_chain(entries), verdict: judge(entries, clue, orders) }
+  Route { team, clue, entries, camps: best_chain(entries), verdict: judge(entries, clue) }
 }
 
 // How many camps too many the team makes, or how many too few as a negative number.
