@@ -92,6 +92,18 @@ test "two tabs on one range share their moves, and Undo can't erase the other's"
   expect shown_map(second) == shown_map(first)
 }
 
+// A tab that's frozen in the background isn't told of another's saves.
+test "a tab that missed another's moves keeps them when it makes its own" {
+  (asleep, other) = (open_tab("/"), open_tab("/", browser: "other"))
+  type_row(asleep, 1, "2")
+  type_row(other, 1, "2.435")
+  asleep.store(:local, "logbook", other.stored(:local, "logbook"), is_heard: false)
+  type_row(asleep, 2, "1")
+  expect shown_map(asleep) == "21435 1.... ..... ..5.. ....3" and asleep.is_disabled("Undo")
+  asleep.reload()
+  expect shown_map(asleep) == "21435 1.... ..... ..5.. ....3"
+}
+
 test "two tabs on different ranges leave each other alone" {
   (first, second) = (open_tab("/"), open_tab(small_range))
   type_row(first, 1, "2")
