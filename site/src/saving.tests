@@ -1,0 +1,76 @@
+// Two tabs play two ranges at random, and no move of either may be lost. Each tab has a browser of
+// its own, and the test carries the saves between them, so that it can choose which go unheard.
+import json
+import random { Rng }
+import test_tabs { BrowserTab, css, open_tab }
+import ./helpers { click_cell, shown_map }
+import ./rules/grid { Cell }
+import ./rules/logbook { Logbook, Record }
+import ./rules/ticket { Ticket }
+
+with test_tabs
+
+const tickets = [
+  Ticket { size: 4, grade: :stroll, number: 1 },
+  Ticket { size: 4, grade: :trek, number: 2027 },
+]
+
+// Each player keeps to one row, which has no given height in either range.
+data Player { tab: BrowserTab, row: Int, ticket: Ticket = tickets[0] }
+
+type Entries = Map<(Ticket, Cell), Int>
+
+fn Player.new(browser: Str, row: Int) -> Player {
+  tab = open_tab("/?range={tickets[0].code()}", browser: browser)
+  records = tickets.map(ticket => Record { ticket, placed: [], notes: [], is_finished: false })
+  tab.store(:local, "logbook", json.encode(Logbook { records }))
+  Player { tab, row }
+}
+
+fn Player.open(edit self, ticket: Ticket) {
+  @tab.click("New range")
+  @tab.click(css(".logbook button", showing: ticket.grade.label))
+  @ticket = ticket
+}
+
+// Changes one cell, where a height of 0 erases it.
+fn Player.move(self, edit made: Entries, edit rng: Rng) {
+  cell = Cell { row: @row, column: rng.below(4) }
+  height = ((made.get((@ticket, cell)) else 0) + 1 + rng.below(4)) % 5
+  click_cell(@tab, cell.row + 1, cell.column + 1)
+  @tab.press("{height}")
+  made[(@ticket, cell)] = height
+  made.retain((_, entry) => entry != 0)
+}
+
+fn Player.expect_own_row(self, made: Entries) {
+  digits = List.filled_by(4, column => "{made.get((@ticket, Cell { row: @row, column })) else 0}")
+  expect shown_map(@tab, size: 4).words().list()[@row] == digits.join("").replace("0", ".")
+}
+
+fn Player.saved(self) -> Entries {
+  var entries = Entries()
+  for record in json.decode<Logbook>(@tab.stored(:local, "logbook") else "").records {
+    for mark in record.placed { entries[(record.ticket, mark.cell)] = mark.height }
+  }
+
+  entries
+}
+
+fn Player.share_save(self, other: Player, is_heard: Bool) {
+  other.tab.store(:local, "logbook", @tab.stored(:local, "logbook"), is_heard: is_heard)
+}
+
+test "every move is shown and saved, whichever saves the other tab misses" {
+  set_time_limit(5m)
+  var rng = random.new(each(1..=3)), made = Entries()
+  var players = [Player("first", 0), Player("second", 3)]
+  for _ in 0..30 {
+    at = rng.below(2)
+    if rng.below(4) == 0 { players[at].open(tickets[rng.below(2)]) }
+    players[at].move(edit made, edit rng)
+    players[at].expect_own_row(made)
+    expect players[at].saved() == made
+    players[at].share_save(players[1 - at], rng.below(2) == 0)
+  }
+}
