@@ -50,6 +50,8 @@ These are proved, in site/src/rules, for every size, grade and number:
   No move changes a given height, and nor does a saved game that's been tampered with.
 - **A climb's record brings back its entries and notes,** given the same puzzle. Writing one in the
   logbook alters no other, and forgets only those past the newest 30.
+- **A save keeps another tab's entries.** It takes the cells that this tab changed, and leaves the
+  entries that were saved in the others. If both changed a cell, the later save wins.
 - **A link's code reads back** as the same size, grade and number.
 
 The proofs stop at site/src/rules, and most are about calls that return. They don't cover
@@ -65,6 +67,8 @@ These are only tested:
   could still get past them.
 - Entries, notes, the cursor, undo, starting over and saving on the page, which play.tests compares
   with a plain model on a 4 × 4 map, with a second tab watching.
+- That the page saves every entry when two tabs miss each other's saves, which saving.tests tries at
+  random, and that a save keeps both tabs' notes.
 - That a hint takes the easiest line, and that the setter leaves most of the heights blank.
 - The JSON that a save is written in, and what happens when storage is full.
 - Everything that's drawn or said, including the ropes, the hint's words and the risen range.

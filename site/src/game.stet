@@ -5,7 +5,7 @@ import extra/undo
 import ./rules/climb { Climb, Hint, Mark }
 import ./rules/clues { Team }
 import ./rules/grid { Cell }
-import ./rules/logbook { Logbook, Record }
+import ./rules/logbook { Change, Logbook, Record }
 import ./rules/puzzle { Puzzle }
 import ./rules/ticket { Grade, Ticket, TicketSize, last_number }
 
@@ -51,8 +51,7 @@ task follow_address {
   (@cursor, @selected_team, @is_noting) = (@climb.first_blank(), none, false)
 }
 
-// Another tab has saved. If it played this range, its moves replace ours, and Undo mustn't lose
-// them.
+// If the logbook has another tab's moves in this range, they're shown, and Undo mustn't lose them.
 fn catch_up() {
   if @logbook.find(@ticket) is some(record) and record != Record(@climb) { load(@climb.puzzle) }
 }
@@ -103,11 +102,13 @@ pub fn erase() {
 pub fn start_over() { make_move((edit next) => next = Climb(next.puzzle)) }
 
 pub fn undo_move() {
-  if @history.undo(edit @climb) { after_change() }
+  before = copy @climb
+  if @history.undo(edit @climb) { after_change(before) }
 }
 
 pub fn redo_move() {
-  if @history.redo(edit @climb) { after_change() }
+  before = copy @climb
+  if @history.redo(edit @climb) { after_change(before) }
 }
 
 // Asking a second time explains the hint that's showing.
@@ -129,12 +130,14 @@ fn make_move(change: fn(edit Climb)) {
   var next = copy @climb
   change(edit next)
   if next.entries == @climb.entries and next.notes == @climb.notes { return }
-  @history.record(replace(edit @climb, next))
-  after_change()
+  before = replace(edit @climb, next)
+  @history.record(before)
+  after_change(before)
 }
 
-fn after_change() {
+fn after_change(take before: Climb) {
   close_hint()
-  record = Record(@climb)
-  @saved.change(it => it.write(record))
+  change = Change { before, after: @climb }
+  @saved.change(it => it.save(change))
+  catch_up()
 }

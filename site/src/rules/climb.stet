@@ -107,6 +107,54 @@ pub fn Climb.toggle_note(edit self, mark: Mark) {
   if @notes.has(mark) { @notes.retain(note => note != mark) } else { @notes.push(mark) }
 }
 
+// Takes in the moves that led from `before` to `after`, and keeps whatever else this climb has.
+pub fn Climb.merge(edit self, before: Climb, after: Climb) {
+  proved require identical(after.puzzle, @puzzle)
+  claim every cell: Cell {
+    @entries.at(cell)
+      == if before.entries.at(cell) == after.entries.at(cell) {
+        old @entries.at(cell)
+      } else {
+        after.entries.at(cell)
+      }
+  }
+
+  claim every note: Mark {
+    @notes.has(note)
+      == (@entries.at(note.cell) == blank
+        and if before.notes.has(note) == after.notes.has(note) {
+          (old @notes).has(note)
+        } else {
+          after.notes.has(note)
+        })
+  }
+
+  var entries = copy @entries
+  cells = @entries.cells()
+  for at, cell in cells {
+    invariant entries.size == @entries.size and every other: Cell {
+      entries.at(other)
+        == if cells[..at].has(other) and before.entries.at(other) != after.entries.at(other) {
+          after.entries.at(other)
+        } else {
+          @entries.at(other)
+        }
+    }
+
+    height = after.entries.at(cell)
+    if height != before.entries.at(cell) { entries.set(cell, height) }
+  }
+
+  theirs = after.notes.filter(note => @notes.has(note) or not before.notes.has(note))
+  own = @notes.filter(note => not before.notes.has(note) and not after.notes.has(note))
+  prove theirs.all_distinct(note => note)
+  prove own.all_distinct(note => note)
+  prove every note in own { not theirs.has(note) }
+  prove (theirs + own).all_distinct(note => note)
+  @notes = (theirs + own).filter(note => entries.at(note.cell) == blank)
+  @entries = entries
+}
+
 // The heights that the player has entered.
 pub fn Climb.placed(self) -> List<Mark> {
   claim every mark: Mark { result.has(mark) == @has_entered(mark) }

@@ -39,7 +39,45 @@ pub fn Logbook.find(self, ticket: Ticket) -> Record? {
   @records.first_where(record => record.ticket == ticket)
 }
 
-pub fn Logbook.write(edit self, take record: Record) {
+// What one or more moves did to a climb.
+pub data Change { before: Climb, after: Climb }
+
+// Only what has changed is written, since another tab may have saved moves that this one never saw.
+pub fn Logbook.save(edit self, change: Change) {
+  spec ticket = change.after.puzzle.ticket
+  claim if (old self).find(ticket) is none {
+    @find(ticket) is some(record) and record.is_of(change.after)
+  }
+
+  // The harm: a save loses neither the new entries, nor any that were saved in other cells.
+  claim every left: Climb {
+    if identical(left.puzzle, change.after.puzzle)
+        and (old self).find(ticket) is some(earlier)
+        and earlier.is_of(left) {
+      @find(ticket) is some(record) and every mark: Mark {
+        record.placed.has(mark)
+          == if change.before.entries.at(mark.cell) == change.after.entries.at(mark.cell) {
+            left.has_entered(mark)
+          } else {
+            change.after.has_entered(mark)
+          }
+      }
+    }
+  }
+
+  claim every other: Ticket {
+    other == ticket
+      or @find(other) == old @find(other)
+      or (@find(other) is none and old @records.size >= 30)
+  }
+
+  if @find(change.after.puzzle.ticket) is none { return @write(Record(change.after)) }
+  var newest = @resume(change.after.puzzle)
+  newest.merge(change.before, change.after)
+  @write(Record(newest))
+}
+
+fn Logbook.write(edit self, take record: Record) {
   spec others = (old @records).filter(other => other.ticket != old record.ticket)
   claim @records == [old record] + others[..min(others.size, 29)]
   claim @find(old record.ticket) == old record
