@@ -1,6 +1,6 @@
 import json
-import test_tabs { css, open_tab }
-import ./helpers { fresh_map, shown_map, type_row }
+import test_tabs { css, open_tab, wait }
+import ./helpers { fresh_map, open_nearly_solved, shown_map, type_row }
 import ./rules/ticket { TicketNumber }
 
 with test_tabs
@@ -147,7 +147,6 @@ test "moves that couldn't be saved are saved with the next one, once there's roo
   expect shown_map(tab) == ".1... 123.. 3.... ..5.. ....3"
 }
 
-// Stet's storage keeps such a tab from saving again until it's reloaded.
 test "a tab whose save failed says so, keeps its moves, and never erases another tab's" {
   (first, second) = (open_tab("/"), open_tab(small_range))
   type_row(first, 1, "2")
@@ -160,4 +159,20 @@ test "a tab whose save failed says so, keeps its moves, and never erases another
   expect first.has_text(css("body"), "Your changes couldn't be saved on this device.")
   second.reload()
   expect shown_map(second, size: 4) == "1... 4.2. .... ...."
+  first.visit("/?range=5-stroll-4")
+  expect shown_map(first) == "21... 123.. 3.... ..5.. ....3"
+}
+
+test "a last move that couldn't be saved is saved once there's room, though no other follows it" {
+  tab = open_nearly_solved()
+  tab.set_reduced_motion(true)
+  tab.set_storage_full(true)
+  type_row(tab, 1, "....5")
+  tab.click("Dismiss")
+  wait(1m)
+  expect not tab.is_visible("Dismiss")
+  tab.set_storage_full(false)
+  wait(6s)
+  tab.reload()
+  expect tab.is_visible("Summit!")
 }
