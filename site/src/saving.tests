@@ -2,7 +2,7 @@
 // its own, and the test carries the saves between them, so that it can choose which go unheard.
 import json
 import random { Rng }
-import test_tabs { BrowserTab, css, open_tab }
+import test_tabs { BrowserTab, css, open_tab, wait }
 import ./helpers { click_cell, shown_map }
 import ./rules/grid { Cell }
 import ./rules/logbook { Logbook, Record }
@@ -61,16 +61,35 @@ fn Player.share_save(self, other: Player, is_heard: Bool) {
   other.tab.store(:local, "logbook", @tab.stored(:local, "logbook"), is_heard: is_heard)
 }
 
-test "every move is shown and saved, whichever saves the other tab misses" {
+test "every move is shown and saved, whichever saves fail at first or go unheard" {
   set_time_limit(5m)
-  var rng = random.new(each(1..=3)), made = Entries()
+  var rng = random.new(each(1..=3)), made = Entries(), saved = Entries()
   var players = [Player("first", 0), Player("second", 3)]
   for _ in 0..30 {
-    at = rng.below(2)
+    (at, is_full) = (rng.below(2), rng.below(3) == 0)
     if rng.below(4) == 0 { players[at].open(tickets[rng.below(2)]) }
-    players[at].move(edit made, edit rng)
-    players[at].expect_own_row(made)
-    expect players[at].saved() == made
-    players[at].share_save(players[1 - at], rng.below(2) == 0)
+    player = players[at]
+    player.tab.set_storage_full(is_full)
+    player.move(edit made, edit rng)
+    player.expect_own_row(made)
+
+    // A save that works brings all of this player's moves with it, in both ranges.
+    if not is_full {
+      saved.retain(((_, cell), _) => cell.row != player.row)
+      for place, height in made {
+        if place.1.row == player.row { saved[place] = height }
+      }
+    }
+
+    expect player.saved() == saved
+    player.share_save(players[1 - at], rng.below(2) == 0)
   }
+
+  for at, player in players {
+    player.tab.set_storage_full(false)
+    wait(6s)
+    player.share_save(players[1 - at], true)
+  }
+
+  expect players[0].saved() == made
 }
