@@ -67,10 +67,10 @@ These are only tested:
   could still get past them.
 - Entries, notes, the cursor, undo, starting over and saving on the page, which play.tests compares
   with a plain model on a 4 × 4 map, with a second tab watching.
-- That the page saves every entry when two tabs miss each other's saves, which saving.tests tries at
-  random, and that a save keeps both tabs' notes.
+- That the page saves every entry when two tabs miss each other's saves or find storage full, which
+  saving.tests tries at random, and that a save keeps both tabs' notes.
 - That a hint takes the easiest line, and that the setter leaves most of the heights blank.
-- The JSON that a save is written in, and what happens when storage is full.
+- The JSON that a save is written in.
 - Everything that's drawn or said, including the ropes, the hint's words and the risen range.
 
 ## Where the brief was silent
@@ -87,8 +87,8 @@ These are only tested:
 - A link or a saved game holds a size, a grade and a number, and the setter makes the puzzle again
   from those. So the setter must go on making the same puzzles, and a different one would need a
   new kind of link.
-- If a save fails, the page says so and play goes on. The next move tries again, unless another tab
-  has saved meanwhile. Then this tab saves nothing until it's reloaded, so as not to erase that.
+- If a save fails, the page says so and play goes on. It tries again at each move and every 5
+  seconds, and keeps whatever another tab has saved meanwhile.
 
 ## The code
 

@@ -1,4 +1,5 @@
 // The game in progress. The views read it, and change it only through the functions here.
+import json
 import router
 import storage
 import extra/undo
@@ -10,9 +11,11 @@ import ./rules/puzzle { Puzzle }
 import ./rules/ticket { Grade, Ticket, TicketSize, last_number }
 
 const first_ticket = Ticket { size: 5, grade: :stroll, number: 4 }
+const storage_key = "logbook"
 
-live saved = storage.slot("logbook", Logbook {}, on.outside_change: catch_up())
+live saved = storage.slot(storage_key, Logbook {}, on.outside_change: catch_up())
 pub live logbook = @saved.value
+var unsaved = List<Change>()
 
 // An address that names no range opens the one that was being played when the page loaded.
 var home_ticket = @logbook.records.first()?.ticket else first_ticket
@@ -139,5 +142,44 @@ fn after_change(take before: Climb) {
   close_hint()
   change = Change { before, after: @climb }
   @saved.change(it => it.save(change))
+  if @saved.has_failed {
+    keep_unsaved(change)
+    save_again()
+  } else {
+    @unsaved.clear()
+  }
+
   catch_up()
+}
+
+// A run of moves is kept as one change, so that the list stays short if saving never works.
+fn keep_unsaved(take change: Change) {
+  if @unsaved.last() is some(last) and Record(last.after) == Record(change.before) {
+    @unsaved[@unsaved.size - 1].after = change.after
+  } else {
+    @unsaved.push(change)
+  }
+}
+
+// After a failure, the slot won't take in another tab's save, or write over it. So this reads it,
+// and adds our changes. It leaves alone any text that it couldn't write back, such as a newer
+// page's.
+fn save_again() {
+  text = Storage.get(:local, storage_key) else json.encode(Logbook {})
+  var newest = json.try_decode<Logbook>(text) else return
+  if json.encode(newest) != text { return }
+  for change in @unsaved { newest.save(change) }
+  @saved.set(newest)
+  if not @saved.has_failed { @unsaved.clear() }
+}
+
+// The move that failed may be the last, as when it finishes the map.
+task keep_trying_to_save {
+  run while @saved.has_failed
+
+  loop {
+    await sleep(5s)
+    save_again()
+    catch_up()
+  }
 }

@@ -135,6 +135,9 @@ test "the game goes on when nothing can be saved" {
   tab.set_storage_full(true)
   type_row(tab, 2, "123")
   expect shown_map(tab) == "21... 123.. ..... ..5.. ....3"
+  wait(6s)
+  for _ in 0..4 { tab.press("ctrl+z") }
+  expect shown_map(tab) == fresh_map
 }
 
 test "moves that couldn't be saved are saved with the next one, once there's room" {
@@ -152,11 +155,12 @@ test "a tab whose save failed says so, keeps its moves, and never erases another
   type_row(first, 1, "2")
   first.set_storage_full(true)
   type_row(first, 2, "123")
+  expect first.has_text(css("body"), "Your changes couldn't be saved on this device.")
   first.set_storage_full(false)
   type_row(second, 1, "1")
   type_row(first, 3, "3")
   expect shown_map(first) == "21... 123.. 3.... ..5.. ....3"
-  expect first.has_text(css("body"), "Your changes couldn't be saved on this device.")
+  expect not first.has_text(css("body"), "Your changes couldn't be saved on this device.")
   second.reload()
   expect shown_map(second, size: 4) == "1... 4.2. .... ...."
   first.visit("/?range=5-stroll-4")
@@ -175,4 +179,17 @@ test "a last move that couldn't be saved is saved once there's room, though no o
   wait(6s)
   tab.reload()
   expect tab.is_visible("Summit!")
+}
+
+test "trying a save again never writes over what this version of the page can't read" {
+  newer = each(`{"records":[],"medals":3}`, `{"records":"moved"}`)
+  tab = open_tab("/")
+  tab.set_storage_full(true)
+  type_row(tab, 1, "2")
+  tab.set_storage_full(false)
+  tab.store(:local, "logbook", newer)
+  wait(6s)
+  type_row(tab, 2, "1")
+  expect tab.stored(:local, "logbook") == newer
+  expect shown_map(tab) == "21... 1.... ..... ..5.. ....3"
 }
