@@ -16,6 +16,15 @@ test "a new range has the size and grade that were chosen, and Back returns to t
   expect shown_map(tab) == ".1... ..... ..... ..5.. 54.13"
 }
 
+test "Back returns to the old range even after the new one has been played and reloaded" {
+  tab = open_tab("/")
+  type_row(tab, 1, "2")
+  for label in ["New range", "Set out", "Height 1"] { tab.click(label) }
+  tab.reload()
+  tab.back()
+  expect shown_map(tab) == "21... ..... ..... ..5.. ....3"
+}
+
 test "each new range is a different one, and starts with notes off" {
   tab = open_tab("/")
   var addresses = Set<Text>()
