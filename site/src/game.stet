@@ -44,7 +44,11 @@ pub fn set_out(new_size: TicketSize, grade: Grade) {
 }
 
 // Ranges are opened by way of the address, so that Back returns to the last one.
-pub fn go_to(next: Ticket) { router.push("?range={next.code()}") }
+pub fn go_to(next: Ticket) {
+  // An address that names no range would mean another one after a reload.
+  if @linked_ticket is none { router.replace("?range={@ticket.code()}") }
+  router.push("?range={next.code()}")
+}
 
 task follow_address {
   restart on @wanted_ticket
