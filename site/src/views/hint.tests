@@ -49,6 +49,14 @@ test "a hint points out a wrong height that breaks no clue yet" {
   expect shown_map(tab) == fresh_map
 }
 
+test "holding H a moment too long doesn't give the heights away" {
+  tab = open_tab("/")
+  tab.key_down("h")
+  tab.key_repeat("h")
+  tab.key_up("h")
+  expect tab.texts(css(".advice p")) == ["Look at row 4. You can work out 4 heights there."]
+}
+
 test "a hint goes when the map changes, and the next one starts unexplained" {
   tab = open_tab("/")
   tab.click("Hint")
