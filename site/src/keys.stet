@@ -16,6 +16,12 @@ pub live commands: List<Command<Action>> = [
 var listener = shortcuts.Listener()
 
 pub fn press(key: KeyEvent) {
+  if key.repeat and not goes_on_while_held(key) {
+    // The browser would click the focused button again.
+    if key.key == "Enter" { key.prevent_default() }
+    return
+  }
+
   match @listener.press(key, @commands) {
     some(:notes) => game.toggle_notes()
     some(:hint) => game.ask_for_hint()
@@ -24,6 +30,12 @@ pub fn press(key: KeyEvent) {
     some(:deselect) => game.deselect()
     none => press_on_map(key)
   }
+}
+
+// A second press of most keys takes back the first, or gives a hint away. The arrows, undo and redo
+// are the exceptions.
+fn goes_on_while_held(key: KeyEvent) -> Bool {
+  key.key.starts_with("Arrow") or key.ctrl or key.meta
 }
 
 fn press_on_map(key: KeyEvent) {

@@ -100,8 +100,8 @@ view Post(route: Route, camera: Camera) {
     aria-pressed={route.team == game.selected_team}
     on.pointerdown={event.stop_propagation()}
     on.click={game.toggle_clue(route.team)}
-    on.keydown.enter={game.toggle_clue(route.team)}
-    on.keydown.space.prevent={game.toggle_clue(route.team)}
+    on.keydown.enter={if not event.repeat { game.toggle_clue(route.team) }}
+    on.keydown.space.prevent={if not event.repeat { game.toggle_clue(route.team) }}
   >
     <ellipse rx="21" ry="15"/>
     <text y="7">{route.clue}</text>
