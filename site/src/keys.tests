@@ -1,5 +1,5 @@
 import test_tabs { BrowserTab, css, open_tab }
-import ./helpers { clue, fresh_map, open_solved, shown_map, type_row }
+import ./helpers { click_cell, clue, fresh_map, open_solved, shown_map, type_row }
 
 with test_tabs
 
@@ -39,4 +39,12 @@ test "the arrows, undo and redo go on while they're held" {
   tab.key_down("shift")
   hold(tab, "z")
   expect shown_map(tab) == "214.. ..... ..... ..5.. ....3"
+}
+
+test "after Back, the focus isn't left on one cell while numbers go into another" {
+  tab = open_tab("/")
+  for label in ["New range", "Set out"] { tab.click(label) }
+  click_cell(tab, 3, 3)
+  tab.back()
+  expect tab.count(css(".cell:focus:not(.cursor)")) == 0
 }
