@@ -48,3 +48,32 @@ test "after Back, the focus isn't left on one cell while numbers go into another
   tab.back()
   expect tab.count(css(".cell:focus:not(.cursor)")) == 0
 }
+
+type Approach = arrow | click | tabbing | slipped_press | screen_reader | history
+
+fn approach(tab: BrowserTab, way: Approach) {
+  match way {
+    :arrow => tab.press("down")
+    :click => click_cell(tab, 2, 4)
+    :tabbing => tab.press_in("New range", "tab")
+    :slipped_press => tab.drag(css("#cell-2-1"), css("#cell-2-2"))
+    :screen_reader => tab.focus(css("#cell-4-0"))
+    :history => {
+      tab.back()
+      tab.forward()
+    }
+  }
+}
+
+test "a cell that has the focus has the cursor too, however they got there" {
+  set_time_limit(2m)
+  tab = open_tab("/")
+  for label in ["New range", "Set out"] { tab.click(label) }
+  for first in Approach.all {
+    for second in Approach.all {
+      for way in [first, second] { approach(tab, way) }
+      expect tab.count(css(".cell:focus:not(.cursor)")) == 0
+      expect second == :history or tab.is_focused(css(".cursor"))
+    }
+  }
+}
