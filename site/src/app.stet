@@ -25,7 +25,8 @@ view Page() {
         if game.is_finished {
           <Finale key={game.ticket}/>
         } else {
-          <div class="stage"><Board/></div>
+          // Another range has its own cursor, so it mustn't inherit the focused cell.
+          <div class="stage"><Board key={game.ticket}/></div>
           <Keypad/>
           <Toolbar/>
         }

@@ -47,6 +47,7 @@ view Square(cell: Cell) {
     tabindex={if cell == game.cursor { 0 } else { -1 }}
     aria-label={@label}
     on.click={game.move_to(cell)}
+    on.focus={game.move_to(cell)}
   >
     if @height != blank {
       <Contours height={@height} size={game.size} seed={cell.row * 10 + cell.column}/>
