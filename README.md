@@ -35,7 +35,8 @@ These are proved, in site/src/rules, for every size, grade and number:
   or 6 in an Expedition. The setter can't drop a clue or a given height otherwise. Its solver always
   ends, and never gets past a grid on which such steps are stuck.
 - **A grade keeps its share of the clues.** A Stroll has at least three quarters of them, and a Trek
-  at least half. An Expedition has none to spare: without any one, those steps get stuck.
+  at least half. An Expedition has none to spare: without any one, those steps get stuck. Nor has a
+  Stroll or a Trek that keeps more than its share.
 - **Every puzzle has just one answer,** and a climb is finished exactly when the map is that answer.
 - **A broken clue is really broken.** It's too long exactly when the entries already hold a longer
   chain. It's short exactly when no way of filling its blanks with the line's unused heights makes

@@ -71,6 +71,11 @@ pub fn Puzzle.set(ticket: Ticket) -> Puzzle {
     :expedition => every team, _ in result.clues { result.needs(team) }
   }
 
+  // Nor does either keep more than its share, unless it needs every one.
+  claim (ticket.grade == :stroll and result.clues.size == 3 * ticket.size)
+    or (ticket.grade == :trek and result.clues.size == 2 * ticket.size)
+    or every team, _ in result.clues { result.needs(team) }
+
   var rng = random.new(ticket.seed())
   orders = Frozen.of(Orders(ticket.size))
   solution = random_landscape(orders.value, edit rng)
