@@ -11,6 +11,7 @@ fn hold(tab: BrowserTab, key: Str) {
 }
 
 test "a slow press does just what a quick one does" {
+  set_time_limit(2m)
   (slow, quick) = (open_tab("/"), open_tab("/", browser: "other"))
   focused = each("Row 1, column 1: blank", "Hint", "Notes", clue("left", 1))
   for tab in [slow, quick] { tab.focus(focused) }

@@ -147,9 +147,6 @@ pub fn Climb.merge(edit self, before: Climb, after: Climb) {
 
   theirs = after.notes.filter(note => @notes.has(note) or not before.notes.has(note))
   own = @notes.filter(note => not before.notes.has(note) and not after.notes.has(note))
-  prove theirs.all_distinct(note => note)
-  prove own.all_distinct(note => note)
-  prove every note in own { not theirs.has(note) }
   prove (theirs + own).all_distinct(note => note)
   @notes = (theirs + own).filter(note => entries.at(note.cell) == blank)
   @entries = entries
