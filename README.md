@@ -13,6 +13,24 @@ one has only been tried in Chromium.
     stet test           # runs the tests, most of the page's in Chromium
     stet release        # writes the site to site/dist
 
+## Questions for the owner
+
+The brief doesn't settle these, and each is a way that a player can still lose something.
+
+- **Should the logbook forget an unfinished range?** A move in a 31st range drops the one that was
+  played longest ago, with no warning, even if that's half done and newer ones are empty. It could
+  drop empty and finished ones first, or keep them all.
+- **Should Start over and Climb it again ask first?** Undo takes them back, but not after a reload
+  or a visit to another range. Climb it again also removes "Climbed" from the logbook, which could
+  keep it instead.
+- **Should saves outlast a crash, or one damaged record?** A browser that's killed can lose a minute
+  of moves. If one record can't be read, the whole logbook opens empty with no message, and the next
+  save moves the old text to the key "logbook.unread". Stet's `storage.records` would mend both, but
+  the old saves would have to be moved there, and the page would wait for them as it opens.
+- **Should a save say which puzzle it was made on?** It has only a size, a grade and a number. If a
+  later setter altered a puzzle that no test pins, its entries would land on another map. With a
+  fingerprint of the puzzle, the page could at least say so.
+
 ## Playing
 
 - Choose a cell and a height, or use the arrow and number keys. **Notes** pencils in candidates.
@@ -85,6 +103,9 @@ These are only tested:
 - A shortfall shows as soon as it's certain from that line alone, and doesn't wait for a full line.
 - A repeated height is marked on its cells. Its line's clues are never ticked, but they still show a
   chain that's too long, or a shortfall.
+- A chain is only too long once the entries hold it, even if the blanks are sure to make one.
+- The plain address opens the range that was played last, in any tab.
+- A held key counts once, apart from the arrows, undo and redo.
 - A link or a saved game holds a size, a grade and a number, and the setter makes the puzzle again
   from those. So the setter must go on making the same puzzles, and a different one would need a
   new kind of link.
@@ -98,7 +119,7 @@ These are only tested:
 | rules/ | Chains, clues, deduction, the setter and moves, with their claims. It has no vars or views |
 | rules/proofs/ | The lemmas about deduction. What a step means is defined at the top of rules/deduction.stet |
 | scene/ | The geometry of the risen range |
-| game.stet, keys.stet | The page's state, and the keyboard |
+| game.stet, keys.stet | The page's state and its saving, and the keyboard |
 | views/, words.stet | What's drawn, each with its styles beside it, and what's said |
 
 It uses Stet's look, icons, dialog, toasts, tooltips, shortcuts, undo and gestures. It leaves
