@@ -69,3 +69,11 @@ pub fn open_solved() -> BrowserTab {
   type_row(tab, 1, "....5")
   tab
 }
+
+// Each line of the logbook, from the top, as in "4 × 4 Trek, no. 7: 2 placed".
+pub fn listed(tab: BrowserTab) -> List<Text> {
+  tab.click("New range")
+  (ranges, progress) = (tab.texts(css(".logbook small")), tab.texts(css(".progress")))
+  tab.click("Cancel")
+  List.filled_by(ranges.size, at => "{ranges[at]}: {progress[at]}")
+}
