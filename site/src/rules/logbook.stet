@@ -19,6 +19,8 @@ pub spec fn Record.is_of(self, climb: Climb) -> Bool {
 
 pub fn Record.new(climb: Climb) -> Record {
   claim result.is_of(climb) and result.is_finished == (climb.entries == climb.puzzle.solution)
+  claim result.is_under_way()
+    == (climb.entries != climb.puzzle.solution and not climb.is_untouched())
 
   Record {
     ticket: climb.puzzle.ticket,
@@ -26,6 +28,12 @@ pub fn Record.new(climb: Climb) -> Record {
     notes: climb.notes,
     is_finished: climb.is_finished(),
   }
+}
+
+pub fn Record.is_under_way(self) -> Bool {
+  claim result == (not @is_finished and @placed.size + @notes.size > 0)
+
+  not @is_finished and not (@placed.is_empty() and @notes.is_empty())
 }
 
 // The one that was played last comes first.
@@ -62,6 +70,13 @@ pub fn Logbook.save(edit self, change: Change) {
             change.after.has_entered(mark)
           }
       }
+    }
+  }
+
+  // The harm: nothing that's done in one range forgets or alters another that's under way.
+  claim every other: Ticket {
+    if other != ticket and (old self).find(other) is some(record) and record.is_under_way() {
+      @find(other) == record
     }
   }
 
