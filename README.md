@@ -17,9 +17,6 @@ one has only been tried in Chromium.
 
 The brief doesn't settle these, and each is a way that a player can still lose something.
 
-- **Should the logbook forget an unfinished range?** A move in a 31st range drops the one that was
-  played longest ago, with no warning, even if that's half done and newer ones are empty. It could
-  drop empty and finished ones first, or keep them all.
 - **Should Start over and Climb it again ask first?** Undo takes them back, but not after a reload
   or a visit to another range. Climb it again also removes "Climbed" from the logbook, which could
   keep it instead.
@@ -39,7 +36,14 @@ The brief doesn't settle these, and each is a way that a player can still lose s
   points that out first.
 - **New range** offers sizes from 4 × 4 to 7 × 7, in three grades. The link button copies an address
   that gives a friend the same puzzle.
-- The browser keeps the last 30 ranges that you made a move in. They're listed under **New range**.
+- The browser keeps a logbook of the ranges that you've made a move in. It's under **New range**.
+
+## The logbook
+
+- A range is *under way* when its map isn't finished, and has an entry or a note of the player's.
+  The logbook keeps every range that's under way. Of the others, which are finished or empty, it
+  keeps the 30 that had a move most recently.
+- It's one list, with the last played first. Only looking at a range changes nothing.
 
 ## The rules that it keeps
 
@@ -67,8 +71,9 @@ These are proved, in site/src/rules, for every size, grade and number:
 - **A move changes only what it should.** An entry rubs out its own cell's notes and the same note
   along its row and column. Erasing clears one cell, and a note goes in or out of one blank cell.
   No move changes a given height, and nor does a saved game that's been tampered with.
-- **A climb's record brings back its entries and notes,** given the same puzzle. Writing one in the
-  logbook alters no other, and forgets only those past the newest 30.
+- **A climb's record brings back its entries and notes,** given the same puzzle.
+- **A save never forgets or alters another range that's under way.** It puts its own range first,
+  alters no other, and forgets just the finished or empty ones past the newest 30 of those.
 - **A save keeps another tab's entries.** It takes the cells that this tab changed, and leaves the
   entries that were saved in the others. If both changed a cell, the later save wins.
 - **A link's code reads back** as the same size, grade and number.

@@ -13,7 +13,7 @@ import ./rules/ticket { Grade, Ticket, TicketSize, last_number }
 const first_ticket = Ticket { size: 5, grade: :stroll, number: 4 }
 const storage_key = "logbook"
 
-live saved = storage.slot(storage_key, Logbook {}, on.outside_change: catch_up())
+live saved = storage.slot(storage_key, Logbook(), on.outside_change: catch_up())
 pub live logbook = @saved.value
 var unsaved = List<Change>()
 
@@ -169,7 +169,7 @@ fn keep_unsaved(take change: Change) {
 // and adds our changes. It leaves alone any text that it couldn't write back, such as a newer
 // page's.
 fn save_again() {
-  text = Storage.get(:local, storage_key) else json.encode(Logbook {})
+  text = Storage.get(:local, storage_key) else json.encode(Logbook())
   var newest = json.try_decode<Logbook>(text) else return
   if json.encode(newest) != text { return }
   for change in @unsaved { newest.save(change) }

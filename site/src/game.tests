@@ -1,6 +1,5 @@
-import json
 import test_tabs { css, open_tab, wait }
-import ./helpers { fresh_map, open_nearly_solved, shown_map, type_row }
+import ./helpers { fresh_map, open_nearly_solved, shown_map, store_records, type_row }
 import ./rules/ticket { TicketNumber }
 
 with test_tabs
@@ -60,7 +59,7 @@ test "a broken link says so, and there's still a puzzle to play" {
   }
 }
 
-test "the page keeps the last 30 ranges that had a move, and only looking at one forgets none" {
+test "the page keeps the last 30 empty ranges, and only looking at another forgets none" {
   records = List.filled_by(30, i => {
     Record {
       ticket: Ticket { size: 4, grade: :trek, number: TicketNumber(i + 1) },
@@ -71,13 +70,14 @@ test "the page keeps the last 30 ranges that had a move, and only looking at one
   })
 
   tab = open_tab("/")
-  tab.store(:local, "logbook", json.encode(Logbook { records }))
+  store_records(tab, records)
   tab.visit(small_range)
   tab.click("New range")
   before = tab.texts(css(".logbook small"))
   expect before.size == 30 and before[29] == "4 × 4 Trek, no. 30"
   tab.click("Cancel")
   type_row(tab, 1, "1")
+  tab.click("Undo")
   tab.reload()
   tab.click("New range")
   after = tab.texts(css(".logbook small"))

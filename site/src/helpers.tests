@@ -12,7 +12,7 @@ import test_tabs { BrowserTab, css, open_tab }
 import ./rules/climb { Mark }
 import ./rules/grid { Cell }
 import ./rules/helpers { line_of }
-import ./rules/logbook { Logbook, Record }
+import ./rules/logbook { Record }
 import ./rules/ticket { Ticket }
 
 pub const solution = ["21435", "12354", "35142", "43521", "54213"]
@@ -46,6 +46,11 @@ pub fn shown_map(tab: BrowserTab, size: Int = 5) -> Text {
 // A clue, by the side that it's on and the number of its row or column.
 pub fn clue(side: Str, line: Int) -> Text { css(".clue[data-side={side}][data-line='{line}']") }
 
+// Saves a logbook, as another tab would.
+pub fn store_records(tab: BrowserTab, records: List<Record>) {
+  tab.store(:local, "logbook", json.fill(`{"records": ?}`, records))
+}
+
 // Opens the first range with all of its solution saved, but for the 5 at the end of row 1.
 pub fn open_nearly_solved() -> BrowserTab {
   var placed = List<Mark>()
@@ -56,9 +61,8 @@ pub fn open_nearly_solved() -> BrowserTab {
   }
 
   ticket = Ticket { size: 5, grade: :stroll, number: 4 }
-  saved = Logbook { records: [Record { ticket, placed, notes: [], is_finished: false }] }
   tab = open_tab("/")
-  tab.store(:local, "logbook", json.encode(saved))
+  store_records(tab, [Record { ticket, placed, notes: [], is_finished: false }])
   tab
 }
 

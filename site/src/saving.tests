@@ -3,7 +3,7 @@
 import json
 import random { Rng }
 import test_tabs { BrowserTab, css, open_tab, wait }
-import ./helpers { click_cell, shown_map }
+import ./helpers { click_cell, shown_map, store_records }
 import ./rules/grid { Cell }
 import ./rules/logbook { Logbook, Record }
 import ./rules/ticket { Ticket }
@@ -23,7 +23,7 @@ type Entries = Map<(Ticket, Cell), Int>
 fn Player.new(browser: Str, row: Int) -> Player {
   tab = open_tab("/?range={tickets[0].code()}", browser: browser)
   records = tickets.map(ticket => Record { ticket, placed: [], notes: [], is_finished: false })
-  tab.store(:local, "logbook", json.encode(Logbook { records }))
+  store_records(tab, records)
   Player { tab, row }
 }
 

@@ -6,9 +6,11 @@ import ./grid { Cell }
 import ./puzzle { Puzzle }
 import ./ticket { Ticket }
 
-pub const max_records = 30
+// The limit on records that are at rest, which means finished or empty. The others have none.
+const max_at_rest = 30
 
 pub data Record { ticket: Ticket, placed: List<Mark>, notes: List<Mark>, is_finished: Bool }
+pub Record is Json
 
 // Whether a record has all that the player has done in this climb, and nothing else.
 pub spec fn Record.is_of(self, climb: Climb) -> Bool {
@@ -37,12 +39,23 @@ pub fn Record.is_under_way(self) -> Bool {
 }
 
 // The one that was played last comes first.
-pub data Logbook { records: List<Record> = [] }
-Logbook is Json
+pub type Logbook { pub readonly records: List<Record> = [] }
+  // No range is listed twice.
+  // allow(slow-guard): a browser's storage only has room for some thousands of records.
+  claim every later in 0..@records.size {
+    every earlier in 0..later { @records[earlier].ticket != @records[later].ticket }
+  }
+
+pub Logbook is Json
+
+pub fn Logbook.new() -> Logbook { Logbook {} }
 
 pub fn Logbook.find(self, ticket: Ticket) -> Record? {
   claim (result is none) == every record in @records { record.ticket != ticket }
   claim if result is some(record) { record.ticket == ticket and @records.has(record) }
+  claim every record in @records {
+    if record.ticket == ticket { result == record }
+  }
 
   @records.first_where(record => record.ticket == ticket)
 }
@@ -83,7 +96,7 @@ pub fn Logbook.save(edit self, change: Change) {
   claim every other: Ticket {
     other == ticket
       or @find(other) == old @find(other)
-      or (@find(other) is none and old @records.size >= 30)
+      or (@find(other) is none and at_rest(old @records).size >= 30)
   }
 
   if @find(change.after.puzzle.ticket) is none { return @write(Record(change.after)) }
@@ -92,21 +105,42 @@ pub fn Logbook.save(edit self, change: Change) {
   @write(Record(newest))
 }
 
+spec fn at_rest(records: [Record]) -> [Record] {
+  records.filter(record => not record.is_under_way())
+}
+
 fn Logbook.write(edit self, take record: Record) {
-  spec others = (old @records).filter(other => other.ticket != old record.ticket)
-  claim @records == [old record] + others[..min(others.size, 29)]
+  spec all = [old record] + (old @records).filter(other => other.ticket != old record.ticket)
+  claim @records == all.filter(other => not at_rest(all)[min(at_rest(all).size, 30)..].has(other))
   claim @find(old record.ticket) == old record
 
-  // The harm: saving one range never alters another, and only a full logbook forgets one.
+  // The harm: saving one range never alters another, and only forgets one that's at rest.
   claim every ticket: Ticket {
     ticket == old record.ticket
       or @find(ticket) == old @find(ticket)
-      or (@find(ticket) is none and old @records.size >= 30)
+      or (@find(ticket) is none
+        and at_rest(old @records).size >= 30
+        and (old self).find(ticket) is some(forgotten)
+        and not forgotten.is_under_way())
   }
 
+  prove @records.all_distinct(other => other.ticket)
   @records.retain(other => other.ticket != record.ticket)
+  prove at_rest(@records).size <= at_rest(old @records).size
   @records.insert(0, record)
-  @records.truncate(max_records)
+  prove identical(@records, all)
+  prove @records.all_distinct(other => other.ticket)
+  resting = @records.filter(other => not other.is_under_way())
+  prove resting.size <= at_rest(old @records).size + 1
+  forgotten = resting[min(resting.size, max_at_rest)..]
+  prove every other in forgotten { not other.is_under_way() }
+  prove resting.all_distinct(other => other.ticket)
+  prove not forgotten.has(old record)
+  @records.retain(other => not forgotten.has(other))
+  prove @records.all_distinct(other => other.ticket)
+  prove every other: Record {
+    @records.has(other) == (all.has(other) and not forgotten.has(other))
+  }
 }
 
 // Plays the saved moves again, so any that the puzzle wouldn't allow are left out.

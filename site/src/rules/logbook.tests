@@ -21,6 +21,14 @@ fn played(take climb: Climb, moves: Moves) -> Climb {
   climb
 }
 
+fn solved(take climb: Climb) -> Climb {
+  for cell in climb.entries.cells() {
+    climb.place(Mark { cell, height: climb.puzzle.solution.at(cell) })
+  }
+
+  climb
+}
+
 test "any climb comes back as it was left" (moves: Moves) {
   climb = played(Climb(puzzle_number(1)), moves)
   var logbook = Logbook {}
@@ -52,10 +60,32 @@ test "two tabs' notes are both saved, and the later entry wins a cell that both 
   expect logbook.records == [Record(both)]
 }
 
-test "a full logbook forgets the climb that was played longest ago" {
+test "of 31 empty climbs, the logbook forgets the one that was played longest ago" {
   var logbook = Logbook {}
   for number in 1..=30 { logbook.write(Record(Climb(puzzle_number(number)))) }
   for number in [1, 31] { logbook.write(Record(Climb(puzzle_number(number)))) }
   numbers = logbook.records.map(record => Int(record.ticket.number))
   expect numbers.size == 30 and numbers[..3] == [31, 1, 30] and numbers.last() == 3
+}
+
+test "a climb that's finished or emptied goes to the top, and the oldest of 30 like it makes way" {
+  var logbook = Logbook {}
+  for number in 1..=70 {
+    climb = Climb(puzzle_number(number))
+    blank = climb.first_blank()
+    logbook.write(Record(match number % 4 {
+      0 => played(climb, [(:place, blank.row, blank.column, 1)])
+      1 => played(climb, [(:note, blank.row, blank.column, 1)])
+      2 => solved(climb)
+      else => climb
+    }))
+  }
+
+  // There were 35 at rest: 2, 3, 6, 7, 10 and so on.
+  numbers = logbook.records.map(record => Int(record.ticket.number))
+  expect numbers.size == 65 and numbers[58..] == [12, 11, 9, 8, 5, 4, 1]
+  logbook.write(Record(solved(Climb(puzzle_number(1)))))
+  logbook.write(Record(Climb(puzzle_number(4))))
+  expect logbook.records.map(record => Int(record.ticket.number))
+    == [4, 1] + numbers.filter(number => number is not (1 | 4 | 11 | 14))
 }
