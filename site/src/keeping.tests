@@ -1,6 +1,7 @@
 // What the logbook keeps, and what it says of each range.
-import test_tabs { BrowserTab, css, open_tab }
-import ./helpers { listed, shown_map, type_row }
+import json
+import test_tabs { BrowserTab, css, open_blank_tab, open_tab, wait }
+import ./helpers { fresh_map, listed, open_nearly_solved, open_solved, shown_map, type_row }
 
 with test_tabs
 
@@ -40,4 +41,89 @@ test "one note is enough to keep a range, however many have one" {
   expect listed(tab) == treks(40, 1)
   tab.visit("/?range=4-trek-1")
   expect tab.texts(css(".notes span")) == ["3"]
+}
+
+test "a range stays climbed through Climb it again, a reload, a new entry and Start over" {
+  tab = open_solved()
+  tab.click("Climb it again")
+  tab.reload()
+  expect shown_map(tab) == fresh_map and listed(tab) == ["{tors}: Climbed"]
+  expect not tab.is_visible("Summit!")
+  type_row(tab, 1, "2")
+  expect listed(tab) == ["{tors}: Climbed, 1 placed"] and tab.is_enabled("Undo")
+  tab.click("Start over")
+  expect listed(tab) == ["{tors}: Climbed"]
+  tab.click("Notes")
+  type_row(tab, 1, "2")
+  expect listed(tab) == ["{tors}: Climbed, 0 placed"]
+}
+
+test "undoing the last entry brings the map back, and leaves the range climbed" {
+  tab = open_solved()
+  tab.press("ctrl+z")
+  expect shown_map(tab) == "2143. 12354 35142 43521 54213" and not tab.is_visible("Summit!")
+  expect listed(tab) == ["{tors}: Climbed, 21 placed"] and tab.is_enabled("Redo")
+}
+
+// A record as the page wrote it before it had a mark for a climbed range.
+fn old_record(size: Int, number: Int, placed: [Str], is_finished: Bool) -> Text {
+  var marks = List<Text>()
+  for row, digits in placed {
+    for column, digit in digits.bytes {
+      height = digit.to_digit(10) else continue
+      marks.push(json.fill(`{"cell":{"row":?,"column":?},"height":?}`, row, column, height))
+    }
+  }
+
+  ticket = json.fill(`{"size":?,"grade":"stroll","number":?}`, size, number)
+  `{"ticket":`
+    + ticket
+    + `,"placed":[`
+    + marks.join(",")
+    + `],"notes":[],"is_finished":`
+    + "{is_finished}}"
+}
+
+fn open_old_save() -> BrowserTab {
+  finished = old_record(5, 4, ["2.435", "12354", "35142", "43.21", "5421."], true)
+  begun = old_record(4, 1, ["1"], false)
+  tab = open_blank_tab()
+  tab.set_reduced_motion(true)
+  tab.store(:local, "logbook", `{"records":[` + "{finished},{begun}]}")
+  tab.visit("/")
+  tab
+}
+
+test "a range that's finished in an old save is climbed, even if saving fails at first" {
+  tab = open_old_save()
+  lines = ["{tors}: Climbed", "4 × 4 Stroll, no. 1: 1 placed"]
+  expect listed(tab) == lines
+  tab.set_storage_full(each(false, true))
+  tab.click("Climb it again")
+  tab.set_storage_full(false)
+  wait(6s)
+  tab.reload()
+  expect listed(tab) == lines and shown_map(tab) == fresh_map
+}
+
+test "a tab that missed the finishing move leaves the range climbed" {
+  asleep = open_nearly_solved()
+  other = open_tab("/", browser: "other")
+  other.store(:local, "logbook", asleep.stored(:local, "logbook"))
+  type_row(other, 1, "....5")
+  asleep.store(:local, "logbook", other.stored(:local, "logbook"), is_heard: false)
+  type_row(asleep, 1, "0")
+  expect listed(asleep) == ["{tors}: Climbed, 21 placed"]
+  expect shown_map(asleep) == ".1435 12354 35142 43521 54213"
+}
+
+test "a finish that was undone before it could be saved still counts" {
+  tab = open_nearly_solved()
+  tab.set_storage_full(true)
+  type_row(tab, 1, "....5")
+  tab.press("ctrl+z")
+  tab.set_storage_full(false)
+  wait(6s)
+  tab.reload()
+  expect listed(tab) == ["{tors}: Climbed, 21 placed"]
 }
