@@ -1,9 +1,9 @@
-// Two tabs play two ranges at random, and no move of either may be lost. Each tab has a browser of
-// its own, and the test carries the saves between them, so that it can choose which go unheard.
+// Two tabs play at random, and nothing that either does may be lost. Each tab has a browser of its
+// own, and the test carries the saves between them, so that it can choose which go unheard.
 import json
 import random { Rng }
 import test_tabs { BrowserTab, css, open_tab, wait }
-import ./helpers { click_cell, shown_map, store_records }
+import ./helpers { click_cell, listed, open_nearly_solved, shown_map, store_records, type_row }
 import ./rules/grid { Cell }
 import ./rules/logbook { Logbook, Record }
 import ./rules/ticket { Ticket }
@@ -61,6 +61,15 @@ fn Player.share_save(self, other: Player, is_heard: Bool) {
   other.tab.store(:local, "logbook", @tab.stored(:local, "logbook"), is_heard: is_heard)
 }
 
+// Lets each tab in turn save what it couldn't.
+fn make_room(players: [Player]) {
+  for at, player in players {
+    player.tab.set_storage_full(false)
+    wait(6s)
+    player.share_save(players[1 - at], true)
+  }
+}
+
 test "every move is shown and saved, whichever saves fail at first or go unheard" {
   set_time_limit(5m)
   var rng = random.new(each(1..=3)), made = Entries(), saved = Entries()
@@ -85,11 +94,39 @@ test "every move is shown and saved, whichever saves fail at first or go unheard
     player.share_save(players[1 - at], rng.below(2) == 0)
   }
 
-  for at, player in players {
-    player.tab.set_storage_full(false)
-    wait(6s)
-    player.share_save(players[1 - at], true)
+  make_room(players)
+  expect players[0].saved() == made
+}
+
+// Each tab puts in and takes out one of the last two heights, so they come and go from the summit.
+test "a summit that either tab has shown is saved, whichever saves fail at first or go unheard" {
+  set_time_limit(5m)
+  var rng = random.new(each(1..=8))
+  players = [
+    Player { tab: open_nearly_solved(), row: 0 },
+    Player { tab: open_tab("/", browser: "second"), row: 0 },
+  ]
+
+  type_row(players[0].tab, 1, "0")
+  players[0].share_save(players[1], true)
+  for player in players { player.tab.set_reduced_motion(true) }
+  var at = 0
+  while not players[at].tab.is_visible("Summit!") {
+    at = rng.below(2)
+    is_blank = shown_map(players[at].tab)[4 * at] == '.'
+    players[at].tab.set_storage_full(rng.below(2) == 0)
+    type_row(players[at].tab, 1, if is_blank { ["2", "....5"][at] } else { ["0", "....0"][at] })
+    players[at].share_save(players[1 - at], rng.below(2) == 0)
   }
 
-  expect players[0].saved() == made
+  for _ in 0..3 {
+    at = rng.below(2)
+    tab = players[at].tab
+    tab.set_storage_full(rng.below(2) == 0)
+    if tab.is_visible("Summit!") { tab.click("Climb it again") } else { type_row(tab, 2, "0") }
+    players[at].share_save(players[1 - at], rng.below(2) == 0)
+  }
+
+  make_room(players)
+  expect listed(players[0].tab)[0].contains("Climbed")
 }

@@ -38,6 +38,12 @@ pub fn Record.is_under_way(self) -> Bool {
   not @is_finished and not (@placed.is_empty() and @notes.is_empty())
 }
 
+pub fn Record.is_climbed(self) -> Bool {
+  claim if @is_finished { result }
+
+  @is_finished
+}
+
 // The one that was played last comes first.
 pub type Logbook { pub readonly records: List<Record> = [] }
   // No range is listed twice.
@@ -90,6 +96,13 @@ pub fn Logbook.save(edit self, change: Change) {
   claim every other: Ticket {
     if other != ticket and (old self).find(other) is some(record) and record.is_under_way() {
       @find(other) == record
+    }
+  }
+
+  // The harm: a range that's been climbed says so for as long as it's in the logbook.
+  claim every kept: Ticket {
+    if (old self).find(kept) is some(earlier) and earlier.is_climbed() and @find(kept) is some(record) {
+      record.is_climbed()
     }
   }
 

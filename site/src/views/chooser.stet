@@ -70,7 +70,7 @@ view Entry(record: Record, on.open) {
           {words.ticket_summary(record.ticket)}
         </small>
       </span>
-      if record.is_finished {
+      if record.is_climbed() {
         <span class="progress done"><Icon name={icons.flag}/>"Climbed"</span>
       } else {
         <span class="progress">"{record.placed.size} placed"</span>
