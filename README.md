@@ -17,9 +17,6 @@ one has only been tried in Chromium.
 
 The brief doesn't settle these, and each is a way that a player can still lose something.
 
-- **Should Start over and Climb it again ask first?** Undo takes them back, but not after a reload
-  or a visit to another range. Climb it again also removes "Climbed" from the logbook, which could
-  keep it instead.
 - **Should saves outlast a crash, or one damaged record?** A browser that's killed can lose a minute
   of moves. If one record can't be read, the whole logbook opens empty with no message, and the next
   save moves the old text to the key "logbook.unread". Stet's `storage.records` would mend both, but
@@ -44,6 +41,10 @@ The brief doesn't settle these, and each is a way that a player can still lose s
   The logbook keeps every range that's under way. Of the others, which are finished or empty, it
   keeps the 30 that had a move most recently.
 - It's one list, with the last played first. Only looking at a range changes nothing.
+- Once a range has been finished, it's climbed for as long as the logbook keeps it. It says
+  "Climbed" while its map is finished or empty, and "Climbed, 3 placed" when it's under way again.
+  A range that's finished in an old save counts too. It only rises while its map is the answer.
+- Start over and Climb it again don't ask first, since Undo takes them back.
 
 ## The rules that it keeps
 
@@ -74,6 +75,8 @@ These are proved, in site/src/rules, for every size, grade and number:
 - **A climb's record brings back its entries and notes,** given the same puzzle.
 - **A save never forgets or alters another range that's under way.** It puts its own range first,
   alters no other, and forgets just the finished or empty ones past the newest 30 of those.
+- **No save takes the mark from a climbed range** that it keeps. A save marks its range if the map
+  was finished before the move or after it, in this tab or with another's entries.
 - **A save keeps another tab's entries.** It takes the cells that this tab changed, and leaves the
   entries that were saved in the others. If both changed a cell, the later save wins.
 - **A link's code reads back** as the same size, grade and number.
@@ -93,6 +96,8 @@ These are only tested:
   with a plain model on a 4 × 4 map, with a second tab watching.
 - That the page saves every entry when two tabs miss each other's saves or find storage full, which
   saving.tests tries at random, and that a save keeps both tabs' notes.
+- That a finish still counts if it's undone while saves are failing, which saving.tests also tries
+  at random.
 - That a hint takes the easiest line, and that the setter leaves most of the heights blank.
 - The JSON that a save is written in.
 - Everything that's drawn or said, including the ropes, the hint's words and the risen range.

@@ -60,7 +60,7 @@ task follow_address {
 
 // If the logbook has another tab's moves in this range, they're shown, and Undo mustn't lose them.
 fn catch_up() {
-  if @logbook.find(@ticket) is some(record) and record != Record(@climb) { load(@climb.puzzle) }
+  if @logbook.find(@ticket) is some(record) and not record.shows(@climb) { load(@climb.puzzle) }
 }
 
 fn load(take puzzle: Puzzle) {
@@ -163,6 +163,11 @@ fn keep_unsaved(take change: Change) {
   } else {
     @unsaved.push(change)
   }
+
+  // Neither end of the run need show that the map was finished.
+  if @logbook.find(@ticket) is some(record) and record.is_climbed() {
+    @unsaved[@unsaved.size - 1].was_ever_finished = true
+  }
 }
 
 // After a failure, the slot won't take in another tab's save, or write over it. So this reads it,
@@ -170,8 +175,7 @@ fn keep_unsaved(take change: Change) {
 // page's.
 fn save_again() {
   text = Storage.get(:local, storage_key) else json.encode(Logbook())
-  var newest = json.try_decode<Logbook>(text) else return
-  if json.encode(newest) != text { return }
+  var newest = json.decode_saved<Logbook>(text) catch _ { return }
   for change in @unsaved { newest.save(change) }
   @saved.set(newest)
   if not @saved.has_failed { @unsaved.clear() }

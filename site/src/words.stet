@@ -3,6 +3,7 @@ import ./rules/chain { blank }
 import ./rules/clues { Team }
 import ./rules/deduction { Finding }
 import ./rules/grid { Cell, Line }
+import ./rules/logbook { Record }
 import ./rules/route { Route }
 import ./rules/ticket { Grade, Ticket }
 
@@ -25,6 +26,12 @@ pub fn dimensions(size: Int) -> Text { "{size} × {size}" }
 
 pub fn ticket_summary(ticket: Ticket) -> Text {
   "{dimensions(ticket.size)} {ticket.grade.label}, no. {ticket.number}"
+}
+
+pub fn progress(record: Record) -> Text {
+  placed = "{record.placed.size} placed"
+  if not record.is_climbed() { return placed }
+  if record.is_under_way() { "Climbed, {placed}" } else { "Climbed" }
 }
 
 pub table grade_summary(grade: Grade) -> Str {

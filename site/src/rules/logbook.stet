@@ -9,7 +9,14 @@ import ./ticket { Ticket }
 // The limit on records that are at rest, which means finished or empty. The others have none.
 const max_at_rest = 30
 
-pub data Record { ticket: Ticket, placed: List<Mark>, notes: List<Mark>, is_finished: Bool }
+pub data Record {
+  ticket: Ticket,
+  placed: List<Mark>,
+  notes: List<Mark>,
+  is_finished: Bool,
+  was_ever_finished: Bool = false,
+}
+
 pub Record is Json
 
 // Whether a record has all that the player has done in this climb, and nothing else.
@@ -38,10 +45,16 @@ pub fn Record.is_under_way(self) -> Bool {
   not @is_finished and not (@placed.is_empty() and @notes.is_empty())
 }
 
+// An old save only says whether its map is finished now.
 pub fn Record.is_climbed(self) -> Bool {
   claim if @is_finished { result }
 
-  @is_finished
+  @is_finished or @was_ever_finished
+}
+
+// Whether it has this climb's entries and notes, whatever came before them.
+pub fn Record.shows(self, climb: Climb) -> Bool {
+  Record { ..self, was_ever_finished: false } == Record(climb)
 }
 
 // The one that was played last comes first.
@@ -66,8 +79,8 @@ pub fn Logbook.find(self, ticket: Ticket) -> Record? {
   @records.first_where(record => record.ticket == ticket)
 }
 
-// What one or more moves did to a climb.
-pub data Change { before: Climb, after: Climb }
+// What one or more moves did to a climb. The map may have been finished only partway through them.
+pub data Change { before: Climb, after: Climb, was_ever_finished: Bool = false }
 
 // Only what has changed is written, since another tab may have saved moves that this one never saw.
 pub fn Logbook.save(edit self, change: Change) {
@@ -101,10 +114,21 @@ pub fn Logbook.save(edit self, change: Change) {
 
   // The harm: a range that's been climbed says so for as long as it's in the logbook.
   claim every kept: Ticket {
-    if (old self).find(kept) is some(earlier) and earlier.is_climbed() and @find(kept) is some(record) {
+    if (old self).find(kept) is some(earlier)
+        and earlier.is_climbed()
+        and @find(kept) is some(record) {
       record.is_climbed()
     }
   }
+
+  // Finishing the map is the only way to get that mark.
+  claim @find(ticket) is some(record)
+    and record.is_climbed()
+      == (record.is_finished
+        or change.was_ever_finished
+        or change.before.entries == change.before.puzzle.solution
+        or change.after.entries == change.after.puzzle.solution
+        or ((old self).find(ticket) is some(earlier) and earlier.is_climbed()))
 
   claim every other: Ticket {
     other == ticket
@@ -112,10 +136,13 @@ pub fn Logbook.save(edit self, change: Change) {
       or (@find(other) is none and at_rest(old @records).size >= 30)
   }
 
-  if @find(change.after.puzzle.ticket) is none { return @write(Record(change.after)) }
+  is_climbed = change.was_ever_finished or change.before.is_finished() or change.after.is_finished()
+  saved = @find(change.after.puzzle.ticket)
+    else return @write(Record { ..Record(change.after), was_ever_finished: is_climbed })
+
   var newest = @resume(change.after.puzzle)
   newest.merge(change.before, change.after)
-  @write(Record(newest))
+  @write(Record { ..Record(newest), was_ever_finished: is_climbed or saved.is_climbed() })
 }
 
 spec fn at_rest(records: [Record]) -> [Record] {

@@ -44,7 +44,8 @@ test "with no other tab, a save is the record of the climb" (earlier: Moves, lat
   (before, after) = (played(start, earlier), played(start, later))
   var logbook = Logbook { records: [Record(before)] }
   logbook.save(Change { before, after })
-  expect logbook.records == [Record(after)]
+  expect logbook.records.size == 1 and logbook.records[0].shows(after)
+  expect logbook.records[0].is_climbed() == (before.is_finished() or after.is_finished())
 }
 
 test "two tabs' notes are both saved, and the later entry wins a cell that both changed" {

@@ -70,11 +70,10 @@ view Entry(record: Record, on.open) {
           {words.ticket_summary(record.ticket)}
         </small>
       </span>
-      if record.is_climbed() {
-        <span class="progress done"><Icon name={icons.flag}/>"Climbed"</span>
-      } else {
-        <span class="progress">"{record.placed.size} placed"</span>
-      }
+      <span class="progress" class.done={record.is_climbed()}>
+        if record.is_climbed() { <Icon name={icons.flag}/> }
+        {words.progress(record)}
+      </span>
     </button>
   </li>
 }
