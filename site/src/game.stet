@@ -8,12 +8,15 @@ import ./rules/clues { Team }
 import ./rules/grid { Cell }
 import ./rules/logbook { Change, Logbook, Record }
 import ./rules/puzzle { Puzzle }
+import ./rules/reading
 import ./rules/ticket { Grade, Ticket, TicketSize, last_number }
 
 const first_ticket = Ticket { size: 5, grade: :stroll, number: 4 }
 const storage_key = "logbook"
 
-live saved = storage.slot(storage_key, Logbook(), on.outside_change: catch_up())
+live saved =
+  storage.slot(storage_key, Logbook(), from_text: reading.read, on.outside_change: catch_up())
+
 pub live logbook = @saved.value
 var unsaved = List<Change>()
 
