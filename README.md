@@ -17,10 +17,6 @@ one has only been tried in Chromium.
 
 The brief doesn't settle these, and each is a way that a player can still lose something.
 
-- **Should saves outlast a crash, or one damaged record?** A browser that's killed can lose a minute
-  of moves. If one record can't be read, the whole logbook opens empty with no message, and the next
-  save moves the old text to the key "logbook.unread". Stet's `storage.records` would mend both, but
-  the old saves would have to be moved there, and the page would wait for them as it opens.
 - **Should a save say which puzzle it was made on?** It has only a size, a grade and a number. If a
   later setter altered a puzzle that no test pins, its entries would land on another map. With a
   fingerprint of the puzzle, the page could at least say so.
@@ -45,6 +41,11 @@ The brief doesn't settle these, and each is a way that a player can still lose s
   "Climbed" while its map is finished or empty, and "Climbed, 3 placed" when it's under way again.
   A range that's finished in an old save counts too. It only rises while its map is the answer.
 - Start over and Climb it again don't ask first, since Undo takes them back.
+- A record that can't be read costs only itself, and the page says "Part of your logbook couldn't
+  be read." If no records can be told apart, the logbook opens empty, and the page says "Your
+  logbook couldn't be read." Either message can be dismissed, and play goes on.
+- Text that can't be read is set aside by the next save, and later visits then say nothing. It stays
+  for good in the saved logbook's `set_aside` list.
 
 ## The rules that it keeps
 
@@ -77,6 +78,9 @@ These are proved, in site/src/rules, for every size, grade and number:
   alters no other, and forgets just the finished or empty ones past the newest 30 of those.
 - **No save takes the mark from a climbed range** that it keeps. A save marks its range if the map
   was finished before the move or after it, in this tab or with another's entries.
+- **A damaged record never costs a sound one,** once the records have been told apart. Those that
+  can be read are kept in order, unless two name the same range. Each of the others is set aside,
+  and no save drops what's been set aside. Telling the records apart is only tested.
 - **A save keeps another tab's entries.** It takes the cells that this tab changed, and leaves the
   entries that were saved in the others. If both changed a cell, the later save wins.
 - **A link's code reads back** as the same size, grade and number.
@@ -99,7 +103,9 @@ These are only tested:
 - That a finish still counts if it's undone while saves are failing, which saving.tests also tries
   at random.
 - That a hint takes the easiest line, and that the setter leaves most of the heights blank.
-- The JSON that a save is written in.
+- The JSON that a save is written in, and telling its records apart. rules/reading.tests damages a
+  record at every byte, and cuts a logbook short at every byte.
+- That trying a save again never writes over what a newer page saved.
 - Everything that's drawn or said, including the ropes, the hint's words and the risen range.
 
 ## Where the brief was silent
@@ -121,12 +127,17 @@ These are only tested:
   new kind of link.
 - If a save fails, the page says so and play goes on. It tries again at each move and every 5
   seconds, and keeps whatever another tab has saved meanwhile.
+- A newer page's record can look just like a damaged one. So trying a save again only sets aside
+  damage that was there when the page loaded, and leaves alone JSON with a name or a shape that it
+  doesn't know.
+- If the saved text is no longer JSON, as when it's cut short, each record that's whole still opens.
+- If two records name the same range, the first opens, and the other is set aside.
 
 ## The code
 
 | In site/src | |
 |-|-|
-| rules/ | Chains, clues, deduction, the setter and moves, with their claims. It has no vars or views |
+| rules/ | Chains, clues, deduction, the setter, moves and the logbook, with their claims. It has no vars or views |
 | rules/proofs/ | The lemmas about deduction. What a step means is defined at the top of rules/deduction.stet |
 | scene/ | The geometry of the risen range |
 | game.stet, keys.stet | The page's state and its saving, and the keyboard |
@@ -136,4 +147,5 @@ It uses Stet's look, icons, dialog, toasts, tooltips, shortcuts, undo and gestur
 extra/data_table, since the map is a game board and the hint's orders are a few tiles, with nothing
 to sort or filter. It leaves extra/zoomable, since the range is turned and not panned, and
 widgets/tabs, since Range and Map are two looks at one thing, for which the look has a segmented
-button.
+button. Damage is reported in the look's alert and not in a toast, so that it covers no key on a
+phone.

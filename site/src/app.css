@@ -5,6 +5,8 @@
 }
 
 .alert { margin-top: 0.8rem }
+.damage { display: flex; align-items: center; justify-content: space-between; gap: 0.75rem }
+.damage p { margin: 0 }
 
 main {
   display: grid;

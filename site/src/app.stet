@@ -11,6 +11,7 @@ import ./views/hint { HintCard }
 import ./views/keypad { Keypad }
 import ./views/masthead { Masthead }
 import ./views/toolbar { Toolbar }
+import ./words
 
 view Page() {
   <div class="page" on.keydown={keys.press(event)}>
@@ -19,6 +20,12 @@ view Page() {
       <p class="alert warning" role="alert">
         "That link doesn’t lead to a range, so here’s another."
       </p>
+    }
+    if game.damage is some(damage) {
+      <div class="alert warning damage" role="alert">
+        <p>{words.damage_report(damage)}</p>
+        <button class="small" on.click={game.dismiss_damage()}>"Dismiss"</button>
+      </div>
     }
     <main>
       <section class="play">

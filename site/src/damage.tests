@@ -58,3 +58,62 @@ test "text with no records to tell apart opens an empty logbook, and the page sa
   tab.reload()
   expect shown_map(tab) == "21... ..... ..... ..5.. ....3" and messages(tab).is_empty()
 }
+
+test "either message can be dismissed, and the keys still play" {
+  tab = open_tab("/")
+  reopen_with(tab, each("[", `{"records":[7]}`))
+  expect messages(tab).size == 1
+  tab.press_in("Dismiss", "enter")
+  tab.press("2")
+  expect shown_map(tab) == "21... ..... ..... ..5.. ....3" and not tab.is_visible(role(:alert))
+}
+
+test "damage while the page is open is reported too, and never replaces what's been set aside" {
+  is_heard = each(true, false)
+  tab = open_two_ranges()
+  for size in [8, 9] {
+    tab.store(
+      :local,
+      "logbook",
+      saved_text(tab).replace(`"size":4`, `"size":` + "{size}"),
+      is_heard: is_heard,
+    )
+    type_row(tab, 1, "2")
+    expect messages(tab) == [part_unread] and shown_map(tab, size: 4) == "2... 4.2. .... ...."
+    tab.click("Dismiss")
+    type_row(tab, 1, "1")
+    expect messages(tab).is_empty()
+  }
+
+  tab.reload()
+  expect listed(tab) == ["4 × 4 Stroll, no. 1: 1 placed", "{tors}: 4 placed"]
+  expect is_in_storage(tab, damaged_record(8)) and is_in_storage(tab, damaged_record(9))
+}
+
+test "a move in a damaged logbook is saved once there's room, though no other follows it" {
+  tab = open_two_ranges()
+  (text, damage) =
+    each((saved_text(tab).replace(`"size":4`, `"size":9`), damaged_record(9)), ("[oops", "[oops"))
+
+  reopen_with(tab, text)
+  tab.set_storage_full(true)
+  type_row(tab, 2, "1")
+  wait(6s)
+  expect saved_text(tab) == text
+  tab.set_storage_full(false)
+  wait(6s)
+  tab.reload()
+  expect shown_map(tab).words().list()[1] == "1...." and messages(tab).is_empty()
+  expect is_in_storage(tab, damage)
+}
+
+test "trying a save again leaves alone a newer page's save that was there from the start" {
+  newer = each(`{"records":[],"medals":3}`, `{"records":"moved"}`)
+  tab = open_tab("/")
+  reopen_with(tab, newer)
+  tab.set_storage_full(true)
+  type_row(tab, 1, "2")
+  tab.set_storage_full(false)
+  wait(6s)
+  expect saved_text(tab) == newer
+}

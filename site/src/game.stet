@@ -6,7 +6,7 @@ import extra/undo
 import ./rules/climb { Climb, Hint, Mark }
 import ./rules/clues { Team }
 import ./rules/grid { Cell }
-import ./rules/logbook { Change, Logbook, Record }
+import ./rules/logbook { Change, Damage, Logbook, Record }
 import ./rules/puzzle { Puzzle }
 import ./rules/reading
 import ./rules/ticket { Grade, Ticket, TicketSize, last_number }
@@ -15,10 +15,14 @@ const first_ticket = Ticket { size: 5, grade: :stroll, number: 4 }
 const storage_key = "logbook"
 
 live saved =
-  storage.slot(storage_key, Logbook(), from_text: reading.read, on.outside_change: catch_up())
+  storage.slot(storage_key, Logbook(), from_text: reading.read, on.outside_change: take_in())
 
 pub live logbook = @saved.value
 var unsaved = List<Change>()
+var text_at_load = Storage.get(:local, storage_key)
+
+// What the player is told couldn't be read, until they dismiss it.
+pub var damage: Damage? = @logbook.damage
 
 // An address that names no range opens the one that was being played when the page loaded.
 var home_ticket = @logbook.records.first()?.ticket else first_ticket
@@ -60,6 +64,13 @@ task follow_address {
   load(Puzzle.set(@wanted_ticket))
   (@cursor, @selected_team, @is_noting) = (@climb.first_blank(), none, false)
 }
+
+fn take_in() {
+  if @logbook.damage is not none { @damage = @logbook.damage }
+  catch_up()
+}
+
+pub fn dismiss_damage() { @damage = none }
 
 // If the logbook has another tab's moves in this range, they're shown, and Undo mustn't lose them.
 fn catch_up() {
@@ -174,11 +185,12 @@ fn keep_unsaved(take change: Change) {
 }
 
 // After a failure, the slot won't take in another tab's save, or write over it. So this reads it,
-// and adds our changes. It leaves alone any text that it couldn't write back, such as a newer
-// page's.
+// and adds our changes. It leaves alone what a newer page may have saved, and that can look just
+// like damage, unless the damage was there before.
 fn save_again() {
   text = Storage.get(:local, storage_key) else json.encode(Logbook())
-  var newest = json.decode_saved<Logbook>(text) catch _ { return }
+  var newest = reading.read(text) else return
+  if reading.looks_newer(text) or (newest.damage is not none and text != @text_at_load) { return }
   for change in @unsaved { newest.save(change) }
   @saved.set(newest)
   if not @saved.has_failed { @unsaved.clear() }

@@ -182,7 +182,12 @@ test "a last move that couldn't be saved is saved once there's room, though no o
 }
 
 test "trying a save again never writes over what this version of the page can't read" {
-  newer = each(`{"records":[],"medals":3}`, `{"records":"moved"}`)
+  newer = each(
+    `{"records":[],"medals":3}`,
+    `{"records":"moved"}`,
+    `{"records":[{"ticket":{"size":8,"grade":"trek","number":1},"placed":[],"notes":[],"is_finished":false}]}`,
+  )
+
   tab = open_tab("/")
   tab.set_storage_full(true)
   type_row(tab, 1, "2")

@@ -3,7 +3,7 @@ import ./rules/chain { blank }
 import ./rules/clues { Team }
 import ./rules/deduction { Finding }
 import ./rules/grid { Cell, Line }
-import ./rules/logbook { Record }
+import ./rules/logbook { Damage, Record }
 import ./rules/route { Route }
 import ./rules/ticket { Grade, Ticket }
 
@@ -32,6 +32,11 @@ pub fn progress(record: Record) -> Text {
   placed = "{record.placed.size} placed"
   if not record.is_climbed() { return placed }
   if record.is_under_way() { "Climbed, {placed}" } else { "Climbed" }
+}
+
+pub table damage_report(damage: Damage) -> Str {
+  :part  => "Part of your logbook couldn't be read."
+  :whole => "Your logbook couldn't be read."
 }
 
 pub table grade_summary(grade: Grade) -> Str {

@@ -1,6 +1,6 @@
 // The climbs that this browser remembers. A record holds a ticket and not its puzzle, so nothing
 // that's saved can make a bad puzzle, or change a given height.
-import json { Json }
+import json { Json, RawJson }
 import ./climb { Climb, Mark }
 import ./grid { Cell }
 import ./puzzle { Puzzle }
@@ -57,17 +57,60 @@ pub fn Record.shows(self, climb: Climb) -> Bool {
   Record { ..self, was_ever_finished: false } == Record(climb)
 }
 
-// The one that was played last comes first.
-pub type Logbook { pub readonly records: List<Record> = [] }
+// How much of the saved text couldn't be read.
+pub type Damage = part | whole
+
+pub type Logbook {
+  pub readonly records: List<Record> = [],  // The one that was played last comes first.
+  // What couldn't be read is saved with the records, so no save can replace it without keeping it.
+  pub readonly set_aside: List<RawJson> = [],
+  pub readonly damage: Damage? = none,  // It isn't saved, so the next reading finds none.
+}
+  claim every method { identical(@set_aside, old @set_aside) }
   // No range is listed twice.
   // allow(slow-guard): a browser's storage only has room for some thousands of records.
   claim every later in 0..@records.size {
     every earlier in 0..later { @records[earlier].ticket != @records[later].ticket }
   }
 
-pub Logbook is Json
+pub Logbook is Json {
+  is_saved = true
+  skip damage
+}
 
 pub fn Logbook.new() -> Logbook { Logbook {} }
+
+pub fn Logbook.unreadable(text: Str) -> Logbook {
+  Logbook { set_aside: [json.encode_raw(text)], damage: :whole }
+}
+
+// Reads each piece as a record, or else sets it aside, as it does a second record of one range.
+pub fn Logbook.from_pieces(pieces: [RawJson], take set_aside: List<RawJson>) -> Logbook {
+  spec sound = pieces.filter_map(piece => json.try_decode<Record>(piece.text()))
+
+  // The harm: a damaged record never costs a sound one, or its place, and nothing is destroyed.
+  claim if sound.all_distinct(record => record.ticket) { result.records == sound }
+  claim every piece in old set_aside { result.set_aside.has(piece) }
+  claim every piece in pieces {
+    result.set_aside.has(piece)
+      or (json.try_decode<Record>(piece.text()) is some(record) and result.records.has(record))
+  }
+
+  claim result.damage == if result.records.size == pieces.size { none } else { some(:part) }
+
+  var records = List<Record>()
+  for piece in pieces {
+    if json.try_decode<Record>(piece.text()) is some(record)
+        and records.all(other => other.ticket != record.ticket) {
+      records.push(record)
+    } else {
+      set_aside.push(piece)
+    }
+  }
+
+  damage: Damage? = if records.size == pieces.size { none } else { :part }
+  Logbook { records, set_aside, damage }
+}
 
 pub fn Logbook.find(self, ticket: Ticket) -> Record? {
   claim (result is none) == every record in @records { record.ticket != ticket }

@@ -1,6 +1,6 @@
 import ./climb { Mark }
 import ./grid { Cell }
-import ./logbook { Record }
+import ./logbook { Damage, Record }
 import ./ticket { Grade, Ticket, TicketSize }
 
 fn record_of(size: TicketSize, grade: Grade) -> Record {
@@ -16,6 +16,8 @@ fn record_of(size: TicketSize, grade: Grade) -> Record {
 const sound: List<Record> = [record_of(4, :stroll), record_of(5, :trek), record_of(6, :expedition)]
 
 fn saved_as(pieces: [Text]) -> Text { `{"records":[` + pieces.join(",") + "]}" }
+
+fn read_back(text: Str) -> Logbook { read(text) else panic("any text gives a logbook") }
 
 // Every way to put one of these in at a place in the text, or in place of one or several bytes.
 fn damaged(text: Str) -> List<Text> {
@@ -38,7 +40,52 @@ test "however one record is damaged, the others are read as they were, in the sa
   var pieces = sound.map(record => json.encode(record))
   for piece in damaged(json.encode(sound[at])) {
     pieces[at] = piece
-    logbook = read(saved_as(pieces)) else Logbook()
-    expect logbook.records.filter(record => others.has(record)) == others
+    expect read_back(saved_as(pieces)).records.filter(record => others.has(record)) == others
   }
+}
+
+test "a logbook that's cut short keeps the records that are whole, and sets the rest aside" {
+  pieces = sound.map(record => json.encode(record))
+  text = saved_as(pieces)
+  for end in 0..text.size {
+    whole = pieces.filter(piece => text[..end].contains(piece))
+    logbook = read_back(text[..end])
+    expect logbook.records == sound[..whole.size]
+    expect logbook.damage == if whole.is_empty() { Damage.whole } else { Damage.part }
+    var rest: Text = text[..end]
+    for piece in whole { rest = rest.replace(piece, "") }
+    expect logbook.set_aside.map(raw => raw.json()) == [json.quote(rest)]
+  }
+}
+
+test "a piece that isn't a record is set aside as it was written, and is damage only once" {
+  piece =
+    each("7", "null", "\{}", json.encode(sound[0]), json.encode(sound[1]).replace("trek", "trk"))
+  logbook = read_back(saved_as([json.encode(sound[0]), piece, json.encode(sound[2])]))
+  expect logbook.records == [sound[0], sound[2]] and logbook.damage == :part
+  again = read_back(json.encode(logbook))
+  expect again.records == logbook.records and again.damage is none
+  expect again.set_aside.map(raw => raw.json()) == [piece]
+}
+
+test "any text gives a logbook that can be saved, and read again with no damage" (text: Str) {
+  expect read_back(json.encode(read_back(text))).damage is none
+}
+
+test "JSON with no list of records can't be read at all, and a name that's unknown isn't damage" {
+  for text in ["null", "[]", `{"records":"moved"}`, `{"ranges":[]}`] {
+    expect read_back(text).damage == :whole
+  }
+
+  expect read_back(`{"records":[7]}`).damage == :part
+  expect read_back(`{"records":[],"medals":3}`).damage is none
+}
+
+test looks_newer {
+  saved_as([json.encode(sound[0])]) => false
+  saved_as([json.encode(sound[0]).replace(`"size":4`, `"size":9`)]) => false
+  "["                               => false
+  saved_as([json.encode(sound[0]).replace(`"size"`, `"rope":1,"size"`)]) => true
+  `{"records":[7],"medals":3}`      => true
+  `{"records":"moved"}`             => true
 }
