@@ -185,12 +185,10 @@ fn keep_unsaved(take change: Change) {
 }
 
 // After a failure, the slot won't take in another tab's save, or write over it. So this reads it,
-// and adds our changes. It leaves alone what a newer page may have saved, and that can look just
-// like damage, unless the damage was there before.
+// and adds our changes. It leaves alone what a newer page may have saved.
 fn save_again() {
   text = Storage.get(:local, storage_key) else json.encode(Logbook())
-  var newest = reading.read(text) else return
-  if reading.looks_newer(text) or (newest.damage is not none and text != @text_at_load) { return }
+  var newest = reading.read_unless_newer(text, text == @text_at_load) else return
   for change in @unsaved { newest.save(change) }
   @saved.set(newest)
   if not @saved.has_failed { @unsaved.clear() }

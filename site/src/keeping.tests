@@ -1,7 +1,13 @@
 // What the logbook keeps, and what it says of each range.
 import json
 import test_tabs { BrowserTab, css, open_blank_tab, open_tab, wait }
-import ./helpers { fresh_map, listed, open_nearly_solved, open_solved, shown_map, type_row }
+import ./helpers {
+  fresh_map, listed, open_nearly_solved, open_solved, shown_map, store_records, type_row,
+}
+import ./rules/climb { Mark }
+import ./rules/grid { Cell }
+import ./rules/logbook { Record }
+import ./rules/ticket { Ticket, TicketNumber }
 
 with test_tabs
 
@@ -41,6 +47,24 @@ test "one note is enough to keep a range, however many have one" {
   expect listed(tab) == treks(40, 1)
   tab.visit("/?range=4-trek-1")
   expect tab.texts(css(".notes span")) == ["3"]
+}
+
+test "300 ranges under way are all kept and listed, even if a save fails at first" {
+  notes = List.filled_by(49, at => Mark { cell: Cell { row: at / 7, column: at % 7 }, height: 1 })
+  records = List.filled_by(300, at => {
+    ticket = Ticket { size: 7, grade: :trek, number: TicketNumber(at + 1) }
+    Record { ticket, placed: [], notes, is_finished: false }
+  })
+
+  tab = open_tab("/")
+  store_records(tab, records)
+  tab.set_storage_full(each(false, true))
+  type_row(tab, 1, "2.435")
+  tab.set_storage_full(false)
+  wait(6s)
+  tab.reload()
+  expect listed(tab)
+    == ["{tors}: 4 placed"] + List.filled_by(300, at => "7 × 7 Trek, no. {at + 1}: 0 placed")
 }
 
 test "a range stays climbed through Climb it again, a reload, a new entry and Start over" {

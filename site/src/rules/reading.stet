@@ -42,8 +42,16 @@ fn cut_record(text: Str) -> (RawJson, Text)? {
   (try RawJson.read_json(text[..end]), text[end..])
 }
 
+// Gives none if a newer page may have saved the text. That can look just like damage, so damage
+// only counts as such if it was there when this page loaded.
+pub fn read_unless_newer(text: Str, was_there_at_load: Bool) -> Logbook? {
+  json.decode_saved<Logbook>(text) catch _ {
+    return if was_there_at_load and not looks_newer(text) { read(text) } else { none }
+  }
+}
+
 // Whether the text is sound JSON, but has a name or a shape that this page never writes.
-pub fn looks_newer(text: Str) -> Bool {
+fn looks_newer(text: Str) -> Bool {
   if RawJson.read_json(text) is none { return false }
   pieces = json.decode_strict<Pieces>(text) catch _ { return true }
   for piece in pieces.records {
