@@ -164,7 +164,14 @@ pub fn Logbook.save(edit self, change: Change) {
     }
   }
 
-  // Finishing the map is the only way to get that mark.
+  // The range comes first, and it's finished just when its saved entries are the answer.
+  claim @records.first() is some(record) and record.ticket == ticket and any climb: Climb {
+    identical(climb.puzzle, change.after.puzzle)
+      and record.is_of(climb)
+      and record.is_finished == (climb.entries == climb.puzzle.solution)
+  }
+
+  // Finishing the map is the only way to be marked as climbed.
   claim @find(ticket) is some(record)
     and record.is_climbed()
       == (record.is_finished
