@@ -21,6 +21,8 @@ h3 { margin: 1rem 0 0.3rem; padding-top: 1rem; border-top: 1px solid var(--edge)
 
 .logbook button {
   display: flex;
+  flex-wrap: wrap;
+  gap: 0 0.5rem;
   align-items: center;
   justify-content: space-between;
   width: 100%;
