@@ -117,3 +117,14 @@ test "trying a save again leaves alone a newer page's save that was there from t
   wait(6s)
   expect saved_text(tab) == newer
 }
+
+test "trying a save again leaves alone what looks like damage, if it came after the page loaded" {
+  tab = open_two_ranges()
+  newer = saved_text(tab).replace(`"size":5`, `"size":8`)
+  tab.store(:local, "logbook", newer)
+  tab.set_storage_full(true)
+  type_row(tab, 1, "2")
+  tab.set_storage_full(false)
+  wait(6s)
+  expect saved_text(tab) == newer
+}

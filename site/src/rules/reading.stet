@@ -9,10 +9,17 @@ Pieces is Json
 
 // The result is optional because a slot asks for that, but any text gives a logbook.
 pub fn read(text: Str) -> Logbook? {
-  json.decode_saved<Logbook>(text) catch _ {
-    pieces = json.try_decode<Pieces>(text) else return salvage(text)
-    Logbook.from_pieces(pieces.records, pieces.set_aside)
-  }
+  if read_whole(text) is some(logbook) { return logbook }
+  pieces = json.try_decode<Pieces>(text) else return salvage(text)
+  Logbook.from_pieces(pieces.records, pieces.set_aside)
+}
+
+fn read_whole(text: Str) -> Logbook? {
+  logbook = json.decode_saved<Logbook>(text) catch _ { return none }
+
+  // The decoder takes a list that's missing or null for an empty one.
+  if logbook.records.is_empty() and json.try_decode<Pieces>(text) is none { return none }
+  logbook
 }
 
 const record_start = `{"ticket":`
@@ -45,9 +52,8 @@ fn cut_record(text: Str) -> (RawJson, Text)? {
 // Gives none if a newer page may have saved the text. That can look just like damage, so damage
 // only counts as such if it was there when this page loaded.
 pub fn read_unless_newer(text: Str, was_there_at_load: Bool) -> Logbook? {
-  json.decode_saved<Logbook>(text) catch _ {
-    return if was_there_at_load and not looks_newer(text) { read(text) } else { none }
-  }
+  if read_whole(text) is some(logbook) { return logbook }
+  if was_there_at_load and not looks_newer(text) { read(text) } else { none }
 }
 
 // Whether the text is sound JSON, but has a name or a shape that this page never writes.

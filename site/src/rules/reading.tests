@@ -73,7 +73,7 @@ test "any text gives a logbook that can be saved, and read again with no damage"
 }
 
 test "JSON with no list of records can't be read at all, and a name that's unknown isn't damage" {
-  for text in ["null", "[]", `{"records":"moved"}`, `{"ranges":[]}`] {
+  for text in ["", "null", "[]", `{}`, `{"records":null}`, `{"records":"moved"}`, `{"ranges":[]}`] {
     expect read_back(text).damage == :whole
   }
 
