@@ -13,14 +13,6 @@ one has only been tried in Chromium.
     stet test           # runs the tests, most of the page's in Chromium
     stet release        # writes the site to site/dist
 
-## Questions for the owner
-
-The brief doesn't settle these, and each is a way that a player can still lose something.
-
-- **Should a save say which puzzle it was made on?** It has only a size, a grade and a number. If a
-  later setter altered a puzzle that no test pins, its entries would land on another map. With a
-  fingerprint of the puzzle, the page could at least say so.
-
 ## Playing
 
 - Choose a cell and a height, or use the arrow and number keys. **Notes** pencils in candidates.
@@ -46,6 +38,14 @@ The brief doesn't settle these, and each is a way that a player can still lose s
   logbook couldn't be read." Either message can be dismissed, and play goes on.
 - Text that can't be read is set aside by the next save, and later visits then say nothing. It stays
   for good in the saved logbook's `set_aside` list.
+- A size, a grade and a number name the same puzzle for good, in every link and save. That's all
+  that either holds of a puzzle, so the setter must go on making the same ones, and a different
+  setter would need a new kind of link.
+- Every logbook that an earlier page saved still opens, with all its entries and notes.
+
+It has two limits. A browser that's killed may lose its last minute of moves. And a browser gives
+the page about 5 MB, which is some 3,000 half-done 7 × 7 ranges. Past that, saves fail and the page
+says so. With 300 of them, a move took 7 ms in Chromium, or 37 ms with 300 notes in each.
 
 ## The rules that it keeps
 
@@ -78,9 +78,9 @@ These are proved, in site/src/rules, for every size, grade and number:
   alters no other, and forgets just the finished or empty ones past the newest 30 of those.
 - **No save takes the mark from a climbed range** that it keeps. A save marks its range if the map
   was finished before the move or after it, in this tab or with another's entries.
-- **A damaged record never costs a sound one,** once the records have been told apart. Those that
-  can be read are kept in order, unless two name the same range. Each of the others is set aside,
-  and no save drops what's been set aside. Telling the records apart is only tested.
+- **A damaged record never costs a sound one,** once the records have been told apart. Each is kept
+  or set aside. Unless two name the same range, all that can be read are kept, in order. No save
+  drops what's been set aside. Telling the records apart is only tested.
 - **A save keeps another tab's entries.** It takes the cells that this tab changed, and leaves the
   entries that were saved in the others. If both changed a cell, the later save wins.
 - **A link's code reads back** as the same size, grade and number.
@@ -122,9 +122,6 @@ These are only tested:
 - A chain is only too long once the entries hold it, even if the blanks are sure to make one.
 - The plain address opens the range that was played last, in any tab.
 - A held key counts once, apart from the arrows, undo and redo.
-- A link or a saved game holds a size, a grade and a number, and the setter makes the puzzle again
-  from those. So the setter must go on making the same puzzles, and a different one would need a
-  new kind of link.
 - If a save fails, the page says so and play goes on. It tries again at each move and every 5
   seconds, and keeps whatever another tab has saved meanwhile.
 - A newer page's record can look just like a damaged one. So trying a save again only sets aside
