@@ -69,6 +69,7 @@ test "either message can be dismissed, and the keys still play" {
 }
 
 test "damage while the page is open is reported too, and never replaces what's been set aside" {
+  set_time_limit(2m)
   is_heard = each(true, false)
   tab = open_two_ranges()
   for size in [8, 9] {

@@ -220,6 +220,8 @@ fn Logbook.write(edit self, take record: Record) {
   @records.insert(0, record)
   prove identical(@records, all)
   prove @records.all_distinct(other => other.ticket)
+
+  // The list is newest first, so it's the tail of those at rest that goes.
   resting = @records.filter(other => not other.is_under_way())
   prove resting.size <= at_rest(old @records).size + 1
   forgotten = resting[min(resting.size, max_at_rest)..]
