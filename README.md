@@ -15,13 +15,42 @@ one has only been tried in Chromium.
 
 ## Playing
 
-- Choose a cell and a height, or use the arrow and number keys. **Notes** pencils in candidates.
+- Choose a cell and a height, or use the arrow and number keys. **Notes** pencils in candidates,
+  and **Fill notes**, or F, does that for every blank that has none.
 - Select a clue to draw its team's best chain on the map, and to see that line from the side.
-- **Hint** says where to look, then why, and only then writes anything in. If an entry is wrong, it
-  points that out first.
+- **Hint** says where to look, then why, and only then changes anything. If an entry or a cell's
+  notes are wrong, it points that out first.
 - **New range** offers sizes from 4 × 4 to 7 × 7, in three grades. The link button copies an address
   that gives a friend the same puzzle.
 - The browser keeps a logbook of the ranges that you've made a move in. It's under **New range**.
+
+## Notes and hints
+
+A blank's *candidates* are the heights that aren't entered in its row or column. If it has notes,
+only the noted ones of those count. Each height has a fixed place among a cell's notes. Fill notes
+is one move, and is disabled when it would change nothing.
+
+A hint is the first of these that applies. Following it is one move, and looking changes nothing.
+
+| | It finds | It ends in | Ties go to |
+|-|-|-|-|
+| 1 | A wrong entry | Take it out | The first cell in reading order |
+| 2 | Notes that leave out their cell's height | Clear them | The same |
+| 3 | A blank with one candidate | Write it in | The same |
+| 4 | A height with one place in a line | Write it in | Rows, the lowest line, the lowest height |
+| 5 | A clue that rules out candidates | Rule them out | The fewest ways, rows, the lowest line, the left or top clue |
+| 6 | The few orders that fit a line, ignoring notes | Write it in | The fewest orders, the fewest blanks |
+
+- Kinds 3 to 6 first say where to look, and name no height until Show me why.
+- A *way* fills a line with each height once, keeps its entries, and takes a candidate in each
+  blank. A clue rules out a candidate if some way uses it, and all the ways that use it give that
+  team too few camps, or all give too many.
+- Show me why marks those candidates on the map, and gives a reason for each, in reading order and
+  then lowest height first. A reason has the exact number of camps, and shows one way that makes
+  that many, with a best chain.
+- Rule them out sets each marked cell's notes to its remaining candidates, and changes nothing else.
+- At 360 × 640, a hint or a selected clue's report is on the screen with its line and its clues.
+- On the risen range, no peak covers a clue, and a selected team climbs up the screen.
 
 ## The logbook
 
