@@ -6,6 +6,8 @@ import ./grid { Cell, Grid }
 import ./puzzle { Puzzle, has_one_answer }
 import ./route { Route }
 
+part hints
+
 pub data Mark { cell: Cell, height: Int }
 
 pub type Climb {
@@ -204,116 +206,4 @@ pub fn Climb.is_finished(self) -> Bool {
   // The entries keep the given heights, so if they keep the rules too, they're an answer.
   prove if is_solved { @entries == @puzzle.solution } by { has_one_answer(@puzzle, @entries) }
   is_solved
-}
-
-pub type Hint = mistake(Cell) | next_step(Finding)
-
-pub fn Hint.is_about(self, cell: Cell) -> Bool {
-  claim if self is :mistake(wrong) { result == (cell == wrong) }
-  claim if self is :next_step(finding) {
-    result == (cell == finding.line.cell(finding.line.step_to(cell)))
-  }
-
-  match self {
-    :mistake(wrong) => wrong == cell
-    :next_step(finding) => finding.line.has(cell)
-  }
-}
-
-// Points out a wrong entry if there is one, since nothing sound follows from it.
-pub fn Climb.hint(self) -> Hint? {
-  // A hint never blames a right entry, and never leads to a wrong one.
-  claim if result is some(:mistake(cell)) {
-    @entries.at(cell) != blank and @entries.at(cell) != @puzzle.solution.at(cell)
-  }
-
-  claim if result is some(:next_step(finding)) {
-    every step in finding.steps {
-      finding.orders[0].get(step) == @puzzle.solution.along(finding.line).get(step)
-    }
-  }
-
-  // There's a hint until the map is finished, and it's about a wrong entry if there is one.
-  claim (result is none) == (@entries == @puzzle.solution)
-  claim (result is some(:mistake(_))) == not @entries.leads_to(@puzzle.solution)
-  claim if result is some(:next_step(finding)) {
-    is_step(finding, @entries, @puzzle.clues, @puzzle.ticket.grade.max_orders)
-      and @is_next_step(finding)
-  }
-
-  wrong = @entries.cells().first_where(cell => @is_wrong(cell))
-  if wrong is some(cell) { return :mistake(cell) }
-
-  // With no wrong entry, the solution is still an answer, and no step rules an answer out.
-  prove is_answer(@puzzle.solution, @entries, @puzzle.clues)
-  proof answer_is_full(@puzzle.solution, @puzzle.clues)
-  max_orders = @puzzle.ticket.grade.max_orders
-  :next_step(try easiest_finding(@entries, @puzzle.clues, @puzzle.orders.value, max_orders))
-}
-
-// Whether each cell that's been found is blank, and the height that's been found for it is right.
-spec fn Climb.is_next_step(self, finding: Finding) -> Bool {
-  every step in finding.steps {
-    @entries.has(finding.line.cell(step))
-      and @entries.at(finding.line.cell(step)) == blank
-      and finding.orders[0].get(step) == @puzzle.solution.at(finding.line.cell(step))
-  }
-}
-
-fn Climb.is_wrong(self, cell: Cell) -> Bool {
-  @entries.at(cell) != blank and @entries.at(cell) != @puzzle.solution.at(cell)
-}
-
-// Takes out the mistake, or writes in what the step found.
-pub fn Climb.follow(edit self, hint: Hint) {
-  claim if hint is :mistake(wrong) {
-    (every cell: Cell {
-      @entries.at(cell)
-        == if cell == wrong { @puzzle.givens.at(cell) } else { old @entries.at(cell) }
-    })
-      and every note: Mark {
-        @notes.has(note) == ((old @notes).has(note) and note.cell != wrong)
-      }
-  }
-
-  // A step that this climb's own hint gave puts the solution's heights in the cells that it found.
-  claim if hint is :next_step(finding) and (old self).is_next_step(finding) {
-    @has_written(finding, finding.steps, old self)
-  }
-
-  match hint {
-    :mistake(cell) => @erase(cell)
-    :next_step(finding) => for at, step in finding.steps {
-      invariant if (old self).is_next_step(finding) {
-        @has_written(finding, finding.steps[..at], old self)
-      }
-
-      proof answer_is_full(@puzzle.solution, @puzzle.clues)
-      prove if (old self).is_next_step(finding) { @accepts(@right_mark(finding.line.cell(step))) }
-
-      @place(Mark { cell: finding.line.cell(step), height: finding.height_at(step) })
-    }
-  }
-}
-
-// Whether the cells at these steps of a finding's line now have the solution's heights. The other
-// entries are as they were, and so are the notes that those heights don't rule out.
-spec fn Climb.has_written(self, finding: Finding, steps: [Int], before: Climb) -> Bool {
-  (every cell: Cell {
-    @entries.at(cell)
-      == if finding.line.has(cell) and steps.has(finding.line.step_to(cell)) {
-        @puzzle.solution.at(cell)
-      } else {
-        before.entries.at(cell)
-      }
-  })
-    and every note: Mark {
-      @notes.has(note)
-        == (before.notes.has(note)
-          and every step in steps { not rules_out(@right_mark(finding.line.cell(step)), note) })
-    }
-}
-
-spec fn Climb.right_mark(self, cell: Cell) -> Mark {
-  Mark { cell, height: @puzzle.solution.at(cell) }
 }
