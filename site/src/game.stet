@@ -43,6 +43,7 @@ pub live size = @climb.entries.size
 pub live is_finished = @climb.is_finished()
 pub live can_undo = @history.can_undo()
 pub live can_redo = @history.can_redo()
+pub live can_fill_notes = @climb.can_fill_notes()
 pub live routes = @climb.routes()
 pub live selected_route = @routes.first_where(route => route.team == @selected_team)
 
@@ -118,6 +119,8 @@ pub fn erase() {
   cell = @cursor
   make_move((edit next) => next.erase(cell))
 }
+
+pub fn fill_notes() { make_move((edit next) => next.fill_notes()) }
 
 // This is a move like any other, so Undo takes it back.
 pub fn start_over() { make_move((edit next) => next = Climb(next.puzzle)) }

@@ -43,6 +43,19 @@ pub fn shown_map(tab: BrowserTab, size: Int = 5) -> Text {
   rows.join(" ")
 }
 
+// A cell's notes, as in "235".
+pub fn shown_notes(tab: BrowserTab, row: Int, column: Int) -> Text {
+  tab.texts(css("#cell-{row - 1}-{column - 1} .notes span")).join("")
+}
+
+pub fn note_count(tab: BrowserTab) -> Int { tab.count(css(".notes span")) }
+
+// Pencils in heights such as "34", and switches notes off again.
+pub fn type_notes(tab: BrowserTab, row: Int, column: Int, digits: Str) {
+  click_cell(tab, row, column)
+  for key in "n{digits}n".chars { tab.press("{key}") }
+}
+
 // A clue, by the side that it's on and the number of its row or column.
 pub fn clue(side: Str, line: Int) -> Text { css(".clue[data-side={side}][data-line='{line}']") }
 

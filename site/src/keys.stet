@@ -3,10 +3,11 @@ import widgets/shortcuts { Command }
 import ./game
 import ./views/board { step_cursor }
 
-pub type Action = notes | hint | undo | redo | deselect
+pub type Action = notes | fill_notes | hint | undo | redo | deselect
 
 pub live commands: List<Command<Action>> = [
   Command { id: :notes, label: "Switch notes on or off", keys: "n" },
+  Command { id: :fill_notes, label: "Fill notes", keys: "f" },
   Command { id: :hint, label: "Ask for a hint", keys: "h" },
   Command { id: :undo, label: "Undo", keys: "mod+z" },
   Command { id: :redo, label: "Redo", keys: "mod+shift+z" },
@@ -24,6 +25,7 @@ pub fn press(key: KeyEvent) {
 
   match @listener.press(key, @commands) {
     some(:notes) => game.toggle_notes()
+    some(:fill_notes) => game.fill_notes()
     some(:hint) => game.ask_for_hint()
     some(:undo) => game.undo_move()
     some(:redo) => game.redo_move()

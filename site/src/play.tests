@@ -48,6 +48,19 @@ fn Model.enter(edit self, height: Int) {
   @move_to(next)
 }
 
+fn Model.filled(self) -> Sheet {
+  var next = copy @sheet
+  for at in 0..16 {
+    if @sheet.heights[at] != 0 or [1, 2, 3, 4].any(it => @sheet.notes.has((at, it))) { continue }
+    for note in 1..=4 { next.notes.add((at, note)) }
+    for other, height in @sheet.heights {
+      if share_a_line(at, other) { _ = next.notes.swap_remove((at, height)) }
+    }
+  }
+
+  next
+}
+
 // What a screen reader says of a cell, after its row and column.
 fn Sheet.label(self, at: Int) -> Text {
   height = @heights[at]
@@ -78,7 +91,7 @@ fn use(tab: BrowserTab, button: Str, key: Str, edit rng: Rng) {
 }
 
 fn take_a_step(tab: BrowserTab, edit model: Model, edit rng: Rng) {
-  match rng.below(30) {
+  match rng.below(32) {
     0..=9 => {
       height = 1 + rng.below(5)
       button = if model.is_noting { "Note {height}" } else { "Height {height}" }
@@ -113,6 +126,10 @@ fn take_a_step(tab: BrowserTab, edit model: Model, edit rng: Rng) {
       if model.sheet != Sheet {} { tab.click("Start over") }
       model.move_to(Sheet {})
     }
+    29..=30 => {
+      use(tab, "Fill notes", "f", edit rng)
+      model.move_to(model.filled())
+    }
     else => {
       tab.reload()
       model = Model { sheet: model.sheet, cursor: model.sheet.heights.find(0) else 0 }
@@ -140,6 +157,7 @@ test "the page agrees with a plain model after each step, and so does another ta
     expect tab.attribute(css(".cursor"), "id") == "cell-{model.cursor / 4}-{model.cursor % 4}"
     expect tab.is_disabled("Undo") == model.earlier.is_empty()
     expect tab.is_disabled("Redo") == model.undone.is_empty()
+    expect tab.is_disabled("Fill notes") == (model.filled() == model.sheet)
     expect tab.is_disabled("Start over") == (model.sheet == Sheet {})
   }
 }

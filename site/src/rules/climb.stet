@@ -2,10 +2,11 @@
 import ./chain { blank }
 import ./clues { judge, solves }
 import ./deduction { Finding, answer_is_full, easiest_finding, is_answer, is_step }
-import ./grid { Cell, Grid }
+import ./grid { Cell, Grid, Line }
 import ./puzzle { Puzzle, has_one_answer }
 import ./route { Route }
 
+part candidates
 part hints
 
 pub data Mark { cell: Cell, height: Int }

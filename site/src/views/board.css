@@ -60,16 +60,14 @@
 .repeated.given .height { background: #b3122a; color: #fff }
 
 .notes {
-  display: flex;
-  flex-wrap: wrap;
-  justify-content: center;
-  gap: 0 0.3em;
-  max-width: 3em;
+  display: grid;
+  grid-template: repeat(var(--rows), calc(var(--cell) * 0.29)) / repeat(var(--columns), calc(var(--cell) * 0.29));
+  place-items: center;
   color: var(--faint-ink);
   font-size: max(0.62rem, var(--cell) * 0.23);
   font-style: italic;
   font-weight: 600;
-  line-height: 1.1;
+  line-height: 1;
 }
 
 /* A clue is a pin whose point shows which way its team sets out. */

@@ -53,11 +53,25 @@ view Square(cell: Cell) {
       <Contours height={@height} size={game.size} seed={cell.row * 10 + cell.column}/>
       <span class="height">{@height}</span>
     } else if not @notes.is_empty() {
-      <span class="notes">
-        for note in @notes { <span>{note}</span> }
-      </span>
+      <Notes heights={@notes}/>
     }
   </button>
+}
+
+// Each height has its own place, whichever others are noted.
+view Notes(heights: [Int]) {
+  live columns = if game.size == 4 { 2 } else { 3 }
+
+  <span class="notes" style.--columns={@columns} style.--rows={game.size.ceil_div(@columns)}>
+    for height in heights {
+      <span
+        style.grid-row={(height - 1) / @columns + 1}
+        style.grid-column={(height - 1) % @columns + 1}
+      >
+        {height}
+      </span>
+    }
+  </span>
 }
 
 view Clue(route: Route) {

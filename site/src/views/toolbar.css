@@ -6,9 +6,9 @@
 
 button[aria-pressed="true"] { background: var(--ink); color: var(--paper) }
 
-@media (width < 34rem) {
+@media (width < 40rem) {
   button {
-    flex: 1;
+    flex: 1 1 auto;
     flex-direction: column;
     gap: 0.15rem;
     height: auto;

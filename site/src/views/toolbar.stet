@@ -7,6 +7,9 @@ pub view Toolbar() {
     <button class="ghost" aria-pressed={game.is_noting} on.click={game.toggle_notes()}>
       <Icon name={icons.pencil}/>"Notes"
     </button>
+    <button class="ghost" disabled={not game.can_fill_notes} on.click={game.fill_notes()}>
+      <Icon name={icons.grip}/>"Fill notes"
+    </button>
     <button class="ghost" on.click={game.ask_for_hint()}>
       <Icon name={icons.lightbulb}/>"Hint"
     </button>
