@@ -45,6 +45,9 @@ pub live can_undo = @history.can_undo()
 pub live can_redo = @history.can_redo()
 pub live can_fill_notes = @climb.can_fill_notes()
 pub live routes = @climb.routes()
+pub live hint_marks: List<Mark> =
+  if @is_hint_explained and @hint is some(hint) { hint.marks() } else { [] }
+
 pub live selected_route = @routes.first_where(route => route.team == @selected_team)
 
 pub fn set_out(new_size: TicketSize, grade: Grade) {

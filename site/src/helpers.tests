@@ -45,15 +45,26 @@ pub fn shown_map(tab: BrowserTab, size: Int = 5) -> Text {
 
 // A cell's notes, as in "235".
 pub fn shown_notes(tab: BrowserTab, row: Int, column: Int) -> Text {
-  tab.texts(css("#cell-{row - 1}-{column - 1} .notes span")).join("")
+  tab.texts(css("#cell-{row - 1}-{column - 1} .noted")).join("")
 }
 
-pub fn note_count(tab: BrowserTab) -> Int { tab.count(css(".notes span")) }
+pub fn note_count(tab: BrowserTab) -> Int { tab.count(css(".noted")) }
 
 // Pencils in heights such as "34", and switches notes off again.
 pub fn type_notes(tab: BrowserTab, row: Int, column: Int, digits: Str) {
   click_cell(tab, row, column)
   for key in "n{digits}n".chars { tab.press("{key}") }
+}
+
+pub fn advice(tab: BrowserTab) -> Text { tab.texts(css(".advice > p")).join(" ") }
+
+// Takes the next hint through its stages, and returns the last thing that it said.
+pub fn follow_a_hint(tab: BrowserTab) -> Text {
+  tab.click("Hint")
+  if tab.is_visible("Show me why") { tab.click("Show me why") }
+  said = advice(tab)
+  tab.click(css(".advice > button"))
+  said
 }
 
 // A clue, by the side that it's on and the number of its row or column.

@@ -62,3 +62,26 @@ fn Climb.set_notes(edit self, cell: Cell, heights: [Int]) {
 
   @notes = @notes.filter(note => note.cell != cell) + heights.map(height => Mark { cell, height })
 }
+
+// The first blank that has just one candidate.
+fn Climb.only_height(self) -> Mark? {
+  for cell in @entries.cells() {
+    if @candidates(cell) is [height] { return Mark { cell, height } }
+  }
+
+  none
+}
+
+// The first height that's a candidate in just one of a line's blanks.
+fn Climb.only_place(self) -> (Line, Mark)? {
+  for line in @entries.lines() {
+    candidates = List.filled_by(@entries.size, step => @candidates(line.cell(step)))
+    for height in 1..=@entries.size {
+      step = candidates.find_where(it => it.has(height)) else continue
+      if candidates[step + 1..].any(it => it.has(height)) { continue }
+      return (line, Mark { cell: line.cell(step), height })
+    }
+  }
+
+  none
+}

@@ -64,10 +64,15 @@ test "hints finish a puzzle, whichever right entries came first" (
     climb.place(Mark { cell, height: climb.puzzle.solution.at(cell) })
   }
 
-  while climb.hint() is some(:next_step(finding)) {
-    expect not climb.is_finished()
-    step = finding.steps[0]
-    climb.place(Mark { cell: finding.line.cell(step), height: finding.height_at(step) })
+  while climb.hint() is some(hint) {
+    expect not climb.is_finished() and hint is not :mistake(_) | :wrong_notes(_)
+    if hint is :next_step(finding) {
+      step = finding.steps[0]
+      climb.place(Mark { cell: finding.line.cell(step), height: finding.height_at(step) })
+    } else {
+      climb.follow(hint)
+    }
+
     expect not climb.routes().any(route => route.verdict.is_broken())
   }
 
@@ -110,13 +115,13 @@ fn orders_slowly(grid: Grid, line: Line, clues: Clues, start: [Int]) -> List<Lis
   found
 }
 
-test "hints finish every size, and list what a plain search finds, within the grade's limit" {
+test "lists of orders alone finish every size, and list what a plain search finds, within the grade's limit" {
   set_time_limit(120s)
   size = TicketSize(each(4..=7))
   (grade, limit) = each((Grade.stroll, 3), (Grade.trek, 4), (Grade.expedition, 6))
   for number in 1..=5 {
     var climb = Climb(Puzzle.set(Ticket { size, grade, number }))
-    while climb.hint() is some(:next_step(finding)) {
+    while climb.easiest_step() is some(finding) {
       expected = orders_slowly(climb.entries, finding.line, climb.puzzle.clues, [])
       expect finding.orders.sorted() == expected and expected.size <= limit
       climb.follow(:next_step(finding))

@@ -1,21 +1,38 @@
 // Which hint a climb gets, and what following it does.
 part of climb
 
-pub type Hint = mistake(Cell) | next_step(Finding)
+// The kinds are in the order that they're tried.
+pub type Hint =
+  | mistake(Cell)
+  | wrong_notes(Cell)
+  | only_height(Mark)
+  | only_place(Line, Mark)
+  | next_step(Finding)
 
+// Where to look.
 pub fn Hint.is_about(self, cell: Cell) -> Bool {
-  claim if self is :mistake(wrong) { result == (cell == wrong) }
+  claim if self is :mistake(wrong) | :wrong_notes(wrong) { result == (cell == wrong) }
   claim if self is :next_step(finding) {
     result == (cell == finding.line.cell(finding.line.step_to(cell)))
   }
 
   match self {
-    :mistake(wrong) => wrong == cell
+    :mistake(wrong) | :wrong_notes(wrong) => wrong == cell
+    :only_height(mark) => mark.cell == cell
+    :only_place(line, _) => line.has(cell)
     :next_step(finding) => finding.line.has(cell)
   }
 }
 
-// Points out a wrong entry if there is one, since nothing sound follows from it.
+// The candidates that its reasons are about, which are marked on the map.
+pub fn Hint.marks(self) -> List<Mark> {
+  match self {
+    :only_height(mark) | :only_place(_, mark) => [mark]
+    :mistake(_) | :wrong_notes(_) | :next_step(_) => []
+  }
+}
+
+// Wrong entries and wrong notes come first, since nothing sound follows from them.
 pub fn Climb.hint(self) -> Hint? {
   // A hint never blames a right entry, and never leads to a wrong one.
   claim if result is some(:mistake(cell)) {
@@ -36,14 +53,20 @@ pub fn Climb.hint(self) -> Hint? {
       and @is_next_step(finding)
   }
 
-  wrong = @entries.cells().first_where(cell => @is_wrong(cell))
-  if wrong is some(cell) { return :mistake(cell) }
+  cells = @entries.cells()
+  if cells.first_where(it => @is_wrong(it)) is some(cell) { return :mistake(cell) }
+  if cells.first_where(it => @has_wrong_notes(it)) is some(cell) { return :wrong_notes(cell) }
+  if @only_height() is some(mark) { return :only_height(mark) }
+  if @only_place() is some((line, mark)) { return :only_place(line, mark) }
 
   // With no wrong entry, the solution is still an answer, and no step rules an answer out.
   prove is_answer(@puzzle.solution, @entries, @puzzle.clues)
   proof answer_is_full(@puzzle.solution, @puzzle.clues)
-  max_orders = @puzzle.ticket.grade.max_orders
-  :next_step(try easiest_finding(@entries, @puzzle.clues, @puzzle.orders.value, max_orders))
+  :next_step(try @easiest_step())
+}
+
+fn Climb.easiest_step(self) -> Finding? {
+  easiest_finding(@entries, @puzzle.clues, @puzzle.orders.value, @puzzle.ticket.grade.max_orders)
 }
 
 // Whether each cell that's been found is blank, and the height that's been found for it is right.
@@ -59,9 +82,13 @@ fn Climb.is_wrong(self, cell: Cell) -> Bool {
   @entries.at(cell) != blank and @entries.at(cell) != @puzzle.solution.at(cell)
 }
 
-// Takes out the mistake, or writes in what the step found.
+fn Climb.has_wrong_notes(self, cell: Cell) -> Bool {
+  @has_notes(cell) and not @notes.has(Mark { cell, height: @puzzle.solution.at(cell) })
+}
+
+// Takes out what's wrong, or writes in what was found.
 pub fn Climb.follow(edit self, hint: Hint) {
-  claim if hint is :mistake(wrong) {
+  claim if hint is :mistake(wrong) | :wrong_notes(wrong) {
     (every cell: Cell {
       @entries.at(cell)
         == if cell == wrong { @puzzle.givens.at(cell) } else { old @entries.at(cell) }
@@ -77,7 +104,8 @@ pub fn Climb.follow(edit self, hint: Hint) {
   }
 
   match hint {
-    :mistake(cell) => @erase(cell)
+    :mistake(cell) | :wrong_notes(cell) => @erase(cell)
+    :only_height(mark) | :only_place(_, mark) => @place(mark)
     :next_step(finding) => for at, step in finding.steps {
       invariant if (old self).is_next_step(finding) {
         @has_written(finding, finding.steps[..at], old self)

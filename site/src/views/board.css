@@ -70,6 +70,16 @@
   line-height: 1;
 }
 
+.marked {
+  display: grid;
+  place-items: center;
+  place-self: stretch;
+  border-radius: 3px;
+  background: var(--good);
+  color: var(--sheet);
+  font-style: normal;
+}
+
 /* A clue is a pin whose point shows which way its team sets out. */
 .clue { --tone: var(--ink); --fill: var(--sheet); background: none; color: var(--tone) }
 .clue[data-side="left"] { --turn: 45deg }

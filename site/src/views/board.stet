@@ -28,11 +28,13 @@ view Square(cell: Cell) {
   live is_given = not game.climb.is_free(cell)
   live is_repeated = game.climb.entries.is_repeated(cell)
   live notes = game.climb.notes.filter(note => note.cell == cell).map(note => note.height).sorted()
+  live marked = game.hint_marks.filter(mark => mark.cell == cell).map(mark => mark.height)
   live label = words.capitalized(words.cell_name(cell))
     + (if @height == blank { ": blank" } else { ": {@height}" })
     + (if @is_given { ", given" } else { "" })
     + (if @is_repeated { ", repeated" } else { "" })
     + (if @notes.is_empty() { "" } else { ", notes {words.listed(@notes)}" })
+    + (if @marked.is_empty() { "" } else { ", the hint marks {words.listed(@marked)}" })
 
   <button
     id="cell-{cell.row}-{cell.column}"
@@ -52,19 +54,22 @@ view Square(cell: Cell) {
     if @height != blank {
       <Contours height={@height} size={game.size} seed={cell.row * 10 + cell.column}/>
       <span class="height">{@height}</span>
-    } else if not @notes.is_empty() {
-      <Notes heights={@notes}/>
+    } else if not @notes.is_empty() or not @marked.is_empty() {
+      <Notes noted={@notes} marked={@marked}/>
     }
   </button>
 }
 
-// Each height has its own place, whichever others are noted.
-view Notes(heights: [Int]) {
+// Each height has its own place, whichever others are noted. A hint may mark one that isn't.
+view Notes(noted: [Int], marked: [Int]) {
   live columns = if game.size == 4 { 2 } else { 3 }
 
   <span class="notes" style.--columns={@columns} style.--rows={game.size.ceil_div(@columns)}>
-    for height in heights {
+    for height in 1..=game.size {
+      if not noted.has(height) and not marked.has(height) { continue }
       <span
+        class.noted={noted.has(height)}
+        class.marked={marked.has(height)}
         style.grid-row={(height - 1) / @columns + 1}
         style.grid-column={(height - 1) % @columns + 1}
       >

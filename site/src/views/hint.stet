@@ -1,4 +1,4 @@
-// A hint comes in stages: where to look, then why, and only then the heights.
+// A hint comes in stages: where to look, then why, and only then a change.
 import icons { Icon }
 import ../game
 import ../rules/climb { Hint }
@@ -19,15 +19,29 @@ pub view HintCard(hint: Hint) {
           </p>
           <button on.click={game.follow_hint()}>"Take it out"</button>
         }
+        :wrong_notes(cell) => {
+          <p>"The notes in {words.cell_name(cell)} leave out its height."</p>
+          <button on.click={game.follow_hint()}>"Clear them"</button>
+        }
+        :only_height(mark) => if game.is_hint_explained {
+          <p>"Only the {mark.height} is left for {words.cell_name(mark.cell)}."</p>
+          <WriteItIn/>
+        } else {
+          <LookAt place={words.cell_name(mark.cell)}>"It has only one candidate."</LookAt>
+        }
+        :only_place(line, mark) => if game.is_hint_explained {
+          <p>"The {mark.height} has only one place in {words.line_name(line)}."</p>
+          <WriteItIn/>
+        } else {
+          <LookAt place={words.line_name(line)}>"One of its heights has only one place."</LookAt>
+        }
         :next_step(finding) => if game.is_hint_explained {
           <Reasoning finding={finding}/>
-          <button autofocus on.click={game.follow_hint()}>"Write it in"</button>
+          <WriteItIn/>
         } else {
-          <p>
-            "Look at " <b>{words.line_name(finding.line)}</b> ". "
+          <LookAt place={words.line_name(finding.line)}>
             "You can work out {finding.steps.size.with_noun("height", "heights")} there."
-          </p>
-          <button on.click={game.ask_for_hint()}>"Show me why"</button>
+          </LookAt>
         }
       }
     </div>
@@ -35,6 +49,15 @@ pub view HintCard(hint: Hint) {
       <Icon name={icons.x}/>
     </button>
   </section>
+}
+
+view LookAt(place: Str, children: view()) {
+  <p>"Look at " <b>{place}</b> ". " children()</p>
+  <button on.click={game.ask_for_hint()}>"Show me why"</button>
+}
+
+view WriteItIn() {
+  <button autofocus on.click={game.follow_hint()}>"Write it in"</button>
 }
 
 view Reasoning(finding: Finding) {

@@ -1,5 +1,8 @@
 import test_tabs { css, open_tab }
-import ../helpers { clue, fresh_map, shown_map, solution, type_row }
+import ../helpers {
+  advice, clue, follow_a_hint, fresh_map, note_count, shown_map, shown_notes, solution, type_notes,
+  type_row,
+}
 
 with test_tabs
 
@@ -49,6 +52,50 @@ test "a hint points out a wrong height that breaks no clue yet" {
   expect shown_map(tab) == fresh_map
 }
 
+test "notes that leave out their cell's height are pointed out after any wrong entry" {
+  tab = open_tab("/")
+  type_notes(tab, 1, 1, "34")
+  type_notes(tab, 2, 2, "24")
+  type_row(tab, 5, "4")
+  expect follow_a_hint(tab) == "The 4 in row 5, column 1 doesn’t belong there."
+  tab.click("Hint")
+  expect advice(tab) == "The notes in row 1, column 1 leave out its height."
+  expect tab.count(css(".hinted")) == 1 and tab.count(css("#cell-0-0.hinted")) == 1
+  tab.click("Clear them")
+  expect note_count(tab) == 2 and shown_notes(tab, 2, 2) == "24" and shown_map(tab) == fresh_map
+  tab.click("Undo")
+  expect shown_notes(tab, 1, 1) == "3"
+}
+
+// Row 1 already has a 1, so that note isn't a candidate.
+test "a blank with one candidate is pointed out before its height is named" {
+  tab = open_tab("/")
+  type_notes(tab, 1, 1, "12")
+  tab.click("Hint")
+  expect advice(tab) == "Look at row 1, column 1. It has only one candidate."
+  expect tab.count(css(".hinted")) == 1 and tab.count(css(".marked")) == 0
+  tab.click("Show me why")
+  expect advice(tab) == "Only the 2 is left for row 1, column 1." and shown_map(tab) == fresh_map
+  expect tab.texts(css("#cell-0-0 .marked")) == ["2"]
+  tab.click("Write it in")
+  expect shown_map(tab) == "21... ..... ..... ..5.. ....3" and note_count(tab) == 0
+}
+
+// Row 4 has a 5 already, and the notes keep it out of rows 2 and 5.
+test "a height with one place in a line isn't named or placed until that's asked for" {
+  tab = open_tab("/")
+  type_notes(tab, 2, 2, "23")
+  type_notes(tab, 5, 2, "24")
+  tab.click("Hint")
+  expect advice(tab) == "Look at column 2. One of its heights has only one place."
+  expect tab.count(css(".hinted[id$='-1']")) == 5 and tab.count(css(".marked")) == 0
+  tab.click("Show me why")
+  expect advice(tab) == "The 5 has only one place in column 2."
+  expect tab.is_visible("Row 3, column 2: blank, the hint marks 5") and note_count(tab) == 4
+  tab.click("Write it in")
+  expect shown_map(tab) == ".1... ..... .5... ..5.. ....3"
+}
+
 test "holding H a moment too long doesn't give the heights away" {
   tab = open_tab("/")
   tab.key_down("h")
@@ -75,7 +122,7 @@ test "hints alone finish the map, even with notes switched on" {
   tab.click("Notes")
   for _ in 0..22 {
     if tab.is_visible("Summit!") { break }
-    for label in ["Hint", "Show me why", "Write it in"] { tab.click(label) }
+    _ = follow_a_hint(tab)
   }
 
   tab.click("Map")
