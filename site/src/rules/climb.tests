@@ -1,12 +1,11 @@
 import ./clues { Clues, Team }
 import ./grid { Line }
+import ./helpers { camps_slowly, mark }
 import ./ticket { Grade, Ticket, TicketNumber, TicketSize }
 
 fn new_climb() -> Climb {
   Climb(Puzzle.set(Ticket { size: 4, grade: :stroll, number: 1 }))
 }
-
-fn mark(row: Int, column: Int, height: Int) -> Mark { Mark { cell: Cell { row, column }, height } }
 
 test "a given height, a cell off the grid and a height out of range are left alone" {
   var climb = new_climb()
@@ -77,14 +76,6 @@ test "hints finish a puzzle, whichever right entries came first" (
   }
 
   expect climb.is_finished()
-}
-
-// Tries every selection of the peaks.
-fn camps_slowly(heights: [Int], last_camp: Int = 0) -> Int {
-  first = heights.first() else return 0
-  skipping = camps_slowly(heights[1..], last_camp: last_camp)
-  if first <= last_camp { return skipping }
-  max(skipping, 1 + camps_slowly(heights[1..], last_camp: first))
 }
 
 // Lists the orders that fit a line and begin with `start`, with none of the deduction's code.

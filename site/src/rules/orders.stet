@@ -1,6 +1,7 @@
 // The orders in which a line can have each height once. There are at most 5,040, so the other
 // rules work by looking through all of them.
 import ./chain { blank, most_camps }
+import ./clues { Heading }
 import ./grid { GridSize }
 
 // Whether a line has each height from 1 to its length, once.
@@ -45,6 +46,10 @@ fn Order.new(heights: [Int]) -> Order {
     camps_forward: most_camps(heights),
     camps_backward: most_camps(heights.reversed()),
   }
+}
+
+pub fn Order.camps(self, heading: Heading) -> Int {
+  if heading == :forward { @camps_forward } else { @camps_backward }
 }
 
 pub type Orders { pub readonly size: GridSize, pub readonly all: List<Order> }
