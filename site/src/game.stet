@@ -36,6 +36,7 @@ pub var selected_team: Team? = none
 pub var is_noting = false
 pub var hint: Hint? = none
 pub var is_hint_explained = false
+pub var reason_index = 0
 var history = undo.History<Climb>.new()
 
 pub live ticket = @climb.puzzle.ticket
@@ -45,8 +46,12 @@ pub live can_undo = @history.can_undo()
 pub live can_redo = @history.can_redo()
 pub live can_fill_notes = @climb.can_fill_notes()
 pub live routes = @climb.routes()
-pub live hint_marks: List<Mark> =
-  if @is_hint_explained and @hint is some(hint) { hint.marks() } else { [] }
+
+pub live hint_marks: List<Mark> = if @is_hint_explained and @hint is some(hint) {
+  hint.marks()
+} else {
+  []
+}
 
 pub live selected_route = @routes.first_where(route => route.team == @selected_team)
 
@@ -145,12 +150,18 @@ pub fn ask_for_hint() {
   @selected_team = none
 }
 
+// Goes forward or back through a clue's reasons, and round again at either end.
+pub fn step_reason(by: Int) {
+  some(:ruling(ruling)) = @hint else return
+  @reason_index = (@reason_index + by).floor_mod(ruling.reasons.size)
+}
+
 pub fn follow_hint() {
   advice = copy @hint else return
   make_move((edit next) => next.follow(advice))
 }
 
-pub fn close_hint() { @hint = none }
+pub fn close_hint() { (@hint, @reason_index) = (none, 0) }
 
 // A move that changes nothing leaves nothing to undo.
 fn make_move(change: fn(edit Climb)) {

@@ -11,7 +11,7 @@ import json
 import test_tabs { BrowserTab, css, open_tab }
 import ./rules/climb { Mark }
 import ./rules/grid { Cell }
-import ./rules/helpers { line_of }
+import ./rules/helpers { fresh_climb, line_of }
 import ./rules/logbook { Record }
 import ./rules/ticket { Ticket }
 
@@ -63,7 +63,7 @@ pub fn follow_a_hint(tab: BrowserTab) -> Text {
   tab.click("Hint")
   if tab.is_visible("Show me why") { tab.click("Show me why") }
   said = advice(tab)
-  tab.click(css(".advice > button"))
+  tab.click(css(".follow"))
   said
 }
 
@@ -87,6 +87,15 @@ pub fn open_nearly_solved() -> BrowserTab {
   ticket = Ticket { size: 5, grade: :stroll, number: 4 }
   tab = open_tab("/")
   store_records(tab, [Record { ticket, placed, notes: [], is_finished: false }])
+  tab
+}
+
+// Opens a range as it stands after this many hints have been followed.
+pub fn open_after_hints(code: Str, count: Int) -> BrowserTab {
+  var climb = fresh_climb(code)
+  for _ in 0..count { climb.follow(climb.hint() else panic("it's finished")) }
+  tab = open_tab("/?range={code}")
+  store_records(tab, [Record(climb)])
   tab
 }
 

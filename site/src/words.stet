@@ -6,6 +6,7 @@ import ./rules/grid { Cell, Line }
 import ./rules/logbook { Damage, Record }
 import ./rules/route { Route }
 import ./rules/ticket { Grade, Ticket }
+import ./rules/ways { Reason }
 
 const epithets: List<Text> = [
   "Ashen", "Silver", "Sleeping", "Whistling", "Crooked", "Amber", "Lonely", "Raven", "Cloudy",
@@ -49,8 +50,10 @@ pub fn line_name(line: Line) -> Text { "{line.axis.name} {line.index + 1}" }
 
 pub fn cell_name(cell: Cell) -> Text { "row {cell.row + 1}, column {cell.column + 1}" }
 
-// Such as "Row 2 from the right".
-pub fn team_name(team: Team) -> Text { "{capitalized(line_name(team.line))} from the {side(team)}" }
+// Such as "row 2 from the right".
+pub fn approach(team: Team) -> Text { "{line_name(team.line)} from the {side(team)}" }
+
+pub fn team_name(team: Team) -> Text { capitalized(approach(team)) }
 
 pub fn side(team: Team) -> Str {
   match (team.line.axis, team.heading) {
@@ -104,8 +107,21 @@ pub fn report(route: Route) -> Text {
   }
 }
 
+pub fn reason(why: Reason, clue: Int) -> Text {
+  bound = if why.camps > clue { "would make at least" } else { "could make at most" }
+  "With the {why.mark.height} in {cell_name(why.mark.cell)}, the team {bound} {camps(why.camps)}. Its clue is {clue}."
+}
+
+pub fn way_label(line: Line, way: [Int], chain: [Int]) -> Text {
+  "One way, from {direction(line)}: {listed(way)}. The team camps on {listed(chain)}."
+}
+
+fn direction(line: Line) -> Str {
+  if line.axis == :row { "left to right" } else { "top to bottom" }
+}
+
 pub fn reasoning(finding: Finding) -> Text {
-  reading = if finding.line.axis == :row { "left to right" } else { "top to bottom" }
+  reading = direction(finding.line)
   place = "{line_name(finding.line)}, its clues and the lines that cross it"
   if finding.orders.size == 1 { return "Only one order fits {place}. From {reading}:" }
   agreed = listed(finding.steps.map(step => finding.height_at(step)))

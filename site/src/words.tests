@@ -1,12 +1,17 @@
 import ./rules/clues { Clues, Heading }
 import ./rules/deduction { examine }
-import ./rules/helpers { grid_of }
+import ./rules/helpers { grid_of, mark }
 import ./rules/orders { Orders }
 
 test listed {
   [4]       => "4"
   [4, 5]    => "4 and 5"
   [1, 2, 5] => "1, 2 and 5"
+}
+
+test "a reason counts a single camp" {
+  expect reason(Reason { mark: mark(0, 1, 4), camps: 1, way: [] }, 2)
+    == "With the 4 in row 1, column 2, the team could make at most 1 camp. Its clue is 2."
 }
 
 test "a hint's reasoning counts the orders, and names the heights that they agree on" {

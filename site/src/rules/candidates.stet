@@ -51,6 +51,24 @@ pub fn Climb.fill_notes(edit self) {
   }
 }
 
+// Sets each marked cell's notes to its other candidates.
+fn Climb.rule_out(edit self, marks: [Mark]) {
+  claim @entries == old @entries
+  claim every note: Mark {
+    @notes.has(note)
+      == if marks.any(mark => mark.cell == note.cell) {
+        (old self).is_candidate(note) and not marks.has(note)
+      } else {
+        (old @notes).has(note)
+      }
+  }
+
+  for cell in @entries.cells() {
+    if not marks.any(mark => mark.cell == cell) { continue }
+    @set_notes(cell, @candidates(cell).filter(height => not marks.has(Mark { cell, height })))
+  }
+}
+
 fn Climb.set_notes(edit self, cell: Cell, heights: [Int]) {
   proved require heights.all_distinct(height => height)
   proved require every height in heights { @is_candidate(Mark { cell, height }) }

@@ -5,6 +5,7 @@ import ./deduction { Finding, answer_is_full, easiest_finding, is_answer, is_ste
 import ./grid { Cell, Grid, Line }
 import ./puzzle { Puzzle, has_one_answer }
 import ./route { Route }
+import ./ways { Ruling, easiest_ruling }
 
 part candidates
 part hints

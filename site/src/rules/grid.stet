@@ -19,7 +19,7 @@ pub fn Line.cell(self, step: Int) -> Cell {
 }
 
 // How many steps along the line one of its cells is.
-pub spec fn Line.step_to(self, cell: Cell) -> Int {
+pub fn Line.step_to(self, cell: Cell) -> Int {
   if @axis == :row { cell.column } else { cell.row }
 }
 

@@ -14,7 +14,9 @@ pub fn grid_of(rows: Str) -> Grid {
 }
 
 // Rows and columns count from 0.
-pub fn mark(row: Int, column: Int, height: Int) -> Mark { Mark { cell: Cell { row, column }, height } }
+pub fn mark(row: Int, column: Int, height: Int) -> Mark {
+  Mark { cell: Cell { row, column }, height }
+}
 
 // Takes a link's code, such as "5-stroll-4".
 pub fn fresh_climb(code: Str) -> Climb {

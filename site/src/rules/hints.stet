@@ -7,6 +7,7 @@ pub type Hint =
   | wrong_notes(Cell)
   | only_height(Mark)
   | only_place(Line, Mark)
+  | ruling(Ruling)
   | next_step(Finding)
 
 // Where to look.
@@ -20,6 +21,7 @@ pub fn Hint.is_about(self, cell: Cell) -> Bool {
     :mistake(wrong) | :wrong_notes(wrong) => wrong == cell
     :only_height(mark) => mark.cell == cell
     :only_place(line, _) => line.has(cell)
+    :ruling(ruling) => ruling.team.line.has(cell)
     :next_step(finding) => finding.line.has(cell)
   }
 }
@@ -28,6 +30,7 @@ pub fn Hint.is_about(self, cell: Cell) -> Bool {
 pub fn Hint.marks(self) -> List<Mark> {
   match self {
     :only_height(mark) | :only_place(_, mark) => [mark]
+    :ruling(ruling) => ruling.marks()
     :mistake(_) | :wrong_notes(_) | :next_step(_) => []
   }
 }
@@ -58,6 +61,7 @@ pub fn Climb.hint(self) -> Hint? {
   if cells.first_where(it => @has_wrong_notes(it)) is some(cell) { return :wrong_notes(cell) }
   if @only_height() is some(mark) { return :only_height(mark) }
   if @only_place() is some((line, mark)) { return :only_place(line, mark) }
+  if easiest_ruling(self) is some(ruling) { return :ruling(ruling) }
 
   // With no wrong entry, the solution is still an answer, and no step rules an answer out.
   prove is_answer(@puzzle.solution, @entries, @puzzle.clues)
@@ -86,7 +90,7 @@ fn Climb.has_wrong_notes(self, cell: Cell) -> Bool {
   @has_notes(cell) and not @notes.has(Mark { cell, height: @puzzle.solution.at(cell) })
 }
 
-// Takes out what's wrong, or writes in what was found.
+// Takes out what's wrong or ruled out, or writes in what was found.
 pub fn Climb.follow(edit self, hint: Hint) {
   claim if hint is :mistake(wrong) | :wrong_notes(wrong) {
     (every cell: Cell {
@@ -106,6 +110,7 @@ pub fn Climb.follow(edit self, hint: Hint) {
   match hint {
     :mistake(cell) | :wrong_notes(cell) => @erase(cell)
     :only_height(mark) | :only_place(_, mark) => @place(mark)
+    :ruling(ruling) => @rule_out(ruling.marks())
     :next_step(finding) => for at, step in finding.steps {
       invariant if (old self).is_next_step(finding) {
         @has_written(finding, finding.steps[..at], old self)

@@ -80,6 +80,10 @@
   font-style: normal;
 }
 
+/* The one whose reason is showing is filled in. A stroke through so small a digit would hide it. */
+.ruled-out { background: var(--sheet); box-shadow: inset 0 0 0 1px var(--bad); color: var(--bad) }
+.ruled-out.current { background: var(--bad); color: var(--sheet) }
+
 /* A clue is a pin whose point shows which way its team sets out. */
 .clue { --tone: var(--ink); --fill: var(--sheet); background: none; color: var(--tone) }
 .clue[data-side="left"] { --turn: 45deg }
@@ -100,6 +104,7 @@
 
 .clue.met { --tone: var(--good) }
 .clue.broken { --tone: var(--bad) }
+.clue.asked { --fill: color-mix(in srgb, var(--lamp) 45%, var(--sheet)) }
 .clue[aria-pressed="true"] { --fill: var(--tone); color: var(--sheet) }
 .clue[aria-pressed="true"]:not(.met, .broken) { --tone: var(--rope) }
 .clue:hover::before { scale: 1.1 }

@@ -2,6 +2,7 @@
 import icons { Icon }
 import ../game
 import ../rules/chain { blank }
+import ../rules/climb { Mark }
 import ../rules/grid { Cell }
 import ../rules/route { Route }
 import ../words
@@ -55,13 +56,13 @@ view Square(cell: Cell) {
       <Contours height={@height} size={game.size} seed={cell.row * 10 + cell.column}/>
       <span class="height">{@height}</span>
     } else if not @notes.is_empty() or not @marked.is_empty() {
-      <Notes noted={@notes} marked={@marked}/>
+      <Notes cell={cell} noted={@notes} marked={@marked}/>
     }
   </button>
 }
 
 // Each height has its own place, whichever others are noted. A hint may mark one that isn't.
-view Notes(noted: [Int], marked: [Int]) {
+view Notes(cell: Cell, noted: [Int], marked: [Int]) {
   live columns = if game.size == 4 { 2 } else { 3 }
 
   <span class="notes" style.--columns={@columns} style.--rows={game.size.ceil_div(@columns)}>
@@ -70,6 +71,8 @@ view Notes(noted: [Int], marked: [Int]) {
       <span
         class.noted={noted.has(height)}
         class.marked={marked.has(height)}
+        class.ruled-out={marked.has(height) and game.hint is some(:ruling(_))}
+        class.current={game.hint_marks.get(game.reason_index) == Mark { cell, height }}
         style.grid-row={(height - 1) / @columns + 1}
         style.grid-column={(height - 1) % @columns + 1}
       >
@@ -84,6 +87,7 @@ view Clue(route: Route) {
 
   <button
     class="plain clue"
+    class.asked={game.hint is some(:ruling(ruling)) and ruling.team == route.team}
     class.met={route.verdict == :met}
     class.broken={route.verdict.is_broken()}
     style.grid-row={@post.row + 2}

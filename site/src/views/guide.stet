@@ -2,10 +2,9 @@
 import icons { Icon }
 import ../game
 import ../rules/chain { best_chain }
-import ../rules/clues { Heading }
 import ../rules/route { Route }
 import ../words
-import ./profile { Ascent, Profile }
+import ./profile { Ascent, Profile, facing }
 import ./tent { Tent }
 
 const example = [4, 1, 2, 5, 3]
@@ -33,11 +32,6 @@ view Example() {
     </p>
     <p class="prompt">"Select a clue to see its team’s best chain."</p>
   </div>
-}
-
-// Turns a team's view of a line into the map's, or the other way.
-fn facing(heights: [Int], heading: Heading) -> List<Int> {
-  if heading == :forward { heights } else { heights.reversed() }
 }
 
 view RouteReport(route: Route) {

@@ -4,6 +4,7 @@ import ../game
 import ../rules/climb { Hint }
 import ../rules/deduction { Finding }
 import ../words
+import ./reasons { Reasons }
 
 pub view HintCard(hint: Hint) {
   // On a phone, the card may be below the edge of the screen.
@@ -17,11 +18,11 @@ pub view HintCard(hint: Hint) {
           <p>
             "The {game.climb.entries.at(cell)} in {words.cell_name(cell)} doesn’t belong there."
           </p>
-          <button on.click={game.follow_hint()}>"Take it out"</button>
+          <button class="follow" on.click={game.follow_hint()}>"Take it out"</button>
         }
         :wrong_notes(cell) => {
           <p>"The notes in {words.cell_name(cell)} leave out its height."</p>
-          <button on.click={game.follow_hint()}>"Clear them"</button>
+          <button class="follow" on.click={game.follow_hint()}>"Clear them"</button>
         }
         :only_height(mark) => if game.is_hint_explained {
           <p>"Only the {mark.height} is left for {words.cell_name(mark.cell)}."</p>
@@ -34,6 +35,13 @@ pub view HintCard(hint: Hint) {
           <WriteItIn/>
         } else {
           <LookAt place={words.line_name(line)}>"One of its heights has only one place."</LookAt>
+        }
+        :ruling(ruling) => if game.is_hint_explained {
+          <Reasons ruling={ruling}/>
+        } else {
+          <LookAt place={words.approach(ruling.team)}>
+            "Its clue rules out {ruling.reasons.size.with_noun("candidate", "candidates")}."
+          </LookAt>
         }
         :next_step(finding) => if game.is_hint_explained {
           <Reasoning finding={finding}/>
@@ -57,7 +65,7 @@ view LookAt(place: Str, children: view()) {
 }
 
 view WriteItIn() {
-  <button autofocus on.click={game.follow_hint()}>"Write it in"</button>
+  <button class="follow" autofocus on.click={game.follow_hint()}>"Write it in"</button>
 }
 
 view Reasoning(finding: Finding) {

@@ -1,6 +1,6 @@
 import random
 import test_tabs { css, open_tab, role }
-import ../helpers { clue, fresh_map, shown_map, type_row }
+import ../helpers { clue, follow_a_hint, fresh_map, note_count, shown_map, type_row }
 
 with test_tabs
 
@@ -105,9 +105,9 @@ test "the largest, hardest range is set and played" {
   expect tab.is_checked("Expedition")
   tab.click("Set out")
   expect tab.count(css(".cell")) == 49 and tab.is_visible("Height 7")
-  blanks = shown_map(tab, size: 7).bytes.count(byte => byte == '.')
-  for label in ["Hint", "Show me why", "Write it in"] { tab.click(label) }
-  expect shown_map(tab, size: 7).bytes.count(byte => byte == '.') < blanks
+  for label in ["Hint", "Show me why", "Rule them out"] { tab.click(label) }
+  expect note_count(tab) > 0
+  while tab.count(css(".cell:not(.given) .height")) == 0 { _ = follow_a_hint(tab) }
 }
 
 test "the help is about the size that's being played, and closing it keeps the selected clue" {

@@ -17,8 +17,10 @@
   stroke-dasharray: 4 4;
 }
 
-text { fill: #fff; font-size: 16px; font-weight: 700; text-anchor: middle }
+text { fill: #fff; font-size: var(--profile-text, 16px); font-weight: 700; text-anchor: middle }
 .unknown { fill: #c4dbc2; font-weight: 400 }
+
+.spotlight rect { fill: #c3283c; stroke: #fffcf4; stroke-width: 2 }
 
 .ascent { color: light-dark(#1f5fbf, #3f86ee) }
 .rival-rope { color: light-dark(#8e3ba8, #b45fd0) }

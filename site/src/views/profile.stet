@@ -111,3 +111,16 @@ pub view Ascent(heights: [Int], camps: [Int], heading: Heading, clue: Int, look:
 fn from_own_side(x: F64, heading: Heading) -> F64 {
   if heading == :forward { x } else { width - x }
 }
+
+// Turns a team's view of a line into the map's, or the other way.
+pub fn facing(heights: [Int], heading: Heading) -> List<Int> {
+  if heading == :forward { heights } else { heights.reversed() }
+}
+
+// Picks out the number under one peak, inside a Profile.
+pub view Spotlight(step: Int, heights: [Int]) {
+  <g class="spotlight" transform="translate({x_of(step, heights.size)} 0)">
+    <rect x="-16" y={ground + 2.0} width="32" height="28" rx="7"/>
+    <text y="200">{heights[step]}</text>
+  </g>
+}
