@@ -25,9 +25,27 @@ aside { display: grid; gap: 1rem; padding-top: 0.8rem }
   margin-inline: auto;
 }
 
+/* In one column, whatever is said about a line stays near enough to the map to share its screen. */
 @media (width < 56rem) {
   .page { padding: 0.8rem 0.6rem 2rem }
-  main { grid-template-columns: minmax(0, 1fr); max-width: 38rem; margin-inline: auto }
-  aside { padding-top: 0 }
-  .play { padding-top: 0.3rem }
+
+  main {
+    grid-template-columns: minmax(0, 1fr);
+    gap: 0.6rem;
+    max-width: 38rem;
+    margin-inline: auto;
+    padding-top: 0.3rem;
+  }
+
+  aside, .play { display: contents }
+  main :global(.stage) { order: -3 }
+  main:has(:global(#hint)) :global(#report) { order: -2 }
+  main :global(#hint) { order: -1 }
+  main :global(.summit) { order: 1 }
+  main :global(.guide), main :global(.side-view) { order: 2 }
+
+  /* On a short screen, the map makes room for the tallest hints. */
+  main:has(:global(.way), :global(.orders)) :global(.stage) {
+    width: min(100%, max(16rem, 100svh - 18.5rem));
+  }
 }

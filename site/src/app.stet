@@ -33,7 +33,7 @@ view Page() {
           <Finale key={game.ticket}/>
         } else {
           // Another range has its own cursor, so it mustn't inherit the focused cell.
-          <div class="stage"><Board key={game.ticket}/></div>
+          <div id="stage" class="stage"><Board key={game.ticket}/></div>
           <Keypad/>
           <Toolbar/>
         }

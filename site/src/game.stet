@@ -154,6 +154,7 @@ pub fn ask_for_hint() {
 pub fn step_reason(by: Int) {
   some(:ruling(ruling)) = @hint else return
   @reason_index = (@reason_index + by).floor_mod(ruling.reasons.size)
+  @selected_team = none
 }
 
 pub fn follow_hint() {

@@ -90,12 +90,16 @@ pub fn open_nearly_solved() -> BrowserTab {
   tab
 }
 
-// Opens a range as it stands after this many hints have been followed.
-pub fn open_after_hints(code: Str, count: Int) -> BrowserTab {
+// Saves a range as it stands after this many hints have been followed.
+pub fn store_after_hints(tab: BrowserTab, code: Str, count: Int) {
   var climb = fresh_climb(code)
   for _ in 0..count { climb.follow(climb.hint() else panic("it's finished")) }
-  tab = open_tab("/?range={code}")
   store_records(tab, [Record(climb)])
+}
+
+pub fn open_after_hints(code: Str, count: Int) -> BrowserTab {
+  tab = open_tab("/?range={code}")
+  store_after_hints(tab, code, count)
   tab
 }
 

@@ -10,9 +10,9 @@ pub view Finale() {
   var degrees = 30.0
 
   // On a phone, the last move may have been made with the map scrolled away.
-  task come_into_view { Window.scroll_into_view("finale") }
+  task come_into_view { Window.scroll_into_view("stage") }
 
-  <div id="finale" class="stage">
+  <div id="stage" class="stage">
     if @shows_map { <Board/> } else { <div class="sky"><Range degrees={edit @degrees}/></div> }
   </div>
   <div class="viewing">

@@ -100,7 +100,7 @@ test "another like this has the finished range's size and grade" {
 test "on a phone, the range comes into view even if a hint had scrolled it away" {
   tab = open_nearly_solved()
   tab.set_reduced_motion(true)
-  tab.resize(360, 480)
+  tab.resize(360, 400)
   for label in ["Hint", "Show me why"] { tab.click(label) }
   expect tab.bounding_box(css(".stage")).y < 0.0
   tab.click("Write it in")

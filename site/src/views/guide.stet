@@ -5,12 +5,13 @@ import ../rules/chain { best_chain }
 import ../rules/route { Route }
 import ../words
 import ./profile { Ascent, Profile, facing }
+import ./scrolling { is_one_column, show_with_map }
 import ./tent { Tent }
 
 const example = [4, 1, 2, 5, 3]
 
 pub view Guide() {
-  <section class="card guide">
+  <section class="card guide" class.reporting={game.selected_route is not none}>
     if game.selected_route is some(route) { <RouteReport route={route}/> } else { <Example/> }
   </section>
 }
@@ -38,32 +39,40 @@ view RouteReport(route: Route) {
   live heading = route.team.heading
   live best: List<Int> = if route.verdict is :short(heights) { heights } else { [] }
 
-  <Profile
-    heights={facing(route.entries, @heading)}
-    ghosts={facing(@best, @heading)}
-    label="A side view of {words.line_name(route.team.line)}"
-  >
-    if not @best.is_empty() and @best != route.entries {
+  task come_into_view {
+    restart on route
+
+    if is_one_column() { await show_with_map("report") }
+  }
+
+  <div class="side-view">
+    <Profile
+      heights={facing(route.entries, @heading)}
+      ghosts={facing(@best, @heading)}
+      label="A side view of {words.line_name(route.team.line)}"
+    >
+      if not @best.is_empty() and @best != route.entries {
+        <Ascent
+          heights={@best}
+          camps={best_chain(@best)}
+          heading={@heading}
+          clue={route.clue}
+          look={:imagined}
+        />
+      }
       <Ascent
-        heights={@best}
-        camps={best_chain(@best)}
+        heights={route.entries}
+        camps={route.camps}
         heading={@heading}
         clue={route.clue}
-        look={:imagined}
+        look={:plain}
       />
-    }
-    <Ascent
-      heights={route.entries}
-      camps={route.camps}
-      heading={@heading}
-      clue={route.clue}
-      look={:plain}
-    />
-  </Profile>
-  <button class="icon small close" aria-label="Deselect the clue" on.click={game.deselect()}>
-    <Icon name={icons.x}/>
-  </button>
-  <div class="words">
+    </Profile>
+  </div>
+  <div id="report" class="words">
+    <button class="icon small close" aria-label="Deselect the clue" on.click={game.deselect()}>
+      <Icon name={icons.x}/>
+    </button>
     <header>
       <h2>{words.team_name(route.team)}</h2>
       <Tally route={route}/>

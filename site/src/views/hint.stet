@@ -5,10 +5,16 @@ import ../rules/climb { Hint }
 import ../rules/deduction { Finding }
 import ../words
 import ./reasons { Reasons }
+import ./scrolling { show_with_map }
 
 pub view HintCard(hint: Hint) {
-  // On a phone, the card may be below the edge of the screen.
-  task come_into_view { Window.scroll_into_view("hint") }
+  // A selected clue's report comes between the map and this card, and has the screen until it goes.
+  task come_into_view {
+    run while game.selected_team is none
+    restart on game.is_hint_explained, game.reason_index
+
+    await show_with_map("hint")
+  }
 
   <section id="hint" class="card hint" aria-label="Hint">
     <Icon name={icons.lightbulb} class="lamp"/>
@@ -44,8 +50,8 @@ pub view HintCard(hint: Hint) {
           </LookAt>
         }
         :next_step(finding) => if game.is_hint_explained {
-          <Reasoning finding={finding}/>
-          <WriteItIn/>
+          <p>{words.reasoning(finding)}</p>
+          <div class="listing"><OrderList finding={finding}/><WriteItIn/></div>
         } else {
           <LookAt place={words.line_name(finding.line)}>
             "You can work out {finding.steps.size.with_noun("height", "heights")} there."
@@ -53,7 +59,11 @@ pub view HintCard(hint: Hint) {
         }
       }
     </div>
-    <button class="icon small ghost" aria-label="Close the hint" on.click={game.close_hint()}>
+    <button
+      class="icon small ghost dismiss"
+      aria-label="Close the hint"
+      on.click={game.close_hint()}
+    >
       <Icon name={icons.x}/>
     </button>
   </section>
@@ -68,8 +78,7 @@ view WriteItIn() {
   <button class="follow" autofocus on.click={game.follow_hint()}>"Write it in"</button>
 }
 
-view Reasoning(finding: Finding) {
-  <p>{words.reasoning(finding)}</p>
+view OrderList(finding: Finding) {
   <ul class="orders">
     for order in finding.orders key order {
       <li>

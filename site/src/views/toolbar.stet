@@ -3,7 +3,7 @@ import icons { Icon }
 import ../game
 
 pub view Toolbar() {
-  <div class="toolbar" role="group" aria-label="Tools">
+  <div id="tools" class="toolbar" role="group" aria-label="Tools">
     <button class="ghost" aria-pressed={game.is_noting} on.click={game.toggle_notes()}>
       <Icon name={icons.pencil}/>"Notes"
     </button>

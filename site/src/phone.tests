@@ -1,0 +1,89 @@
+// At 360 × 640, a line, its clues and what's said about it are on the screen together.
+import test_tabs { BrowserTab, css, open_blank_tab }
+import ./helpers { advice, clue, follow_a_hint, store_after_hints, type_row }
+
+with test_tabs
+
+// A touch screen gets larger buttons and words.
+fn open_phone(code: Str, has_touch: Bool) -> BrowserTab {
+  tab = open_blank_tab()
+  if has_touch { tab.add_touch_screen() }
+  tab.resize(360, 640)
+  tab.set_reduced_motion(true)
+  tab.visit("/?range={code}")
+  tab
+}
+
+// The whole map or range, and each of these, is on the screen, and none covers another.
+fn expect_with_map(tab: BrowserTab, selector: Str) {
+  boxes = tab.bounding_boxes(css(".stage, {selector}"))
+  expect boxes.size > 1
+  for box in boxes {
+    expect box.x >= 0.0 and box.x + box.width <= 360.0
+    expect box.y > -1.0 and box.y + box.height < 641.0
+    expect boxes.count(other => other.overlaps(box)) == 1
+  }
+}
+
+test "every reason of the first hint at 7 × 7 shares the screen with the map" {
+  tab = open_phone("7-trek-4", each(false, true))
+  tab.click("Hint")
+  expect advice(tab) == "Look at row 4 from the left. Its clue rules out 9 candidates."
+  expect_with_map(tab, "#hint, .keypad, .toolbar")
+  tab.click("Show me why")
+  expect advice(tab)
+    == "With the 2 in row 4, column 1, the team would make at least 4 camps. Its clue is 2."
+  for _ in 0..9 {
+    expect_with_map(tab, ".advice > p, .dismiss, .way, .steps > *")
+    expect_with_map(tab, "#hint")
+    tab.tap("Next reason")
+  }
+}
+
+test "each of 57 hints shares the screen with the map, and the last one finishes it" {
+  set_time_limit(5m)
+  tab = open_phone("7-trek-4", true)
+  for _ in 1..57 {
+    for key in ["h", "h"] { tab.press(key) }
+    expect_with_map(tab, "#hint")
+    tab.press("enter")
+  }
+
+  _ = follow_a_hint(tab)
+  expect tab.is_visible("Summit!")
+}
+
+test "the longest list of orders shares the screen with the map" {
+  tab = open_phone("7-expedition-14", each(false, true))
+  store_after_hints(tab, "7-expedition-14", 18)
+  for label in ["Hint", "Show me why"] { tab.click(label) }
+  expect tab.count(css(".orders li")) == 6
+  expect_with_map(tab, ".advice > p, .orders, .follow")
+}
+
+test "a clue's report shares the screen with the map and the keypad, however it was selected" {
+  tab = open_phone("7-trek-4", each(false, true))
+  tab.click(clue("bottom", 7))
+  expect_with_map(tab, "#report, .keypad, .toolbar")
+  tab.reload()
+  type_row(tab, 4, "2.4..67")
+  expect tab.count(css(".report .bad")) == 1
+  expect_with_map(tab, "#report, .keypad, .toolbar")
+}
+
+test "of a hint and a report, the one that was asked for last is next to the map" {
+  tab = open_phone("7-trek-4", true)
+  for label in ["Hint", clue("left", 4)] { tab.click(label) }
+  expect_with_map(tab, "#report, .advice > p")
+  for label in ["Show me why", clue("top", 1)] { tab.click(label) }
+  expect_with_map(tab, "#report")
+  tab.click("Next reason")
+  expect_with_map(tab, "#hint")
+}
+
+test "a report shares the screen with the risen range" {
+  tab = open_phone("7-trek-4", each(false, true))
+  store_after_hints(tab, "7-trek-4", 57)
+  tab.click("Column 7 from the bottom: 5 camps, met")
+  expect_with_map(tab, "#report, .viewing")
+}
