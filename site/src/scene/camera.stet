@@ -56,6 +56,10 @@ pub fn Camera.toward_viewer(self) -> (Int, Int) {
   (if @turn.0 < 0.0 { -1 } else { 1 }, if @turn.1 < 0.0 { -1 } else { 1 })
 }
 
+// How far behind the range a side is, given the way that it faces. That's 1 for the far side when
+// it's square on, and -1 for the near one.
+pub fn Camera.farness(self, x: F64, y: F64) -> F64 { -(x * @turn.0 + y * @turn.1) }
+
 // Whether a face whose corners go clockwise, as seen from outside, is turned toward the camera.
 pub fn is_facing(a: Spot, b: Spot, c: Spot) -> Bool {
   (b.x - a.x) * (c.y - a.y) > (b.y - a.y) * (c.x - a.x)

@@ -1,6 +1,7 @@
 import test_tabs { BrowserTab, css, open_tab, wait }
 import ../helpers {
-  click_cell, fresh_map, open_nearly_solved, open_solved, shown_map, solution, type_row,
+  click_cell, fresh_map, open_after_hints, open_nearly_solved, open_solved, shown_map, solution,
+  type_row,
 }
 
 with test_tabs
@@ -49,6 +50,48 @@ test "the land has a summit under each camp, and each clue lies where its rope s
 }
 
 fn degrees(tab: BrowserTab) -> Text { tab.value("Turn the range") }
+
+fn open_large_range() -> BrowserTab {
+  tab = open_after_hints("7-trek-4", 57)
+  tab.resize(360, 640)
+  tab.set_reduced_motion(true)
+  tab.reload()
+  tab
+}
+
+test "as the range first stands, nothing covers any part of a clue" {
+  tab = open_large_range()
+  signs = tab.bounding_boxes(css(".post ellipse"))
+  expect signs.size == 14 and tab.count(css(".land ~ .post")) == 14
+  expect tab.count(css(".range-view .post ~ :not(.post)")) == 0
+  for sign in signs { expect signs.count(other => other.overlaps(sign)) == 1 }
+  expect tab.bounding_boxes(css(".post text")).all(digit => digit.height > 12.0)
+}
+
+test "a selected team climbs up the screen, with no turning by hand" {
+  tab = open_large_range()
+  for label in ["Row 2 from the left: 5 camps, met", "Column 7 from the bottom: 5 camps, met"] {
+    tab.click(label)
+    tents = tab.bounding_boxes(css(".high-route .tent"))
+    expect tents.size == 5
+    for at in 1..5 { expect tents[at].y < tents[at - 1].y - 5.0 }
+  }
+}
+
+test "the range turns to a selected team by degrees, unless the player takes over" {
+  tab = open_solved()
+  tab.set_reduced_motion(false)
+  tab.set_frame_rate(12)
+  tab.click("Column 1 from the bottom: 2 camps, met")
+  wait(250ms)
+  expect degrees(tab).to_float() is some(part_way) and 30.0 < part_way < 90.0
+  wait(1s)
+  expect degrees(tab) == "90"
+  tab.click("Row 4 from the right: 4 camps, met")
+  tab.type("Turn the range", "-45")
+  wait(1s)
+  expect degrees(tab) == "-45"
+}
 
 test "dragging turns the range, until the pointer is let go or taken away" {
   tab = open_solved()

@@ -16,7 +16,7 @@ text { font-size: 21px; font-weight: 700; text-anchor: middle }
 
 .post { cursor: pointer; outline: none }
 .post ellipse { fill: #fffcf4; stroke: #4f7a45; stroke-width: 1.5 }
-.post text { fill: var(--land-ink) }
+.post text { fill: var(--land-ink); font-size: 26px }
 .post:hover ellipse, .post:focus-visible ellipse { stroke: var(--land-ink); stroke-width: 4 }
 .post[aria-pressed="true"] ellipse { fill: #1f5fbf }
 .post[aria-pressed="true"] text { fill: #fff }
@@ -25,5 +25,6 @@ text { font-size: 21px; font-weight: 700; text-anchor: middle }
 
 .high-route { color: #1f5fbf; pointer-events: none }
 polyline { fill: none; stroke-linecap: round; stroke-linejoin: round }
+.pole { stroke: #6b4f35; stroke-width: 4 }
 .casing { stroke: #fffcf4; stroke-width: 6.5 }
 .high-rope { stroke: currentColor; stroke-width: 3.5 }

@@ -1,22 +1,25 @@
 // The finished grid, which rises from the flat map into a range that can be turned.
 import extra/gestures
 import ../game
+import ../rules/clues { Team }
 import ../rules/grid { Cell }
 import ../rules/route { Route }
 import ../scene/camera { Camera, Spot, is_facing, slab_corners }
+import ../scene/signs { side_on, sign_point }
 import ../scene/terrain { Terrain, summit }
 import ../words
 import ./tent { Tent }
 
 const rise_ms = 2400.0
+const turn_ms = 400.0
 const slab_depth = 0.35
 
 pub view Range(edit degrees: F64) {
-  var progress = if Window.matches_media("(prefers-reduced-motion: reduce)") { 1.0 } else { 0.0 }
+  var progress = if is_motion_reduced() { 1.0 } else { 0.0 }
   var pointers = gestures.Pointers.new()
 
   live terrain = Terrain(game.climb.entries, game.ticket.seed())
-  live rise = @progress * @progress * (3.0 - 2.0 * @progress)
+  live rise = eased(@progress)
   live camera = Camera(game.size, @degrees, @rise)
   live half = (game.size + 2) * 50
 
@@ -29,6 +32,25 @@ pub view Range(edit degrees: F64) {
       @progress = min(@progress + min(now - last_frame, 100.0) / rise_ms, 1.0)
       last_frame = now
     }
+  }
+
+  task face_the_team {
+    restart on game.selected_team
+
+    team = game.selected_team else return
+    (from, to) = (@degrees, side_on(team, @degrees))
+    if not is_motion_reduced() {
+      start = await Window.next_frame()
+      loop {
+        before = @degrees
+        share = (await Window.next_frame() - start) / turn_ms
+        if @degrees != before { return }  // The player has taken over.
+        if share >= 1.0 { break }
+        @degrees = from + (to - from) * eased(share)
+      }
+    }
+
+    @degrees = to
   }
 
   // A drag across the whole picture turns the range by most of a circle.
@@ -47,7 +69,7 @@ pub view Range(edit degrees: F64) {
     on.pointercancel={@pointers.cancel(event)}
   >
     <Slab camera={@camera}/>
-    for route in game.routes key route.team { <Post route={route} camera={@camera}/> }
+    for route in game.routes key route.team { <Pole team={route.team} camera={@camera}/> }
     <g class="land">
       for i, polygon in @terrain.seen_by(@camera) key i {
         <polygon
@@ -64,8 +86,14 @@ pub view Range(edit degrees: F64) {
       </g>
     }
     if game.selected_route is some(route) { <HighRoute route={route} camera={@camera}/> }
+    // The clues are drawn last, so that nothing covers them.
+    for route in game.routes key route.team { <Post route={route} camera={@camera}/> }
   </svg>
 }
+
+fn is_motion_reduced() -> Bool { Window.matches_media("(prefers-reduced-motion: reduce)") }
+
+fn eased(share: F64) -> F64 { share * share * (3.0 - 2.0 * share) }
 
 // The block of earth that the range stands on.
 view Slab(camera: Camera) {
@@ -87,15 +115,25 @@ view Slab(camera: Camera) {
 
 fn outline(spots: [Spot]) -> Text { spots.map(spot => spot.pair()).join(" ") }
 
-// A clue, lying on the ledge. Pressing it doesn't start a drag.
+view Pole(team: Team, camera: Camera) {
+  live foot = spot_of(team.cell(-1, game.size), camera)
+  live top = camera.see(sign_point(team, game.size, camera))
+
+  <polyline class="pole" points={outline([@foot, @top])}/>
+}
+
+// A larger range is drawn smaller, and this keeps its numbers the same size.
+live lettering = F64(game.size + 2) / 7.0
+
+// A clue, on the ledge or on its pole. Pressing it doesn't start a drag.
 view Post(route: Route, camera: Camera) {
-  live spot = spot_of(route.team.cell(-1, game.size), camera)
+  live spot = camera.see(sign_point(route.team, game.size, camera))
 
   <g
     class="post"
     role="button"
     tabindex="0"
-    transform="translate({@spot.pair()})"
+    transform="translate({@spot.pair()}) scale({@lettering})"
     aria-label={words.clue_label(route)}
     aria-pressed={route.team == game.selected_team}
     on.pointerdown={event.stop_propagation()}
@@ -103,8 +141,8 @@ view Post(route: Route, camera: Camera) {
     on.keydown.enter={if not event.repeat { game.toggle_clue(route.team) }}
     on.keydown.space.prevent={if not event.repeat { game.toggle_clue(route.team) }}
   >
-    <ellipse rx="21" ry="15"/>
-    <text y="7">{route.clue}</text>
+    <ellipse rx="19" ry="16"/>
+    <text y="9">{route.clue}</text>
   </g>
 }
 
@@ -123,14 +161,14 @@ view HeightLabel(cell: Cell, camera: Camera) {
 view HighRoute(route: Route, camera: Camera) {
   live camps = route.camps.map(step => spot_of(route.team.cell(step, game.size), camera))
   live post = spot_of(route.team.cell(-1, game.size), camera)
-  live rope = outline([Spot { ..@post, y: @post.y - 15.0 }] + @camps)
+  live rope = outline([@post] + @camps)
 
   <g class="high-route">
     <polyline class="casing" points={@rope}/>
     <polyline class="high-rope" points={@rope}/>
     for i, camp in @camps key i {
-      <Tent x={camp.x} y={camp.y + 4.0} width={26.0}/>
-      <text class="summit-height" y="-23" transform="translate({camp.pair()})">
+      <Tent x={camp.x} y={camp.y + 4.0} width={26.0 * @lettering}/>
+      <text class="summit-height" y="-23" transform="translate({camp.pair()}) scale({@lettering})">
         {route.entries[route.camps[i]]}
       </text>
     }
