@@ -118,3 +118,11 @@ test "the help is about the size that's being played, and closing it keeps the s
   tab.press("escape")
   expect not tab.is_visible(role(:dialog)) and tab.is_visible("Row 1 from the left")
 }
+
+test "the help explains candidates, Fill notes and its key, and the six kinds of hint" {
+  tab = open_tab("/")
+  tab.click("How to play")
+  expect tab.texts(css("dialog i")) == ["candidates", "way"] and tab.count(css("dialog ol li")) == 6
+  expect tab.texts(css("dialog b")) == ["Fill notes", "Show me why", "Rule them out"]
+  expect tab.has_text(css(".shortcuts"), "Fill notes")
+}
