@@ -146,7 +146,7 @@ pub fn redo_move() {
 // Asking a second time explains the hint that's showing.
 pub fn ask_for_hint() {
   @is_hint_explained = @hint is not none
-  @hint = @climb.hint()
+  if @hint is none { @hint = @climb.hint() }
   @selected_team = none
 }
 
