@@ -25,12 +25,55 @@ pub fn Climb.candidates(self, cell: Cell) -> List<Int> {
   claim result.all_distinct(height => height)
 
   if not @entries.has(cell) or @entries.at(cell) != blank { return [] }
-  entered = @entries.along(Line { axis: :row, index: cell.row })
-    + @entries.along(Line { axis: :column, index: cell.column })
+  in_row = @entries.along(Line { axis: :row, index: cell.row })
+  in_column = @entries.along(Line { axis: :column, index: cell.column })
   has_notes = @has_notes(cell)
-  List.filled_by(@entries.size, at => at + 1).filter(height => {
-    not entered.has(height) and (not has_notes or @notes.has(Mark { cell, height }))
-  })
+  var heights = List<Int>()
+  for height in 1..@entries.size + 1 {
+    invariant every other: Int {
+      heights.has(other) == (other < height and @is_candidate(Mark { cell, height: other }))
+    }
+
+    proof entered_nearby(@entries, cell, height)
+    if in_row.has(height) or in_column.has(height) { continue }
+    if not has_notes or @notes.has(Mark { cell, height }) { heights.push(height) }
+  }
+
+  heights
+}
+
+// The candidates of each of these cells in turn.
+fn Climb.candidates_in(self, cells: [Cell]) -> List<Mark> {
+  proved require cells.all_distinct(cell => cell)
+  claim every mark: Mark {
+    result.has(mark) == (cells.has(mark.cell) and @is_candidate(mark))
+  }
+
+  claim result.all_distinct(mark => mark)
+
+  var marks = List<Mark>()
+  for at, cell in cells {
+    invariant marks.all_distinct(mark => mark) and every mark: Mark {
+      marks.has(mark) == (cells[..at].has(mark.cell) and @is_candidate(mark))
+    }
+
+    prove not cells[..at].has(cell)
+    own = @candidates(cell).map(height => Mark { cell, height })
+    prove every mark: Mark { own.has(mark) == (mark.cell == cell and @is_candidate(mark)) }
+    prove own.all_distinct(mark => mark)
+    marks.append(own)
+  }
+
+  marks
+}
+
+// They're in reading order, and then lowest height first.
+pub fn Climb.candidates_along(self, line: Line) -> List<Mark> {
+  claim every mark: Mark {
+    result.has(mark) == (line.has(mark.cell) and @is_candidate(mark))
+  }
+
+  @candidates_in(@entries.cells().filter(cell => line.has(cell)))
 }
 
 pub fn Climb.can_fill_notes(self) -> Bool {
@@ -46,43 +89,49 @@ pub fn Climb.fill_notes(edit self) {
     @notes.has(note) == ((old @notes).has(note) or (old self).is_candidate(note))
   }
 
-  for cell in @entries.cells() {
-    if not @has_notes(cell) { @set_notes(cell, @candidates(cell)) }
-  }
+  @notes.append(@candidates_in(@entries.cells().filter(cell => not @has_notes(cell))))
 }
 
-// Sets each marked cell's notes to its other candidates.
-fn Climb.rule_out(edit self, marks: [Mark]) {
-  claim @entries == old @entries
-  claim every note: Mark {
+// Whether each marked cell now has its other candidates as notes, and nothing else has changed.
+spec fn Climb.has_ruled_out(self, marks: [Mark], before: Climb) -> Bool {
+  @entries == before.entries and every note: Mark {
     @notes.has(note)
       == if marks.any(mark => mark.cell == note.cell) {
-        (old self).is_candidate(note) and not marks.has(note)
+        before.is_candidate(note) and not marks.has(note)
       } else {
-        (old @notes).has(note)
+        before.notes.has(note)
       }
-  }
-
-  for cell in @entries.cells() {
-    if not marks.any(mark => mark.cell == cell) { continue }
-    @set_notes(cell, @candidates(cell).filter(height => not marks.has(Mark { cell, height })))
   }
 }
 
-fn Climb.set_notes(edit self, cell: Cell, heights: [Int]) {
-  proved require heights.all_distinct(height => height)
-  proved require every height in heights { @is_candidate(Mark { cell, height }) }
-  claim @entries == old @entries
-  claim every note: Mark {
-    @notes.has(note)
-      == if note.cell == cell { heights.has(note.height) } else { (old @notes).has(note) }
-  }
+fn Climb.rule_out(edit self, marks: [Mark]) {
+  claim @has_ruled_out(marks, old self)
 
-  @notes = @notes.filter(note => note.cell != cell) + heights.map(height => Mark { cell, height })
+  marked = @entries.cells().filter(cell => marks.any(mark => mark.cell == cell))
+  remaining = @candidates_in(marked).filter(candidate => not marks.has(candidate))
+  @notes = @notes.filter(note => not marked.has(note.cell)) + remaining
+}
+
+// "Only the 4 is left for row 4, column 1."
+spec fn Climb.is_only_height(self, mark: Mark) -> Bool {
+  @is_candidate(mark) and every other: Mark {
+    if @is_candidate(other) and other.cell == mark.cell { other == mark }
+  }
+}
+
+// "The 2 has only one place in column 2."
+spec fn Climb.is_only_place(self, line: Line, mark: Mark) -> Bool {
+  @is_candidate(mark) and line.has(mark.cell) and every other: Mark {
+    if @is_candidate(other) and line.has(other.cell) and other.height == mark.height {
+      other == mark
+    }
+  }
 }
 
 // The first blank that has just one candidate.
 fn Climb.only_height(self) -> Mark? {
+  claim if result is some(mark) { @is_only_height(mark) }
+
   for cell in @entries.cells() {
     if @candidates(cell) is [height] { return Mark { cell, height } }
   }
@@ -92,12 +141,12 @@ fn Climb.only_height(self) -> Mark? {
 
 // The first height that's a candidate in just one of a line's blanks.
 fn Climb.only_place(self) -> (Line, Mark)? {
+  claim if result is some((line, mark)) { @is_only_place(line, mark) }
+
   for line in @entries.lines() {
-    candidates = List.filled_by(@entries.size, step => @candidates(line.cell(step)))
+    candidates = @candidates_along(line)
     for height in 1..=@entries.size {
-      step = candidates.find_where(it => it.has(height)) else continue
-      if candidates[step + 1..].any(it => it.has(height)) { continue }
-      return (line, Mark { cell: line.cell(step), height })
+      if candidates.filter(mark => mark.height == height) is [mark] { return (line, mark) }
     }
   }
 

@@ -1,14 +1,16 @@
 // A puzzle that's being played: the heights that have been entered, and the pencilled notes.
 import ./chain { blank }
-import ./clues { judge, solves }
-import ./deduction { Finding, answer_is_full, easiest_finding, is_answer, is_step }
+import ./clues { Team, judge, solves }
+import ./deduction { Finding, answer_is_full, easiest_finding, is_answer, is_step, line_has }
 import ./grid { Cell, Grid, Line }
+import ./orders { is_order }
 import ./puzzle { Puzzle, has_one_answer }
 import ./route { Route }
-import ./ways { Ruling, easiest_ruling }
+import ./ways { Reason, Ruling, easiest_ruling, is_way }
 
 part candidates
 part hints
+part proofs/hints
 
 pub data Mark { cell: Cell, height: Int }
 

@@ -73,6 +73,7 @@ pub fn Grid.along(self, line: Line) -> List<Int> {
 // The cells in reading order.
 pub fn Grid.cells(self) -> List<Cell> {
   claim every cell: Cell { result.has(cell) == @has(cell) }
+  claim result.all_distinct(cell => cell)
 
   var cells = List<Cell>()
   for row in 0..@size {

@@ -56,17 +56,65 @@ pub fn Climb.hint(self) -> Hint? {
       and @is_next_step(finding)
   }
 
+  claim if result is some(hint) { @is_true(hint) }
+
+  // The harm: no hint writes in a wrong height, or rules out a right one.
+  claim if result is some(hint) { @is_harmless(hint) }
+
   cells = @entries.cells()
   if cells.first_where(it => @is_wrong(it)) is some(cell) { return :mistake(cell) }
   if cells.first_where(it => @has_wrong_notes(it)) is some(cell) { return :wrong_notes(cell) }
+
+  // From here on, each blank's right height is among its candidates.
+  prove @is_on_course()
+  proof right_heights_are_candidates(self)
   if @only_height() is some(mark) { return :only_height(mark) }
-  if @only_place() is some((line, mark)) { return :only_place(line, mark) }
-  if easiest_ruling(self) is some(ruling) { return :ruling(ruling) }
+  if @only_place() is some((line, mark)) {
+    proof only_place_is_right(self, line, mark)
+    return :only_place(line, mark)
+  }
+
+  if easiest_ruling(self) is some(ruling) {
+    prove every reason in ruling.reasons { reason.mark != @right_mark(reason.mark.cell) } by {
+      true_reason_spares_the_answer(self, ruling.team, ruling.clue, reason)
+    }
+
+    return :ruling(ruling)
+  }
 
   // With no wrong entry, the solution is still an answer, and no step rules an answer out.
   prove is_answer(@puzzle.solution, @entries, @puzzle.clues)
   proof answer_is_full(@puzzle.solution, @puzzle.clues)
   :next_step(try @easiest_step())
+}
+
+// Whether what a hint says of this climb is so.
+spec fn Climb.is_true(self, hint: Hint) -> Bool {
+  match hint {
+    :mistake(cell) => @entries.at(cell) != blank and @entries.at(cell) != @puzzle.solution.at(cell)
+    :wrong_notes(cell) => @has_notes(cell) and not @notes.has(@right_mark(cell))
+    :only_height(mark) => @is_only_height(mark)
+    :only_place(line, mark) => @is_only_place(line, mark)
+    :ruling(ruling) => ruling.is_true(self)
+    :next_step(finding) =>
+      is_step(finding, @entries, @puzzle.clues, @puzzle.ticket.grade.max_orders)
+  }
+}
+
+spec fn Climb.is_harmless(self, hint: Hint) -> Bool {
+  match hint {
+    :mistake(_) | :wrong_notes(_) => true
+    :only_height(mark) | :only_place(_, mark) => mark == @right_mark(mark.cell)
+    :ruling(ruling) => @is_on_course()
+      and every mark in ruling.marks() { mark != @right_mark(mark.cell) }
+    :next_step(finding) => @is_next_step(finding)
+  }
+}
+
+// No entry is wrong, and no cell's notes leave out its height.
+spec fn Climb.is_on_course(self) -> Bool {
+  @entries.leads_to(@puzzle.solution)
+    and every note in @notes { @notes.has(@right_mark(note.cell)) }
 }
 
 fn Climb.easiest_step(self) -> Finding? {
@@ -106,6 +154,17 @@ pub fn Climb.follow(edit self, hint: Hint) {
   claim if hint is :next_step(finding) and (old self).is_next_step(finding) {
     @has_written(finding, finding.steps, old self)
   }
+
+  claim if hint is :only_height(mark) | :only_place(_, mark) and (old self).is_candidate(mark) {
+    (every cell: Cell {
+      @entries.at(cell) == if cell == mark.cell { mark.height } else { old @entries.at(cell) }
+    })
+      and every note: Mark {
+        @notes.has(note) == ((old @notes).has(note) and not rules_out(mark, note))
+      }
+  }
+
+  claim if hint is :ruling(ruling) { @has_ruled_out(ruling.marks(), old self) }
 
   match hint {
     :mistake(cell) | :wrong_notes(cell) => @erase(cell)

@@ -61,8 +61,33 @@ pub data Ruling { team: Team, clue: Int, reasons: List<Reason> }
 
 pub fn Ruling.marks(self) -> List<Mark> { @reasons.map(reason => reason.mark) }
 
+// Whether it has the team's own clue, and a true reason for each candidate which that rules out.
+pub spec fn Ruling.is_true(self, climb: Climb) -> Bool {
+  climb.puzzle.clues.get(@team) == @clue
+    and not @reasons.is_empty()
+    and are_the_reasons(@reasons, climb, @team, @clue)
+}
+
+spec fn are_the_reasons(reasons: [Reason], climb: Climb, team: Team, clue: Int) -> Bool {
+  (every reason in reasons { reason.is_true(climb, team, clue) }) and every mark: Mark {
+    if is_ruled_out(mark, climb, team, clue) {
+      any reason in reasons { reason.mark == mark }
+    }
+  }
+}
+
+spec fn are_the_ways(ways: [Order], climb: Climb, line: Line) -> Bool {
+  (every way in ways { is_way(way.heights, climb, line) }) and every heights: List<Int> {
+    if is_way(heights, climb, line) {
+      any way in ways { way.heights == heights }
+    }
+  }
+}
+
 // Of the clues that rule something out, takes the one whose line has the fewest ways.
 pub fn easiest_ruling(climb: Climb) -> Ruling? {
+  claim if result is some(ruling) { ruling.is_true(climb) }
+
   lines = climb.entries.lines().map(line => (line, ways_along(climb, line)))
 
   // The sort is stable, so ties go to rows, and then to the lowest line.
@@ -79,6 +104,8 @@ pub fn easiest_ruling(climb: Climb) -> Ruling? {
 }
 
 fn ways_along(climb: Climb, line: Line) -> List<Order> {
+  claim are_the_ways(result, climb, line)
+
   choices = List.filled_by(climb.entries.size, step => {
     entry = climb.entries.at(line.cell(step))
     if entry == blank { climb.candidates(line.cell(step)) } else { [entry] }
@@ -88,6 +115,9 @@ fn ways_along(climb: Climb, line: Line) -> List<Order> {
 }
 
 fn is_among(heights: [Int], choices: [List<Int>]) -> Bool {
+  require heights.size == choices.size
+  claim result == every step, height in heights { choices[step].has(height) }
+
   for step, height in heights {
     if not choices[step].has(height) { return false }
   }
@@ -96,18 +126,27 @@ fn is_among(heights: [Int], choices: [List<Int>]) -> Bool {
 }
 
 fn reasons_from(climb: Climb, team: Team, clue: Int, ways: [Order]) -> List<Reason> {
-  var reasons = List<Reason>()
-  for step in 0..climb.entries.size {
-    cell = team.line.cell(step)
-    for height in climb.candidates(cell) {
-      using = ways.filter(way => way.heights[step] == height)
-      way = nearest_miss(using, team.heading, clue) else continue
-      mark = Mark { cell, height }
-      reasons.push(Reason { mark, camps: way.camps(team.heading), way: way.heights })
+  proved require are_the_ways(ways, climb, team.line)
+  claim are_the_reasons(result, climb, team, clue)
+
+  climb.candidates_along(team.line)
+    .filter_map(mark => reason_against(mark, climb, team, clue, ways))
+}
+
+fn reason_against(mark: Mark, climb: Climb, team: Team, clue: Int, ways: [Order]) -> Reason? {
+  claim if are_the_ways(ways, climb, team.line)
+      and climb.is_candidate(mark)
+      and team.line.has(mark.cell) {
+    if result is some(reason) {
+      reason.mark == mark and reason.is_true(climb, team, clue)
+    } else {
+      not is_ruled_out(mark, climb, team, clue)
     }
   }
 
-  reasons
+  step = team.line.step_to(mark.cell)
+  way = try nearest_miss(ways.filter(it => it.heights[step] == mark.height), team.heading, clue)
+  Reason { mark, camps: way.camps(team.heading), way: way.heights }
 }
 
 // Returns none unless all the ways make too many camps, or all make too few.

@@ -51,7 +51,9 @@ pub view Help(on.close) {
     </p>
     <h3>"What a clue rules out"</h3>
     <p>
-      "A " <i>"way"</i> " fills a line with each height once, keeping its entries and taking a candidate in each blank. "
+      "A "
+      <i>"way"</i>
+      " fills a line with each height once, keeping its entries and taking a candidate in each blank. "
       "A clue rules out a candidate if all the ways that use it give the team too few camps, or all give too many."
     </p>
     <p>
@@ -64,7 +66,9 @@ pub view Help(on.close) {
     </p>
     <div class="wide-only">
       <h3>"Keys"</h3>
-      <p>"The arrows move, a number enters a height, and Backspace erases it. Among a hint’s reasons, left and right step through them."</p>
+      <p>
+        "The arrows move, a number enters a height, and Backspace erases it. Among a hint’s reasons, left and right step through them."
+      </p>
       <shortcuts.Sheet commands={keys.commands}/>
     </div>
     <footer><button class="primary" on.click={on.close()}>"Got it"</button></footer>

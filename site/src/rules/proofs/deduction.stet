@@ -34,7 +34,7 @@ proof fn holds_unless_entered(grid: Grid, line: Line, step: Int, height: Int) {
   line_has(grid, line.crossing(step), height)
 }
 
-proof fn line_has(grid: Grid, line: Line, height: Int) {
+pub proof fn line_has(grid: Grid, line: Line, height: Int) {
   require height != blank
   claim grid.along(line).has(height)
     == any cell: Cell { line.has(cell) and grid.at(cell) == height }
