@@ -131,9 +131,23 @@ spec fn Climb.is_only_place(self, line: Line, mark: Mark) -> Bool {
 // The first blank that has just one candidate.
 fn Climb.only_height(self) -> Mark? {
   claim if result is some(mark) { @is_only_height(mark) }
+  claim if result is none {
+    every mark: Mark { not @is_only_height(mark) }
+  }
 
-  for cell in @entries.cells() {
-    if @candidates(cell) is [height] { return Mark { cell, height } }
+  cells = @entries.cells()
+  for at, cell in cells {
+    invariant every mark: Mark {
+      if cells[..at].has(mark.cell) { not @is_only_height(mark) }
+    }
+
+    heights = @candidates(cell)
+    if heights is [height] { return Mark { cell, height } }
+    prove if heights.size > 1 {
+      heights[0] != heights[1]
+        and @is_candidate(Mark { cell, height: heights[0] })
+        and @is_candidate(Mark { cell, height: heights[1] })
+    }
   }
 
   none

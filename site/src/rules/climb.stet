@@ -10,6 +10,7 @@ import ./ways { Reason, Ruling, easiest_ruling, is_way }
 
 part candidates
 part hints
+part proofs/finishing
 part proofs/hints
 
 pub data Mark { cell: Cell, height: Int }

@@ -58,6 +58,12 @@ pub fn Climb.hint(self) -> Hint? {
 
   claim if result is some(hint) { @is_true(hint) }
 
+  // It's the first kind that applies.
+  claim (result is some(:mistake(_) | :wrong_notes(_))) == not @is_on_course()
+  claim if result is some(:only_place(_, _) | :ruling(_) | :next_step(_)) {
+    every mark: Mark { not @is_only_height(mark) }
+  }
+
   // The harm: no hint writes in a wrong height, or rules out a right one.
   claim if result is some(hint) { @is_harmless(hint) }
 

@@ -29,6 +29,18 @@ proof fn right_height_is_candidate(climb: Climb, cell: Cell) {
   require climb.is_on_course() and climb.entries.has(cell) and climb.entries.at(cell) == blank
   claim climb.is_candidate(climb.right_mark(cell))
 
+  right_heights_differ(climb, cell)
+}
+
+proof fn right_heights_differ(climb: Climb, cell: Cell) {
+  require climb.entries.has(cell)
+  claim 1 <= climb.puzzle.solution.at(cell) <= climb.entries.size
+  claim every other: Cell {
+    if other != cell and (other.row == cell.row or other.column == cell.column) {
+      climb.puzzle.solution.at(other) != climb.puzzle.solution.at(cell)
+    }
+  }
+
   solution = climb.puzzle.solution
   (row, column) = (Line { axis: :row, index: cell.row }, Line { axis: :column, index: cell.column })
   prove is_order(solution.along(row)) and is_order(solution.along(column))
