@@ -9,6 +9,7 @@ pub proof fn hints_finish_the_map(start: Climb) {
 fn after_every_hint(start: Climb) -> Climb {
   claim result.entries == start.puzzle.solution
   claim terminates
+  claim never panics
 
   var climb = copy start
   doubts = all_doubts(start.entries)
