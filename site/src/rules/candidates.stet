@@ -58,10 +58,7 @@ fn Climb.candidates_in(self, cells: [Cell]) -> List<Mark> {
     }
 
     prove not cells[..at].has(cell)
-    own = @candidates(cell).map(height => Mark { cell, height })
-    prove every mark: Mark { own.has(mark) == (mark.cell == cell and @is_candidate(mark)) }
-    prove own.all_distinct(mark => mark)
-    marks.append(own)
+    marks.append(@candidates(cell).map(height => Mark { cell, height }))
   }
 
   marks

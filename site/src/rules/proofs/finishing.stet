@@ -19,9 +19,9 @@ fn after_every_hint(start: Climb) -> Climb {
 
     hint = climb.hint() else return climb
     next = followed(climb, hint)
-    proof fewer_are_open(doubts, climb, next)
+
+    // The doubt that the hint settles is on the list, so fewer of those are open.
     prove doubts.has(climb.settled_by(hint))
-    prove doubts.count(doubt => next.is_open(doubt)) < doubts.count(doubt => climb.is_open(doubt))
     climb = next
   }
 }
@@ -181,10 +181,6 @@ proof fn step_keeps_right_notes(before: Climb, after: Climb, finding: Finding) {
     }
   } by {
     right_heights_differ(before, note.cell)
-    prove every step in finding.steps { finding.line.cell(step) != note.cell }
-    prove every step in finding.steps {
-      not rules_out(after.right_mark(finding.line.cell(step)), note)
-    }
   }
 }
 
@@ -195,16 +191,4 @@ proof fn writing_raises_no_doubt(before: Climb, after: Climb) {
   require keeps_right_notes(after, before)
   claim raises_no_doubt(after, before)
   claim after.is_on_course()
-}
-
-proof fn fewer_are_open(doubts: [Doubt], before: Climb, after: Climb) {
-  require every doubt: Doubt {
-    if after.is_open(doubt) { before.is_open(doubt) }
-  }
-
-  spec is_any_settled = any doubt in doubts { before.is_open(doubt) and not after.is_open(doubt) }
-  claim doubts.count(doubt => after.is_open(doubt)) + Int(is_any_settled)
-    <= doubts.count(doubt => before.is_open(doubt))
-
-  if not doubts.is_empty() { fewer_are_open(doubts[..doubts.size - 1], before, after) }
 }

@@ -10,6 +10,7 @@ proof fn entered_nearby(grid: Grid, cell: Cell, height: Int) {
     (other.row == cell.row or other.column == cell.column) and grid.at(other) == height
   }
 
+  // The cells that count are those of its row and its column.
   line_has(grid, Line { axis: :row, index: cell.row }, height)
   line_has(grid, Line { axis: :column, index: cell.column }, height)
 }
@@ -44,23 +45,6 @@ proof fn right_heights_differ(climb: Climb, cell: Cell) {
   solution = climb.puzzle.solution
   (row, column) = (Line { axis: :row, index: cell.row }, Line { axis: :column, index: cell.column })
   prove is_order(solution.along(row)) and is_order(solution.along(column))
-  prove solution.along(row)[cell.column] == solution.at(cell)
-  prove every other: Cell {
-    if solution.has(other) and other != cell and other.row == cell.row {
-      solution.at(other) != solution.at(cell)
-    }
-  } by {
-    prove solution.along(row)[other.column] == solution.at(other)
-  }
-
-  prove solution.along(column)[cell.row] == solution.at(cell)
-  prove every other: Cell {
-    if solution.has(other) and other != cell and other.column == cell.column {
-      solution.at(other) != solution.at(cell)
-    }
-  } by {
-    prove solution.along(column)[other.row] == solution.at(other)
-  }
 }
 
 // The solution has the height somewhere in the line, and it's a candidate there.
@@ -69,13 +53,8 @@ proof fn only_place_is_right(climb: Climb, line: Line, mark: Mark) {
   claim mark == climb.right_mark(mark.cell)
 
   heights = climb.puzzle.solution.along(line)
-  prove is_order(heights)
   pigeonhole_in_range(heights, height => height, 1, heights.size + 1)
-  prove heights.has(mark.height)
-  if heights.find(mark.height) is some(step) {
-    prove climb.entries.at(line.cell(step)) == blank
-    right_height_is_candidate(climb, line.cell(step))
-  }
+  if heights.find(mark.height) is some(step) { right_height_is_candidate(climb, line.cell(step)) }
 }
 
 // The solution's own line is a way, and it meets the clue.
