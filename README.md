@@ -52,6 +52,8 @@ A hint is the first of these that applies. Following it is one move, and looking
 - At 360 × 640, a hint or a selected clue's report is on the screen with its line and its clues.
 - On the risen range, no peak covers a clue, and a selected team climbs up the screen.
 
+At 7 × 7, a hint took about 8 ms in Chromium, and the slowest of some 400 took 65 ms.
+
 ## The logbook
 
 - A range is *under way* when its map isn't finished, and has an entry or a note of the player's.
@@ -96,9 +98,19 @@ These are proved, in site/src/rules, for every size, grade and number:
   enough camps. The number by which it's out is exact. Nobody is told that a clue is broken while
   some order for its line could meet it.
 - **There's a hint until the map is finished.** It points out a wrong entry if there is one, and
-  never blames a right one. Otherwise it lists exactly the orders that fit one line, once each, and
-  finds every blank on which they agree. Following it enters the solution's heights there, and
-  changes no other entry.
+  never blames a right one. Next come notes that leave out their cell's height, and then a blank
+  with one candidate. The order of the other kinds, and the ties, are only tested.
+- **A hint never rules out a right height, or writes in a wrong one.**
+- **Every reason is true.** A blank's only candidate and a height's only place are just that. A
+  clue's hint has all the candidates that it rules out, and no others. Each one's number is exact,
+  and its way uses that candidate and makes that many camps. A list of orders has exactly those that
+  fit one line, once each, and finds every blank on which they agree.
+- **Following a hint changes only what it says.** Write it in enters the heights that were found,
+  as any entry does. Rule them out leaves each marked cell its other candidates as notes, and Clear
+  them rubs out one cell's notes.
+- **Following hints finishes the map,** whatever has been entered or noted, and never panics.
+- **Fill notes** adds just the candidates of the blanks that have no notes, and is possible exactly
+  when there are some.
 - **A move changes only what it should.** An entry rubs out its own cell's notes and the same note
   along its row and column. Erasing clears one cell, and a note goes in or out of one blank cell.
   No move changes a given height, and nor does a saved game that's been tampered with.
@@ -131,11 +143,15 @@ These are only tested:
   saving.tests tries at random, and that a save keeps both tabs' notes.
 - That a finish still counts if it's undone while saves are failing, which saving.tests also tries
   at random.
-- That a hint takes the easiest line, and that the setter leaves most of the heights blank.
+- Which hint comes first, and the order of a clue's reasons, which rules/model.tests compares with a
+  plain model on scribbled maps.
+- That a list of orders takes the easiest line, and that the setter leaves most of the heights
+  blank.
 - The JSON that a save is written in, and telling its records apart. rules/reading.tests damages a
   record at every byte, and cuts a logbook short at every byte.
 - That trying a save again never writes over what a newer page saved.
-- Everything that's drawn or said, including the ropes, the hint's words and the risen range.
+- Everything that's drawn or said, including the ropes, the hint's words, the risen range and what
+  fits a phone's screen.
 
 ## Where the brief was silent
 
@@ -149,6 +165,17 @@ These are only tested:
 - A repeated height is marked on its cells. Its line's clues are never ticked, but they still show a
   chain that's too long, or a shortfall.
 - A chain is only too long once the entries hold it, even if the blanks are sure to make one.
+- Before Show me why, a blank with one candidate is named by its cell, and a height with one place
+  only by its line. After it, the height is marked in its cell.
+- A clue's reasons go round from the last to the first. The left and right keys step through them
+  while the focus is on their buttons, where Show me why puts it.
+- On a phone, a hint goes between the map and the keypad, and a report goes under the tools. The page
+  scrolls to show either with the map, even when it's an entry that selects a broken clue. If both
+  are open, the report is next to the map until the player goes on with the hint. On a screen lower
+  than 640, the map shrinks to make room for a way or a list of orders.
+- On the risen range, the far clues stand on poles. Selecting a clue turns the range until its line
+  runs straight across, so that higher camps are higher on the screen. The player can turn it on
+  from there, and the rope may then seem to fall.
 - The plain address opens the range that was played last, in any tab.
 - A held key counts once, apart from the arrows, undo and redo.
 - If a save fails, the page says so and play goes on. It tries again at each move and every 5
@@ -163,8 +190,8 @@ These are only tested:
 
 | In site/src | |
 |-|-|
-| rules/ | Chains, clues, deduction, the setter, moves and the logbook, with their claims. It has no vars or views |
-| rules/proofs/ | The lemmas about deduction. What a step means is defined at the top of rules/deduction.stet |
+| rules/ | Chains, clues, deduction, the setter, moves, hints and the logbook, with their claims. It has no vars or views |
+| rules/proofs/ | The lemmas about deduction and hints. A step, a candidate and a way are defined at the top of deduction.stet, candidates.stet and ways.stet |
 | scene/ | The geometry of the risen range |
 | game.stet, keys.stet | The page's state and its saving, and the keyboard |
 | views/, words.stet | What's drawn, each with its styles beside it, and what's said |
