@@ -113,6 +113,17 @@ test "the largest range and its buttons fit a small phone" {
   expect card.y + card.height <= 641.0
 }
 
+test "in a narrow window, the map and its tools stay clear of the card beside them" {
+  tab = open_tab("/")
+  for width in [896, 1024, 1088] {
+    tab.resize(width, 640)
+    card = tab.bounding_box(css(".guide"))
+    for box in tab.bounding_boxes(css(".stage, .toolbar button")) {
+      expect box.x + box.width < card.x
+    }
+  }
+}
+
 test "no clicking or typing makes the page panic" {
   set_time_limit(120s)
   open_tab("/").run_random_steps(60)
