@@ -52,7 +52,7 @@ A hint is the first of these that applies. Following it is one move, and looking
 - At 360 × 640, a hint or a selected clue's report is on the screen with its line and its clues.
 - On the risen range, no peak covers a clue, and a selected team climbs up the screen.
 
-At 7 × 7, a hint took about 8 ms in Chromium, and the slowest of some 400 took 65 ms.
+At 7 × 7, a hint took about 6 ms in Chromium, and the slowest of some 400 took 32 ms.
 
 ## The logbook
 
