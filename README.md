@@ -24,6 +24,24 @@ one has only been tried in Chromium.
   that gives a friend the same puzzle.
 - The browser keeps a logbook of the ranges that you've made a move in. It's under **New range**.
 
+## Grades
+
+A grade caps how many orders one step of deduction may weigh. Steps *get stuck* if, taken from the
+given heights for as long as any line offers one, they leave a blank.
+
+| | Its cap | Its share of the clues | From 5 × 5 up, a new one is a range on which |
+|-|-|-|-|
+| Stroll | 3 orders | At least three quarters | |
+| Trek | 4 orders | At least half | A Stroll's steps get stuck |
+| Expedition | 6 orders | None to spare | A Trek's steps get stuck |
+
+- Set out and Another like this always give a range of the chosen size and grade, which its own
+  grade's steps finish. It's drawn at random from thousands, and no other range shows first.
+- Any Stroll may be drawn, and so may any range at 4 × 4. New range only promises a harder step
+  where there is one.
+- A link or the logbook opens the puzzle that it always did, even one that's too easy to be drawn
+  now, such as 5 × 5 Expedition no. 1.
+
 ## Notes and hints
 
 A blank's *candidates* are the heights that aren't entered in its row or column. If it has notes,
