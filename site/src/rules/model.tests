@@ -1,4 +1,5 @@
-// A slow, plain model of the hints, written from the ticket's words with none of the rules' code.
+// A slow, plain model of the hints and of a grade's steps, written from the tickets' words with none
+// of the rules' code.
 import random { Rng }
 import ./climb { Climb, Hint, Mark }
 import ./clues { Heading, Team }
@@ -46,6 +47,46 @@ fn all_ways(climb: Climb, cells: [Cell]) -> List<List<Int>> {
 
 fn camps(way: [Int], heading: Heading) -> Int {
   if heading == :forward { camps_slowly(way) } else { camps_slowly(way.reversed()) }
+}
+
+// The orders that fit a line's clues, its entries and those that cross it, on a map with no notes.
+pub fn orders_that_fit(climb: Climb, line: Line) -> List<List<Int>> {
+  cells = List.filled_by(climb.entries.size, at => line.cell(at))
+  all_ways(climb, cells).filter(way => Heading.all.all(heading => {
+    clue = climb.puzzle.clues.get(Team { line, heading })
+    clue is none or clue == camps(way, heading)
+  }))
+}
+
+// What the lines give away, to someone who weighs no more than this many orders.
+pub fn steps_on_offer(climb: Climb, max_orders: Int) -> List<(Line, Mark)> {
+  var offered = List<(Line, Mark)>()
+  for (line, cells) in all_lines(climb.entries.size) {
+    orders = orders_that_fit(climb, line)
+    if orders.size > max_orders { continue }
+    for at, cell in cells {
+      height = orders[0][at]
+      if climb.entries.at(cell) == 0 and orders.all(order => order[at] == height) {
+        offered.push((line, Mark { cell, height }))
+      }
+    }
+  }
+
+  offered
+}
+
+// Takes steps from the given heights, for as long as any line offers one.
+pub fn after_steps(code: Str, max_orders: Int) -> Climb {
+  var climb = fresh_climb(code)
+  loop {
+    offered = steps_on_offer(climb, max_orders)
+    if offered.is_empty() { return climb }
+    for (_, mark) in offered { climb.place(mark) }
+  }
+}
+
+pub fn steps_finish(code: Str, max_orders: Int) -> Bool {
+  after_steps(code, max_orders).entries.is_full()
 }
 
 // Kinds 1 to 4.

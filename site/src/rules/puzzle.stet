@@ -10,7 +10,7 @@ import ./deduction {
 import ./grid { Grid, same_heights_are_equal }
 import ./landscape { random_landscape }
 import ./orders { Orders }
-import ./ticket { Ticket }
+import ./ticket { Grade, Ticket }
 
 pub type Puzzle {
   pub readonly ticket: Ticket,
@@ -54,6 +54,11 @@ fn finishes(givens: Grid, clues: Clues, orders: Orders, max_orders: Int) -> Bool
   }
 
   givens.size == orders.size and deduce(givens, clues, orders, max_orders).is_full()
+}
+
+// Whether this grade's steps leave a blank, when they're taken from the given heights.
+pub fn Puzzle.is_too_hard_for(self, grade: Grade) -> Bool {
+  not finishes(@givens, @clues, @orders.value, grade.max_orders)
 }
 
 spec fn Puzzle.needs(self, team: Team) -> Bool {

@@ -1,5 +1,5 @@
 import ./grid { Line }
-import ./ticket { Grade, TicketNumber, TicketSize }
+import ./ticket { TicketNumber, TicketSize }
 
 // Counts a puzzle's answers by trying every height in every blank, with none of the deduction's
 // code.

@@ -20,6 +20,14 @@ claim Grade.stroll.max_orders == 3
   and Grade.trek.max_orders == 4
   and Grade.expedition.max_orders == 6
 
+// The grade whose steps have to get stuck on a new range. A 4 × 4 map is too small to ask that of.
+pub table grade_to_outdo(size: TicketSize, grade: Grade) -> Grade? {
+  4 | _           => none
+  _ | :stroll     => none
+  _ | :trek       => Grade.stroll
+  _ | :expedition => Grade.trek
+}
+
 pub data Ticket { size: TicketSize, grade: Grade, number: TicketNumber }
 
 // How it's written in a link, such as "5-trek-120".
