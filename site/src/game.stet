@@ -5,11 +5,12 @@ import storage
 import extra/undo
 import ./rules/climb { Climb, Hint, Mark }
 import ./rules/clues { Team }
+import ./rules/draw { draw }
 import ./rules/grid { Cell }
 import ./rules/logbook { Change, Damage, Logbook, Record }
 import ./rules/puzzle { Puzzle }
 import ./rules/reading
-import ./rules/ticket { Grade, Ticket, TicketSize, last_number }
+import ./rules/ticket { Grade, Ticket, TicketSize }
 
 const first_ticket = Ticket { size: 5, grade: :stroll, number: 4 }
 const storage_key = "logbook"
@@ -55,9 +56,7 @@ pub live hint_marks: List<Mark> = if @is_hint_explained and @hint is some(hint) 
 
 pub live selected_route = @routes.first_where(route => route.team == @selected_team)
 
-pub fn set_out(new_size: TicketSize, grade: Grade) {
-  go_to(Ticket { size: new_size, grade, number: 1 + Random.below(last_number) })
-}
+pub fn set_out(new_size: TicketSize, grade: Grade) { go_to(draw(new_size, grade, @ticket)) }
 
 // Ranges are opened by way of the address, so that Back returns to the last one.
 pub fn go_to(next: Ticket) {

@@ -52,3 +52,28 @@ test "every Stroll is hard enough, and so is every range at 4 × 4" (ticket: Tic
   expect is_hard_enough(Ticket { ..ticket, grade: :stroll })
   expect is_hard_enough(Ticket { ..ticket, size: 4 })
 }
+
+// There are 99,999 numbers, so if one in 50 will do, there are thousands.
+test "at every size and grade, more than one number in 50 is hard enough" {
+  set_time_limit(2m)
+  (size, grade) = (TicketSize(each(4..=7)), each(Grade.all))
+  spread = List.filled_by(100, at => Ticket { size, grade, number: TicketNumber(999 * (at + 1)) })
+  expect spread.count(ticket => is_hard_enough(ticket)) > 2
+}
+
+const first_ticket = Ticket { size: 5, grade: :stroll, number: 4 }
+
+// Has the next draws come up with these numbers.
+fn load_dice(numbers: [Int]) {
+  for number in numbers { Random.below.answer_next(number - 1) }
+}
+
+test "a long run of easy ranges is passed over to its end" {
+  load_dice(List.filled(1000, 1) + [11])
+  expect draw(5, :expedition, first_ticket).number == 11
+}
+
+test "the range that's open isn't drawn again" {
+  load_dice([4, 99_999])
+  expect draw(5, :stroll, first_ticket).number == 99_999
+}
