@@ -63,3 +63,21 @@ test "a 4 × 4 range or a Stroll opens at once" {
 test "a link still opens a range that's too easy to be drawn" {
   expect expect_range(open_tab("/?range=5-expedition-1"), 5, "Expedition") == "5-expedition-1"
 }
+
+test "New range promises a harder step from 5 × 5 up, by the size that's chosen there" {
+  stroll = "Most of the clues, and a few heights to start from."
+  tab = open_tab(each("/", "/?range=4-trek-1"))
+  tab.click("New range")
+  for size in [6, 5, 7] {
+    tab.click("{size} × {size}")
+    expect tab.texts(css(".grade small")) == [
+      stroll,
+      "About half of the clues, and a step too hard for a Stroll.",
+      "Not one clue to spare, and a step too hard for a Trek.",
+    ]
+
+    tab.click("4 × 4")
+    expect tab.texts(css(".grade small"))
+      == [stroll, "About half of the clues, and longer steps.", "Not one clue to spare."]
+  }
+}

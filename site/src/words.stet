@@ -5,7 +5,7 @@ import ./rules/deduction { Finding }
 import ./rules/grid { Cell, Line }
 import ./rules/logbook { Damage, Record }
 import ./rules/route { Route }
-import ./rules/ticket { Grade, Ticket }
+import ./rules/ticket { Grade, Ticket, TicketSize }
 import ./rules/ways { Reason }
 
 const epithets: List<Text> = [
@@ -40,10 +40,12 @@ pub table damage_report(damage: Damage) -> Str {
   :whole => "Your logbook couldn't be read."
 }
 
-pub table grade_summary(grade: Grade) -> Str {
-  :stroll     => "Most of the clues, and a few heights to start from."
-  :trek       => "About half of the clues, and longer steps."
-  :expedition => "Not one clue to spare."
+pub table grade_summary(size: TicketSize, grade: Grade) -> Str {
+  _ | :stroll     => "Most of the clues, and a few heights to start from."
+  4 | :trek       => "About half of the clues, and longer steps."
+  4 | :expedition => "Not one clue to spare."
+  _ | :trek       => "About half of the clues, and a step too hard for a Stroll."
+  _ | :expedition => "Not one clue to spare, and a step too hard for a Trek."
 }
 
 pub fn line_name(line: Line) -> Text { "{line.axis.name} {line.index + 1}" }

@@ -1,4 +1,4 @@
-.chooser { width: min(27rem, 100vw - 1.5rem) }
+.chooser { width: min(30rem, 100vw - 1.5rem) }
 .segmented { display: flex; width: 100% }
 .segmented button { flex: 1; padding-inline: 0 }
 fieldset { display: grid; gap: 0.4rem; margin: 0; padding: 0; border: 0 }

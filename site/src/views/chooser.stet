@@ -35,7 +35,7 @@ pub view Chooser(on.close) {
               checked={choice == @grade}
               on.change={@grade = choice}
             />
-            <span><b>{choice.label}</b> <small>{words.grade_summary(choice)}</small></span>
+            <span><b>{choice.label}</b> <small>{words.grade_summary(@size, choice)}</small></span>
           </label>
         }
       </fieldset>
