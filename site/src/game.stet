@@ -5,7 +5,7 @@ import storage
 import extra/undo
 import ./rules/climb { Climb, Hint, Mark }
 import ./rules/clues { Team }
-import ./rules/draw { draw }
+import ./rules/draw { draw, earns_its_name }
 import ./rules/grid { Cell }
 import ./rules/logbook { Change, Damage, Logbook, Record }
 import ./rules/puzzle { Puzzle }
@@ -56,7 +56,14 @@ pub live hint_marks: List<Mark> = if @is_hint_explained and @hint is some(hint) 
 
 pub live selected_route = @routes.first_where(route => route.team == @selected_team)
 
-pub fn set_out(new_size: TicketSize, grade: Grade) { go_to(draw(new_size, grade, @ticket)) }
+pub fn set_out(new_size: TicketSize, grade: Grade) {
+  claim go_to.calls.size == 1
+  claim before go_to(next) {
+    next.size == new_size and next.grade == grade and earns_its_name(next)
+  }
+
+  go_to(draw(new_size, grade, @ticket))
+}
 
 // Ranges are opened by way of the address, so that Back returns to the last one.
 pub fn go_to(next: Ticket) {

@@ -1,5 +1,5 @@
-// A slow, plain model of the hints and of a grade's steps, written from the tickets' words with none
-// of the rules' code.
+// A slow, plain model of the hints and of a grade's steps, written from the tickets' words with
+// none of the rules' code.
 import random { Rng }
 import ./climb { Climb, Hint, Mark }
 import ./clues { Heading, Team }

@@ -56,8 +56,15 @@ fn finishes(givens: Grid, clues: Clues, orders: Orders, max_orders: Int) -> Bool
   givens.size == orders.size and deduce(givens, clues, orders, max_orders).is_full()
 }
 
+// Whether right entries can leave a blank, and no line that gives anything away within this limit.
+pub spec fn Puzzle.gets_stuck(self, max_orders: Int) -> Bool {
+  not is_never_stuck(@givens, @solution, @clues, max_orders)
+}
+
 // Whether this grade's steps leave a blank, when they're taken from the given heights.
 pub fn Puzzle.is_too_hard_for(self, grade: Grade) -> Bool {
+  claim result == @gets_stuck(grade.max_orders)
+
   not finishes(@givens, @clues, @orders.value, grade.max_orders)
 }
 
