@@ -42,6 +42,10 @@ given heights for as long as any line offers one, they leave a blank.
 - A link or the logbook opens the puzzle that it always did, even one that's too easy to be drawn
   now, such as 5 × 5 Expedition no. 1.
 
+Setting out tries numbers at random until one is hard enough. The scarcest are the 5 × 5
+Expeditions, at about one number in 12, or some 8,000 in all. In Chromium, one of those opened in
+about 40 ms, and a 7 × 7 Expedition in about 90. The slowest of 480 new ranges took 200 ms.
+
 ## Notes and hints
 
 A blank's *candidates* are the heights that aren't entered in its row or column. If it has notes,
@@ -110,6 +114,9 @@ These are proved, in site/src/rules, for every size, grade and number:
 - **A grade keeps its share of the clues.** A Stroll has at least three quarters of them, and a Trek
   at least half. An Expedition has none to spare: without any one, those steps get stuck. Nor has a
   Stroll or a Trek that keeps more than its share.
+- **A new range earns its grade.** It has the size and grade that were asked for, and isn't the one
+  that's open. From 5 × 5 up, a Stroll's steps get stuck on a new Trek, and a Trek's on a new
+  Expedition. No other range is judged too easy. That the draw comes to an end is only tested.
 - **Every puzzle has just one answer,** and a climb is finished exactly when the map is that answer.
 - **A broken clue is really broken.** It's too long exactly when the entries already hold a longer
   chain. It's short exactly when no way of filling its blanks with the line's unused heights makes
@@ -144,8 +151,9 @@ These are proved, in site/src/rules, for every size, grade and number:
   entries that were saved in the others. If both changed a cell, the later save wins.
 - **A link's code reads back** as the same size, grade and number.
 
-The proofs stop at site/src/rules, and most are about calls that return. They don't cover
-game.stet, keys.stet or the views, which pass the rules their values and show the results.
+Most of the proofs are about calls that return. Outside site/src/rules, it's only proved that setting
+out goes to just one range, which earns its grade. They don't cover the rest of game.stet, keys.stet
+or the views, which pass the rules their values and show the results.
 
 One rule is checked on every call, and not proved: that the random grid which the setter starts from
 has each height once in each line. The setter would panic otherwise.
@@ -155,6 +163,9 @@ These are only tested:
 - **That a link or a save opens the same puzzle as before.** rules/links.tests pins 41 puzzles of
   each size and grade, and a page test opens an old save. A change that alters only a rare puzzle
   could still get past them.
+- **That setting out finds a range,** from thousands. It has no limit on its tries, and
+  rules/draw.tests samples each size and grade for how many will do. grades.tests sets out on the
+  page, and takes a plain model's steps on what it gets.
 - Entries, notes, the cursor, undo, starting over and saving on the page, which play.tests compares
   with a plain model on a 4 × 4 map, with a second tab watching.
 - That the page saves every entry when two tabs miss each other's saves or find storage full, which
@@ -179,6 +190,10 @@ These are only tested:
 - Edge clues alone seldom pin a grid down, so most puzzles give a few heights. The setter drops
   heights first and clues second. A Stroll keeps at least three quarters of its clues, and a Trek at
   least half.
+- A new range is never the one that's open. It may by chance be another in the logbook, which then
+  opens as it was left.
+- A range is judged by steps alone. The hints also use notes, so they may finish a hard one without
+  ever listing orders.
 - A shortfall shows as soon as it's certain from that line alone, and doesn't wait for a full line.
 - A repeated height is marked on its cells. Its line's clues are never ticked, but they still show a
   chain that's too long, or a shortfall.
@@ -208,7 +223,7 @@ These are only tested:
 
 | In site/src | |
 |-|-|
-| rules/ | Chains, clues, deduction, the setter, moves, hints and the logbook, with their claims. It has no vars or views |
+| rules/ | Chains, clues, deduction, the setter, the draw, moves, hints and the logbook, with their claims. It has no vars or views |
 | rules/proofs/ | The lemmas about deduction and hints. A step, a candidate and a way are defined at the top of deduction.stet, candidates.stet and ways.stet |
 | scene/ | The geometry of the risen range |
 | game.stet, keys.stet | The page's state and its saving, and the keyboard |

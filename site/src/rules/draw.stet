@@ -15,7 +15,7 @@ pub spec fn earns_its_name(ticket: Ticket) -> Bool {
 // Every range that's hard enough is as likely as any other, apart from the one that's already open.
 //
 // It never gives up, since it would then have nothing to offer but an easy range. The scarcest are
-// the 5 × 5 Expeditions, which take about 15 tries.
+// the 5 × 5 Expeditions, which take about 12 tries.
 pub fn draw(size: TicketSize, grade: Grade, open: Ticket) -> Ticket {
   claim result.size == size and result.grade == grade and result != open
   claim earns_its_name(result)
