@@ -96,67 +96,81 @@ At 7 × 7, a hint took about 6 ms in Chromium, and the slowest of some 400 took 
   setter would need a new kind of link.
 - Every logbook that an earlier page saved still opens, with all its entries and notes.
 
-It has two limits. A browser that's killed may lose its last minute of moves. And a browser gives
-the page about 5 MB, which is some 3,000 half-done 7 × 7 ranges. Past that, saves fail and the page
-says so. With 300 of them, a move took 7 ms in Chromium, or 37 ms with 300 notes in each.
+It has three limits:
+
+- A browser that's killed may lose its last minute of moves.
+- If two tabs save within some 10 ms of each other, one tab's move can be lost with no warning.
+- A browser gives the page about 5 MB. That's some 3,000 half-done 7 × 7 ranges, or about 550 with
+  Fill notes in each. Past that, saves fail, and the page says so once.
+
+With 300 half-done 7 × 7 ranges, a move took 7 ms in Chromium, or 37 ms with 300 notes in each.
 
 ## The rules that it keeps
 
-These are proved, in site/src/rules, for every size, grade and number:
+The rules below are proved for every size, grade and number. The proofs cover the code in
+site/src/rules, and most of them take for granted that it gives an answer, and doesn't panic or run
+for ever. The page's own code, which calls those rules and shows their answers, is only tested. The
+one exception is that setting out is proved to ask for just one range, which earns its grade.
 
-- **A clue is exact.** The chain that's found for a line rises all the way, and no rising selection
-  is longer. Every clue of a puzzle is the length of such a chain in its solution, counted from the
-  clue's own end of its row or column. The solution has each height once in each line.
-- **Line-by-line deduction finishes every puzzle.** Whichever right heights have been entered so
-  far, some single line gives another away, with at most 3 orders to weigh in a Stroll, 4 in a Trek
-  or 6 in an Expedition. The setter can't drop a clue or a given height otherwise. Its solver always
-  ends, and never gets past a grid on which such steps are stuck.
+One thing is checked on every call, and not proved: that the setter's random grid, which becomes the
+answer, has each height once in each line. If it didn't, the setter would panic and set no puzzle.
+
+Puzzles:
+
+- **A clue is exact.** It's the most camps that its team could make in the answer, from its own end
+  of its row or column. The chain that's found for a line rises all the way, and none is longer.
+- **Every puzzle has just one answer,** and a climb is finished exactly when the map is that answer.
+- **Every puzzle can be finished a line at a time.** Whichever right heights have been entered so
+  far, some single line gives another away. That takes at most 3 orders in a Stroll, 4 in a Trek or
+  6 in an Expedition.
 - **A grade keeps its share of the clues.** A Stroll has at least three quarters of them, and a Trek
-  at least half. An Expedition has none to spare: without any one, those steps get stuck. Nor has a
-  Stroll or a Trek that keeps more than its share.
+  at least half. An Expedition has none to spare: without any one of them, its steps get stuck.
+  A Stroll or a Trek keeps more than its share only if it has none to spare either.
 - **A new range earns its grade.** It has the size and grade that were asked for, and isn't the one
   that's open. From 5 × 5 up, a Stroll's steps get stuck on a new Trek, and a Trek's on a new
-  Expedition. No other range is judged too easy. That the draw comes to an end is only tested.
-- **Every puzzle has just one answer,** and a climb is finished exactly when the map is that answer.
+  Expedition. A range that's hard enough is never taken for an easy one.
+- **A link's code reads back** as the same size, grade and number.
+
+Moves and hints:
+
+- **A move changes only what it should.** An entry rubs out its own cell's notes and the same note
+  along its row and column. Erasing clears one cell, and a note goes in or out of one blank cell.
+  No move changes a given height, and nor does a saved game that's been tampered with.
+- **Fill notes** adds just the candidates of the blanks that have no notes, and is possible exactly
+  when there are some.
 - **A broken clue is really broken.** It's too long exactly when the entries already hold a longer
-  chain. It's short exactly when no way of filling its blanks with the line's unused heights makes
-  enough camps. The number by which it's out is exact. Nobody is told that a clue is broken while
-  some order for its line could meet it.
+  chain. It's short exactly when the line's unused heights can't make enough camps, however they
+  fill its blanks. The number by which it's out is exact. A clue is never called broken while
+  some order that keeps its line's entries would meet it.
 - **There's a hint until the map is finished.** It points out a wrong entry if there is one, and
   never blames a right one. Next come notes that leave out their cell's height, and then a blank
   with one candidate. The order of the other kinds, and the ties, are only tested.
 - **A hint never rules out a right height, or writes in a wrong one.**
 - **Every reason is true.** A blank's only candidate and a height's only place are just that. A
-  clue's hint has all the candidates that it rules out, and no others. Each one's number is exact,
-  and its way uses that candidate and makes that many camps. A list of orders has exactly those that
-  fit one line, once each, and finds every blank on which they agree.
+  clue's hint has a reason for each candidate that the clue rules out, and for no other. Each
+  reason's number of camps is exact, and its way makes that many. A list of orders has just those
+  that fit the line, and finds every blank on which they agree.
 - **Following a hint changes only what it says.** Write it in enters the heights that were found,
   as any entry does. Rule them out leaves each marked cell its other candidates as notes, and Clear
   them rubs out one cell's notes.
 - **Following hints finishes the map,** whatever has been entered or noted, and never panics.
-- **Fill notes** adds just the candidates of the blanks that have no notes, and is possible exactly
-  when there are some.
-- **A move changes only what it should.** An entry rubs out its own cell's notes and the same note
-  along its row and column. Erasing clears one cell, and a note goes in or out of one blank cell.
-  No move changes a given height, and nor does a saved game that's been tampered with.
-- **A climb's record brings back its entries and notes,** given the same puzzle.
+
+The logbook has a *record* for each range, and the next rules are about records that have been read.
+Reading and writing the browser's storage is only tested, and has the three limits above.
+
+- **A record brings back its entries and notes,** as long as the setter makes the same puzzle.
 - **A save never forgets or alters another range that's under way.** It puts its own range first,
-  alters no other, and forgets just the finished or empty ones past the newest 30 of those.
-- **No save takes the mark from a climbed range** that it keeps. A save marks its range if the map
-  was finished before the move or after it, in this tab or with another's entries.
-- **A damaged record never costs a sound one,** once the records have been told apart. Each is kept
-  or set aside. Unless two name the same range, all that can be read are kept, in order. No save
-  drops what's been set aside. Telling the records apart is only tested.
-- **A save keeps another tab's entries.** It takes the cells that this tab changed, and leaves the
-  entries that were saved in the others. If both changed a cell, the later save wins.
-- **A link's code reads back** as the same size, grade and number.
+  and alters no other. Of the finished or empty ones, it keeps the newest 30.
+- **A climbed range stays climbed** for as long as it's in the logbook. A save marks it as climbed
+  if its map was finished before the move or after it, even with the help of another tab's entries.
+- **A save keeps the entries that another tab has saved,** apart from the cells that this tab
+  changed. If both changed a cell, the later save wins.
+- **A record that can't be read costs no other.** It's set aside, and no save drops it. The rest are
+  kept in order, unless two name the same range.
 
-Most of the proofs are about calls that return. Outside site/src/rules, it's only proved that setting
-out goes to just one range, which earns its grade. They don't cover the rest of game.stet, keys.stet
-or the views, which pass the rules their values and show the results.
-
-One rule is checked on every call, and not proved: that the random grid which the setter starts from
-has each height once in each line. The setter would panic otherwise.
+That last rule misses damage that leaves a record readable. If a record comes to name another's
+range, the older one is set aside, even if it's the sound one. An impossible entry, such as a height
+of 9, is dropped with no message.
 
 These are only tested:
 
@@ -176,8 +190,8 @@ These are only tested:
   plain model on scribbled maps.
 - That a list of orders takes the easiest line, and that the setter leaves most of the heights
   blank.
-- The JSON that a save is written in, and telling its records apart. rules/reading.tests damages a
-  record at every byte, and cuts a logbook short at every byte.
+- Writing the saved text, reading it back, and finding the records in it when it's damaged.
+  rules/reading.tests damages a record at every byte, and cuts a logbook short at every byte.
 - That trying a save again never writes over what a newer page saved.
 - Everything that's drawn or said, including the ropes, the hint's words, the risen range and what
   fits a phone's screen.
@@ -211,8 +225,9 @@ These are only tested:
   from there, and the rope may then seem to fall.
 - The plain address opens the range that was played last, in any tab.
 - A held key counts once, apart from the arrows, undo and redo.
-- If a save fails, the page says so and play goes on. It tries again at each move and every 5
-  seconds, and keeps whatever another tab has saved meanwhile.
+- If a save fails, the page says so once and play goes on. It tries again at each move and every 5
+  seconds, and keeps whatever another tab has saved meanwhile. Until a save works, leaving or
+  reloading the page loses those moves.
 - A newer page's record can look just like a damaged one. So trying a save again only sets aside
   damage that was there when the page loaded, and leaves alone JSON with a name or a shape that it
   doesn't know.
