@@ -48,3 +48,59 @@ The worst comes first. "The Tors" is The Cloudy Tors, 5 × 5 Stroll no. 4.
    tabs, in different ranges. At about 10 ms apart or less, one of the moves wasn't saved in all 15
    tries, and nothing was said. At 50 ms or more, both were saved in all 15. One player's hands are
    unlikely to be that quick.
+
+## 2027-01-09, of 2574bd5
+
+**No bug found.** This review looked where the one above didn't. Its five cases are still open, and
+here are five more.
+
+### What was tried
+
+The setter was run by itself, in a throwaway program. The rest was on the built page in Chromium.
+
+- **The setter, in bulk.** Every number at 4 × 4 and 5 × 5, the first 20,000 at 6 × 6 and the first
+  10,000 at 7 × 7, in each grade. None panicked, and 8,767 of the 5 × 5 Expeditions are hard enough.
+  The page showed the same puzzle for each of 120 that were compared.
+- **Old links and saves.** Some 619,000 of those puzzles were compared with the setter of 6348f10,
+  and none has changed. Logbooks that were played on the pages of 6348f10, 03cfde8 and 76f4bf6, with
+  12 ranges each, opened with every entry and note.
+- **Touch.** In 2,080 random taps at 360 × 640, the hint or report never left the screen, and nor
+  did its line. Also double taps at several speeds, and dragging, scrolling and pinching the range.
+- **The risen range,** one of each size, turned all the way round. No clue was cut off or hidden by
+  another, and none hid a selected team's numbers.
+- **Other screens and keys.** Widths from 320 to 1920, a phone on its side, dark and high-contrast
+  colors, larger text, Tab, Caps Lock, and keys after the focused button has gone.
+- **Coming back** to a page that the browser had cached, after moves elsewhere. It caught up.
+
+Not tried: any other browser, a real phone, or a screen reader.
+
+### For the owner to decide
+
+The worst comes first. "The Tors" is The Cloudy Tors, 5 × 5 Stroll no. 4.
+
+6. **Should Undo outlast leaving a range?** README.md says that Start over needn't ask, since Undo
+   takes it back. Complete row 1 of the Tors, and choose Start over. Then reload, or set out on
+   another range and press Back. The row is gone for good, and Undo is disabled.
+7. **May a move's button come up under the finger that just tapped?** A quick double tap is safe. A
+   second tap in the same place that comes after half a second counts, and nothing says what it did.
+   At 360 × 640, with row 1 of the Tors complete:
+   - Tap Got it twice in How to play. The second tap is on Start over, which empties the map. With
+     case 6, a reload then makes that final.
+   - From 4 × 4 Trek no. 1, after Fill notes there, tap the Tors' "4 placed" twice in the logbook.
+     That starts the Tors over too.
+   - Enter the row's 5 last, ask for a hint, and tap its × twice. That erases the 5.
+
+   On a fresh map of the Tors, a second tap on Hint enters a 3 in row 1, column 1.
+8. **Should a hint's marks show in high-contrast colors?** With forced colors on, choose Fill notes,
+   Hint and Show me why in the Tors. Row 4 and its clue aren't picked out. The three candidates that
+   are ruled out differ from the other notes only in being upright, where How to play says that
+   they're red. Nothing on the map shows whose reason is being given.
+9. **Should a hint fit with larger text, or on a phone that's on its side?** Only 360 × 640 is
+   promised. At that size, with the browser's text at 24 px, the first reason in 7 × 7 Trek no. 4 is
+   435 px wide, so its words and Rule them out run off the screen. At 740 × 360, the Tors' first
+   reason pushes rows 1 to 3 off the top, with part of row 4, which it's about.
+10. **Is a range new if only its number is?** README.md says that a new range is never the one
+    that's open, but two numbers can name one puzzle. 5 × 5 Expeditions no. 584 and no. 2545 have
+    the same clues and no given heights, and either can be drawn. Counting over all the numbers,
+    Another like this repeats the very puzzle about once in 20,000 for a 4 × 4 or 5 × 5 Expedition.
+    It repeats the answer about once in 290 at 4 × 4, and once in 400 for a 5 × 5 Expedition.
