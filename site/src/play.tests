@@ -14,6 +14,7 @@ data Model {
   sheet: Sheet = Sheet {},
   earlier: List<Sheet> = [],
   undone: List<Sheet> = [],
+  cleared: Sheet? = none,  // What the last move took off the map, if it started over.
   cursor: Int = 0,
   is_noting: Bool = false,
 }
@@ -24,6 +25,13 @@ fn Model.move_to(edit self, take next: Sheet) {
   if next == @sheet { return }
   @earlier.push(replace(edit @sheet, next))
   @undone.clear()
+  @cleared = none
+}
+
+// Only Start over can still be undone after leaving.
+fn Model.leave(edit self) {
+  earlier: List<Sheet> = if @cleared is some(sheet) { [sheet] } else { [] }
+  self = Model { sheet: @sheet, earlier, cleared: @cleared, cursor: @sheet.heights.find(0) else 0 }
 }
 
 // A height of 0 erases.
@@ -90,8 +98,21 @@ fn use(tab: BrowserTab, button: Str, key: Str, edit rng: Rng) {
   if rng.below(2) == 0 and tab.is_enabled(button) { tab.click(button) } else { tab.press(key) }
 }
 
+fn leave_and_return(tab: BrowserTab, edit rng: Rng) {
+  match rng.below(3) {
+    0 => return tab.reload()
+    1 => tab.visit("/?range=4-trek-1")
+    else => for label in ["New range", "Set out"] { tab.click(label) }
+  }
+
+  tab.press("f")
+  tab.back()
+}
+
 fn take_a_step(tab: BrowserTab, edit model: Model, edit rng: Rng) {
-  match rng.below(32) {
+  // After Start over, the steps that matter most are Undo, Redo and leaving.
+  is_close = model.cleared is not none or model.undone.last() == Sheet {}
+  match if is_close and rng.below(3) > 0 { [21, 24, 31][rng.below(3)] } else { rng.below(32) } {
     0..=9 => {
       height = 1 + rng.below(5)
       button = if model.is_noting { "Note {height}" } else { "Height {height}" }
@@ -115,24 +136,29 @@ fn take_a_step(tab: BrowserTab, edit model: Model, edit rng: Rng) {
     }
     21..=23 => {
       use(tab, "Undo", "ctrl+z", edit rng)
-      if model.earlier.pop() is some(sheet) { model.undone.push(replace(edit model.sheet, sheet)) }
+      sheet = model.earlier.pop() else return
+      model.undone.push(replace(edit model.sheet, sheet))
+      model.cleared = none
     }
     24..=26 => {
       use(tab, "Redo", "ctrl+shift+z", edit rng)
-      if model.undone.pop() is some(sheet) { model.earlier.push(replace(edit model.sheet, sheet)) }
+      sheet = model.undone.pop() else return
+      model.cleared = if sheet == Sheet {} { model.sheet } else { none }
+      model.earlier.push(replace(edit model.sheet, sheet))
     }
     27 => tab.press(["ctrl+1", "alt+2", "meta+3"][rng.below(3)])  // These are the browser's.
-    28 => {
-      if model.sheet != Sheet {} { tab.click("Start over") }
+    28 => if model.sheet != Sheet {} {
+      tab.click("Start over")
       model.move_to(Sheet {})
+      model.cleared = model.earlier.last()
     }
     29..=30 => {
       use(tab, "Fill notes", "f", edit rng)
       model.move_to(model.filled())
     }
     else => {
-      tab.reload()
-      model = Model { sheet: model.sheet, cursor: model.sheet.heights.find(0) else 0 }
+      leave_and_return(tab, edit rng)
+      model.leave()
     }
   }
 }
@@ -156,6 +182,7 @@ test "the page agrees with a plain model after each step, and so does another ta
     expect_sheet(watcher, model.sheet)
     expect tab.attribute(css(".cursor"), "id") == "cell-{model.cursor / 4}-{model.cursor % 4}"
     expect tab.is_disabled("Undo") == model.earlier.is_empty()
+    expect watcher.is_disabled("Undo") == (model.cleared is none)
     expect tab.is_disabled("Redo") == model.undone.is_empty()
     expect tab.is_disabled("Fill notes") == (model.filled() == model.sheet)
     expect tab.is_disabled("Start over") == (model.sheet == Sheet {})
