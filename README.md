@@ -85,7 +85,10 @@ At 7 × 7, a hint took about 6 ms in Chromium, and the slowest of some 400 took 
 - Once a range has been finished, it's climbed for as long as the logbook keeps it. It says
   "Climbed" while its map is finished or empty, and "Climbed, 3 placed" when it's under way again.
   A range that's finished in an old save counts too. It only rises while its map is the answer.
-- Start over and Climb it again don't ask first, since Undo takes them back.
+- Start over and Climb it again don't ask first, since one Undo brings back every entry and note,
+  even after a reload, closing the page or playing elsewhere. That lasts until the next move in that
+  range, for as long as the logbook keeps it. Meanwhile the range counts as empty. Other moves can't
+  be undone after leaving, apart from a Redo that empties the map, which counts as Start over.
 - A record that can't be read costs only itself, and the page says "Part of your logbook couldn't
   be read." If no records can be told apart, the logbook opens empty, and the page says "Your
   logbook couldn't be read." Either message can be dismissed, and play goes on.

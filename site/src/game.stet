@@ -7,7 +7,7 @@ import ./rules/climb { Climb, Hint, Mark }
 import ./rules/clues { Team }
 import ./rules/draw { draw, earns_its_name }
 import ./rules/grid { Cell }
-import ./rules/logbook { Change, Damage, Logbook, Record }
+import ./rules/logbook { Change, Damage, Logbook, Marks, Record }
 import ./rules/puzzle { Puzzle }
 import ./rules/reading
 import ./rules/ticket { Grade, Ticket, TicketSize }
@@ -38,7 +38,10 @@ pub var is_noting = false
 pub var hint: Hint? = none
 pub var is_hint_explained = false
 pub var reason_index = 0
-var history = undo.History<Climb>.new()
+var history = saved_history(@logbook, @climb.puzzle)
+
+// What the last move took off the map, if it was Start over.
+var cleared = @logbook.find(@wanted_ticket)?.cleared
 
 pub live ticket = @climb.puzzle.ticket
 pub live size = @climb.entries.size
@@ -89,13 +92,22 @@ pub fn dismiss_damage() { @damage = none }
 
 // If the logbook has another tab's moves in this range, they're shown, and Undo mustn't lose them.
 fn catch_up() {
-  if @logbook.find(@ticket) is some(record) and not record.shows(@climb) { load(@climb.puzzle) }
+  record = @logbook.find(@ticket) else return
+  if not record.shows(@climb) or record.cleared != @cleared { load(@climb.puzzle) }
 }
 
 fn load(take puzzle: Puzzle) {
+  @history = saved_history(@logbook, puzzle)
+  @cleared = @logbook.find(puzzle.ticket)?.cleared
   @climb = @logbook.resume(puzzle)
-  @history.clear()
   close_hint()
+}
+
+// Start over is the only move that can still be undone after the player has left.
+fn saved_history(book: Logbook, puzzle: Puzzle) -> undo.History<Climb> {
+  var steps = undo.History<Climb>.new()
+  if book.before_start_over(puzzle) is some(before) { steps.record(before) }
+  steps
 }
 
 pub fn move_to(cell: Cell) {
@@ -136,17 +148,19 @@ pub fn erase() {
 
 pub fn fill_notes() { make_move((edit next) => next.fill_notes()) }
 
-// This is a move like any other, so Undo takes it back.
-pub fn start_over() { make_move((edit next) => next = Climb(next.puzzle)) }
+pub fn start_over() {
+  make_move((edit next) => next = Climb(next.puzzle), starts_over: true)
+}
 
 pub fn undo_move() {
   before = copy @climb
   if @history.undo(edit @climb) { after_change(before) }
 }
 
+// Redoing Start over mustn't make it final either.
 pub fn redo_move() {
   before = copy @climb
-  if @history.redo(edit @climb) { after_change(before) }
+  if @history.redo(edit @climb) { after_change(before, starts_over: @climb.is_untouched()) }
 }
 
 // Asking a second time explains the hint that's showing.
@@ -171,18 +185,19 @@ pub fn follow_hint() {
 pub fn close_hint() { (@hint, @reason_index) = (none, 0) }
 
 // A move that changes nothing leaves nothing to undo.
-fn make_move(change: fn(edit Climb)) {
+fn make_move(change: fn(edit Climb), starts_over: Bool = false) {
   var next = copy @climb
   change(edit next)
   if next.entries == @climb.entries and next.notes == @climb.notes { return }
   before = replace(edit @climb, next)
   @history.record(before)
-  after_change(before)
+  after_change(before, starts_over: starts_over)
 }
 
-fn after_change(take before: Climb) {
+fn after_change(take before: Climb, starts_over: Bool = false) {
   close_hint()
-  change = Change { before, after: @climb }
+  @cleared = if starts_over { Marks(before) } else { none }
+  change = Change { before, after: @climb, cleared: @cleared }
   @saved.change(it => it.save(change))
   if @saved.has_failed {
     keep_unsaved(change)
@@ -198,6 +213,7 @@ fn after_change(take before: Climb) {
 fn keep_unsaved(take change: Change) {
   if @unsaved.last() is some(last) and Record(last.after) == Record(change.before) {
     @unsaved[@unsaved.size - 1].after = change.after
+    @unsaved[@unsaved.size - 1].cleared = change.cleared
   } else {
     @unsaved.push(change)
   }

@@ -9,21 +9,36 @@ import ./ticket { Ticket }
 // The limit on records that are at rest, which means finished or empty. The others have none.
 const max_at_rest = 30
 
+// The player's entries and notes on one map.
+pub data Marks { placed: List<Mark>, notes: List<Mark> }
+
+// Whether these are all that the player has done in this climb, and nothing else.
+pub spec fn Marks.are_of(self, climb: Climb) -> Bool {
+  @notes == climb.notes and every mark: Mark { @placed.has(mark) == climb.has_entered(mark) }
+}
+
+pub fn Marks.new(climb: Climb) -> Marks {
+  claim result.are_of(climb)
+
+  Marks { placed: climb.placed(), notes: climb.notes }
+}
+
+// reading.stet finds the end of a record by `is_finished`, so no list or record may follow that.
 pub data Record {
   ticket: Ticket,
   placed: List<Mark>,
   notes: List<Mark>,
+  cleared: Marks? = none,  // What Start over took off the map, if that was the last move.
   is_finished: Bool,
   was_ever_finished: Bool = false,
 }
 
 pub Record is Json
 
-// Whether a record has all that the player has done in this climb, and nothing else.
+fn Record.marks(self) -> Marks { Marks { placed: @placed, notes: @notes } }
+
 pub spec fn Record.is_of(self, climb: Climb) -> Bool {
-  @ticket == climb.puzzle.ticket
-    and @notes == climb.notes
-    and every mark: Mark { @placed.has(mark) == climb.has_entered(mark) }
+  @ticket == climb.puzzle.ticket and @marks().are_of(climb)
 }
 
 pub fn Record.new(climb: Climb) -> Record {
@@ -54,7 +69,7 @@ pub fn Record.is_climbed(self) -> Bool {
 
 // Whether it has this climb's entries and notes, whatever came before them.
 pub fn Record.shows(self, climb: Climb) -> Bool {
-  Record { ..self, was_ever_finished: false } == Record(climb)
+  Record { ..self, cleared: none, was_ever_finished: false } == Record(climb)
 }
 
 // How much of the saved text couldn't be read.
@@ -123,7 +138,12 @@ pub fn Logbook.find(self, ticket: Ticket) -> Record? {
 }
 
 // What one or more moves did to a climb. The map may have been finished only partway through them.
-pub data Change { before: Climb, after: Climb, was_ever_finished: Bool = false }
+pub data Change {
+  before: Climb,
+  after: Climb,
+  cleared: Marks? = none,  // What the last of them took off the map, if it was Start over.
+  was_ever_finished: Bool = false,
+}
 
 // Only what has changed is written, since another tab may have saved moves that this one never saw.
 pub fn Logbook.save(edit self, change: Change) {
@@ -171,6 +191,9 @@ pub fn Logbook.save(edit self, change: Change) {
       and record.is_finished == (climb.entries == climb.puzzle.solution)
   }
 
+  // What Start over cleared is kept, until the next change to this range.
+  claim @find(ticket) is some(record) and record.cleared == change.cleared
+
   // Finishing the map is the only way to be marked as climbed.
   claim @find(ticket) is some(record)
     and record.is_climbed()
@@ -186,13 +209,14 @@ pub fn Logbook.save(edit self, change: Change) {
       or (@find(other) is none and at_rest(old @records).size >= 30)
   }
 
+  cleared = change.cleared
   is_climbed = change.was_ever_finished or change.before.is_finished() or change.after.is_finished()
   saved = @find(change.after.puzzle.ticket)
-    else return @write(Record { ..Record(change.after), was_ever_finished: is_climbed })
+    else return @write(Record { ..Record(change.after), cleared, was_ever_finished: is_climbed })
 
   var newest = @resume(change.after.puzzle)
   newest.merge(change.before, change.after)
-  @write(Record { ..Record(newest), was_ever_finished: is_climbed or saved.is_climbed() })
+  @write(Record { ..Record(newest), cleared, was_ever_finished: is_climbed or saved.is_climbed() })
 }
 
 spec fn at_rest(records: [Record]) -> [Record] {
@@ -235,7 +259,6 @@ fn Logbook.write(edit self, take record: Record) {
   }
 }
 
-// Plays the saved moves again, so any that the puzzle wouldn't allow are left out.
 pub fn Logbook.resume(self, take puzzle: Puzzle) -> Climb {
   claim identical(result.puzzle, old puzzle)
   claim if @find(old puzzle.ticket) is none {
@@ -252,15 +275,60 @@ pub fn Logbook.resume(self, take puzzle: Puzzle) -> Climb {
     }
   }
 
+  record = @find(puzzle.ticket) else return Climb(puzzle)
+  record.marks().replay(puzzle)
+}
+
+// The climb that Undo brings back, if the last move in this range was Start over.
+pub fn Logbook.before_start_over(self, puzzle: Puzzle) -> Climb? {
+  claim (result is none) == (@find(puzzle.ticket)?.cleared is none)
+
+  // The harm: Start over never costs an entry or a note. On an empty map, nothing else comes back.
+  claim every left: Climb {
+    if identical(left.puzzle, puzzle)
+        and @find(puzzle.ticket) is some(record)
+        and record.cleared is some(cleared)
+        and cleared.are_of(left) {
+      result is some(climb)
+        and (every mark: Mark {
+          if left.has_entered(mark) { climb.has_entered(mark) }
+        })
+        and if record.placed.is_empty() and record.notes.is_empty() {
+          (every cell: Cell { climb.entries.at(cell) == left.entries.at(cell) })
+            and every note: Mark { climb.notes.has(note) == left.notes.has(note) }
+        }
+    }
+  }
+
+  // The map may have another tab's moves, which the one that started over hadn't seen.
+  cleared = try @find(puzzle.ticket)?.cleared
+  var climb = @resume(puzzle)
+  climb.merge(Climb(puzzle), cleared.replay(puzzle))
+  climb
+}
+
+// Plays the saved moves again, so any that the puzzle wouldn't allow are left out.
+fn Marks.replay(self, take puzzle: Puzzle) -> Climb {
+  claim identical(result.puzzle, old puzzle)
+  claim if @placed.is_empty() and @notes.is_empty() {
+    result.entries == result.puzzle.givens and result.notes.is_empty()
+  }
+
+  claim every left: Climb {
+    if identical(left.puzzle, old puzzle) and @are_of(left) {
+      (every cell: Cell { result.entries.at(cell) == left.entries.at(cell) })
+        and every note: Mark { result.notes.has(note) == left.notes.has(note) }
+    }
+  }
+
   var climb = Climb(puzzle)
-  record = @find(climb.puzzle.ticket) else return climb
-  for at, mark in record.placed {
+  for at, mark in @placed {
     invariant identical(climb.puzzle, old puzzle) and climb.notes.is_empty()
     invariant every left: Climb {
-      if identical(left.puzzle, old puzzle) and record.is_of(left) {
+      if identical(left.puzzle, old puzzle) and @are_of(left) {
         every cell: Cell {
           climb.entries.at(cell)
-            == if record.placed[..at].has(Mark { cell, height: left.entries.at(cell) }) {
+            == if @placed[..at].has(Mark { cell, height: left.entries.at(cell) }) {
               left.entries.at(cell)
             } else {
               left.puzzle.givens.at(cell)
@@ -272,11 +340,11 @@ pub fn Logbook.resume(self, take puzzle: Puzzle) -> Climb {
     climb.place(mark)
   }
 
-  for at, note in record.notes {
+  for at, note in @notes {
     invariant every left: Climb {
-      if identical(left.puzzle, old puzzle) and record.is_of(left) {
+      if identical(left.puzzle, old puzzle) and @are_of(left) {
         (every cell: Cell { climb.entries.at(cell) == left.entries.at(cell) })
-          and every other: Mark { climb.notes.has(other) == record.notes[..at].has(other) }
+          and every other: Mark { climb.notes.has(other) == @notes[..at].has(other) }
       }
     }
 

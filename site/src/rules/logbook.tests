@@ -90,3 +90,14 @@ test "a climb that's finished or emptied goes to the top, and the oldest of 30 l
   expect logbook.records.map(record => Int(record.ticket.number))
     == [4, 1] + numbers.filter(number => number is not (1 | 4 | 11 | 14))
 }
+
+test "a range that was started over counts as empty, and can be undone for as long as it's kept" {
+  start = Climb(puzzle_number(31))
+  before = solved(start)
+  var logbook = Logbook {}
+  logbook.save(Change { before, after: start, cleared: Marks(before) })
+  for number in 1..=29 { logbook.write(Record(Climb(puzzle_number(number)))) }
+  expect logbook.before_start_over(start.puzzle)?.entries == before.entries
+  logbook.write(Record(Climb(puzzle_number(30))))
+  expect logbook.find(start.puzzle.ticket) is none
+}

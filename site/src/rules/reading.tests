@@ -1,6 +1,6 @@
 import ./climb { Mark }
 import ./grid { Cell }
-import ./logbook { Damage, Record }
+import ./logbook { Damage, Marks, Record }
 import ./ticket { Grade, Ticket, TicketSize }
 
 fn record_of(size: TicketSize, grade: Grade) -> Record {
@@ -13,7 +13,14 @@ fn record_of(size: TicketSize, grade: Grade) -> Record {
   }
 }
 
-const sound: List<Record> = [record_of(4, :stroll), record_of(5, :trek), record_of(6, :expedition)]
+fn started_over(record: Record) -> Record {
+  cleared = Marks { placed: record.placed, notes: record.notes }
+  Record { ..record, placed: [], notes: [], cleared }
+}
+
+const sound: List<Record> = [
+  record_of(4, :stroll), record_of(5, :trek), started_over(record_of(6, :expedition)),
+]
 
 fn saved_as(pieces: [Text]) -> Text { `{"records":[` + pieces.join(",") + "]}" }
 
