@@ -8,7 +8,7 @@
 //     2   5   4   2   1  [3]
 //         2       3   4   4
 import json
-import test_tabs { BrowserTab, css, open_tab }
+import test_tabs { BrowserTab, css, open_blank_tab, open_tab }
 import ./rules/climb { Mark }
 import ./rules/grid { Cell }
 import ./rules/helpers { fresh_climb, line_of }
@@ -17,6 +17,8 @@ import ./rules/ticket { Ticket }
 
 pub const solution = ["21435", "12354", "35142", "43521", "54213"]
 pub const fresh_map = ".1... ..... ..... ..5.. ....3"
+pub const first_row = "21435 ..... ..... ..5.. ....3"
+pub const not_saved = "Your changes couldn't be saved on this device."
 
 // Rows and columns count from 1 here, as they do on the page.
 pub fn click_cell(tab: BrowserTab, row: Int, column: Int) {
@@ -69,6 +71,16 @@ pub fn follow_a_hint(tab: BrowserTab) -> Text {
 
 // A clue, by the side that it's on and the number of its row or column.
 pub fn clue(side: Str, line: Int) -> Text { css(".clue[data-side={side}][data-line='{line}']") }
+
+// A touch screen gets larger buttons and words.
+pub fn open_phone(code: Str, has_touch: Bool) -> BrowserTab {
+  tab = open_blank_tab()
+  if has_touch { tab.add_touch_screen() }
+  tab.resize(360, 640)
+  tab.set_reduced_motion(true)
+  tab.visit("/?range={code}")
+  tab
+}
 
 // Saves a logbook, as another tab would.
 pub fn store_records(tab: BrowserTab, records: List<Record>) {

@@ -1,18 +1,11 @@
 // At 360 × 640, a line, its clues and what's said about it are on the screen together.
-import test_tabs { BrowserTab, css, open_blank_tab }
-import ./helpers { advice, clue, follow_a_hint, store_after_hints, type_row }
+import test_tabs { BrowserTab, css, wait }
+import ./helpers {
+  advice, clue, first_row, follow_a_hint, not_saved, open_phone, shown_map, store_after_hints,
+  type_row,
+}
 
 with test_tabs
-
-// A touch screen gets larger buttons and words.
-fn open_phone(code: Str, has_touch: Bool) -> BrowserTab {
-  tab = open_blank_tab()
-  if has_touch { tab.add_touch_screen() }
-  tab.resize(360, 640)
-  tab.set_reduced_motion(true)
-  tab.visit("/?range={code}")
-  tab
-}
 
 // The whole map or range, and each of these, is on the screen, and none covers another.
 fn expect_with_map(tab: BrowserTab, selector: Str) {
@@ -86,4 +79,29 @@ test "a report shares the screen with the risen range" {
   store_after_hints(tab, "7-trek-4", 57)
   tab.click("Column 7 from the bottom: 5 camps, met")
   expect_with_map(tab, "#report, .viewing")
+}
+
+test "the notice of a failed save stays, clear of the map and its buttons, until there's room" {
+  tab = open_phone("5-stroll-4", each(false, true))
+  notice = css("p", text: not_saved)
+  type_row(tab, 1, "2")
+  buttons = tab.bounding_boxes(css(".keypad button, .toolbar button"))
+  tab.set_storage_full(true)
+  type_row(tab, 1, "..435")
+  expect tab.is_visible(not_saved) and not tab.is_visible("Dismiss")
+  expect tab.bounding_boxes(css(".keypad button, .toolbar button")) == buttons
+  expect_with_map(tab, ".unsaved, .keypad, .toolbar")
+  wait(1m)
+  expect tab.count(notice) == 1
+  tab.click("New range")
+  box = tab.bounding_box(css("dialog p", text: not_saved))
+  expect box.y + box.height <= tab.bounding_box(css(".logbook")).y <= 600.0
+  tab.click("Set out")
+  expect tab.count(notice) == 1
+  expect_with_map(tab, ".unsaved, .keypad, .toolbar")
+  tab.set_storage_full(false)
+  wait(6s)
+  expect tab.count(notice) == 0
+  tab.visit("/?range=5-stroll-4")
+  expect shown_map(tab) == first_row
 }

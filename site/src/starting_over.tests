@@ -1,11 +1,10 @@
 // One Undo takes back Start over, wherever the player has been since.
 import test_tabs { css, open_tab, wait }
-import ./helpers { fresh_map, listed, note_count, open_solved, shown_map, solution, type_row }
+import ./helpers { first_row, fresh_map, listed, note_count, open_solved, shown_map, solution, type_row }
 
 with test_tabs
 
 const tors = "5 × 5 Stroll, no. 4"
-const first_row = "21435 ..... ..... ..5.. ....3"
 
 test "after Start over and a reload, one Undo brings back every entry and note" {
   tab = open_tab("/")
