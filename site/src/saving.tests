@@ -3,7 +3,9 @@
 import json
 import random { Rng }
 import test_tabs { BrowserTab, css, open_tab, wait }
-import ./helpers { click_cell, listed, open_nearly_solved, shown_map, store_records, type_row }
+import ./helpers {
+  click_cell, listed, not_saved, open_nearly_solved, shown_map, store_records, type_notes, type_row,
+}
 import ./rules/grid { Cell }
 import ./rules/logbook { Logbook, Record }
 import ./rules/ticket { Ticket }
@@ -129,4 +131,35 @@ test "a summit that either tab has shown is saved, whichever saves fail at first
 
   make_room(players)
   expect listed(players[0].tab)[0].contains("Climbed")
+}
+
+// Each move is a note that's new, so it's been saved once the saved text has had it.
+test "the page says that a move is unsaved for just as long as it is, whatever else is saved" {
+  set_time_limit(5m)
+  var rng = random.new(each(1..=4)), unsaved = List<Text>()
+  var player = Player("first", 0)
+  player.open(tickets[1])
+  tab = player.tab
+  sound = tab.stored(:local, "logbook")
+  for step in 0..32 {
+    match rng.below(8) {
+      0 | 1 => tab.set_storage_full(rng.below(3) > 0)
+      2 => wait(6s)
+      3 => if tab.address().contains("trek") { tab.back() } else { tab.forward() }
+      4 => {
+        text = [sound, sound, none, some("[oops"), some(`{"records":[],"medals":3}`)][rng.below(5)]
+        tab.store(:local, "logbook", text, is_heard: rng.below(2) == 0)
+      }
+      else => {
+        (row, column, height) = (step / 16 * 3, step % 4, 1 + step / 4 % 4)
+        type_notes(tab, row + 1, column + 1, "{height}")
+        unsaved.push(json.fill(`{"cell":{"row":?,"column":?},"height":?}`, row, column, height))
+      }
+    }
+
+    if tab.is_visible("Dismiss") { tab.click("Dismiss") }
+    saved = tab.stored(:local, "logbook") else ""
+    unsaved.retain(note => not saved.contains(note))
+    expect tab.is_visible(not_saved) == not unsaved.is_empty()
+  }
 }
