@@ -89,6 +89,9 @@ At 7 × 7, a hint took about 6 ms in Chromium, and the slowest of some 400 took 
   even after a reload, closing the page or playing elsewhere. That lasts until the next move in that
   range, for as long as the logbook keeps it. Meanwhile the range counts as empty. Other moves can't
   be undone after leaving, apart from a Redo that empties the map, which counts as Start over.
+- While any move is unsaved, "Your changes couldn't be saved on this device." stays on the page, in
+  every range, and with the logbook in New range. It can't be dismissed, and covers no cell, clue,
+  key or tool. It goes by itself once everything is saved.
 - A record that can't be read costs only itself, and the page says "Part of your logbook couldn't
   be read." If no records can be told apart, the logbook opens empty, and the page says "Your
   logbook couldn't be read." Either message can be dismissed, and play goes on.
@@ -104,7 +107,7 @@ It has three limits:
 - A browser that's killed may lose its last minute of moves.
 - If two tabs save within some 10 ms of each other, one tab's move can be lost with no warning.
 - A browser gives the page about 5 MB. That's some 3,000 half-done 7 × 7 ranges, or about 550 with
-  Fill notes in each. Past that, saves fail, and the page says so once.
+  Fill notes in each. Past that, saves fail, and the page says so.
 
 With 300 half-done 7 × 7 ranges, a move took 7 ms in Chromium, or 37 ms with 300 notes in each.
 
@@ -228,9 +231,9 @@ These are only tested:
   from there, and the rope may then seem to fall.
 - The plain address opens the range that was played last, in any tab.
 - A held key counts once, apart from the arrows, undo and redo.
-- If a save fails, the page says so once and play goes on. It tries again at each move and every 5
-  seconds, and keeps whatever another tab has saved meanwhile. Until a save works, leaving or
-  reloading the page loses those moves.
+- If a save fails, play goes on. The page tries again at each move and every 5 seconds, and keeps
+  whatever another tab has saved meanwhile. Until a save works, leaving or reloading the page loses
+  those moves. The notice is next to the map, which shrinks to make room, so no key or tool moves.
 - A newer page's record can look just like a damaged one. So trying a save again only sets aside
   damage that was there when the page loaded, and leaves alone JSON with a name or a shape that it
   doesn't know.
@@ -251,5 +254,5 @@ It uses Stet's look, icons, dialog, toasts, tooltips, shortcuts, undo and gestur
 extra/data_table, since the map is a game board and the hint's orders are a few tiles, with nothing
 to sort or filter. It leaves extra/zoomable, since the range is turned and not panned, and
 widgets/tabs, since Range and Map are two looks at one thing, for which the look has a segmented
-button. Damage is reported in the look's alert and not in a toast, so that it covers no key on a
-phone.
+button. Damage and failed saves are reported on the page itself, and not in a toast or the slot's own
+notice, so that they cover no key on a phone.

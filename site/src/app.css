@@ -19,8 +19,7 @@ aside { display: grid; gap: 1rem; padding-top: 0.8rem }
 .play { display: grid; gap: 0.6rem; padding-top: 0.8rem }
 
 /* The map and its buttons fit the window's height, so that nobody has to scroll while playing. */
-.play :global(.stage) {
-  container-type: inline-size;
+.play :global(#stage) {
   width: min(100%, max(22rem, 100dvh - 14rem));
   margin-inline: auto;
 }
@@ -38,14 +37,14 @@ aside { display: grid; gap: 1rem; padding-top: 0.8rem }
   }
 
   aside, .play { display: contents }
-  main :global(.stage) { order: -3 }
+  main :global(#stage) { order: -3 }
   main:has(:global(#hint)) :global(#report) { order: -2 }
   main :global(#hint) { order: -1 }
   main :global(.summit) { order: 1 }
   main :global(.guide), main :global(.side-view) { order: 2 }
 
   /* On a short screen, the map makes room for the tallest hints. */
-  main:has(:global(.way), :global(.orders)) :global(.stage) {
+  main:has(:global(.way), :global(.orders)) :global(#stage) {
     width: min(100%, max(16rem, 100svh - 18.5rem));
   }
 }

@@ -10,6 +10,7 @@ import ./views/guide { Guide }
 import ./views/hint { HintCard }
 import ./views/keypad { Keypad }
 import ./views/masthead { Masthead }
+import ./views/stage { Stage }
 import ./views/toolbar { Toolbar }
 import ./words
 
@@ -33,7 +34,7 @@ view Page() {
           <Finale key={game.ticket}/>
         } else {
           // Another range has its own cursor, so it mustn't inherit the focused cell.
-          <div id="stage" class="stage"><Board key={game.ticket}/></div>
+          <Stage><Board key={game.ticket}/></Stage>
           <Keypad/>
           <Toolbar/>
         }

@@ -16,10 +16,12 @@ const first_ticket = Ticket { size: 5, grade: :stroll, number: 4 }
 const storage_key = "logbook"
 
 live saved =
-  storage.slot(storage_key, Logbook(), from_text: reading.read, on.outside_change: take_in())
+  storage.slot(storage_key, Logbook(), from_text: reading.read, shows_notice: false, on.outside_change: take_in())
 
 pub live logbook = @saved.value
 var unsaved = List<Change>()
+pub live has_unsaved_moves = not @unsaved.is_empty()
+tested claim @has_unsaved_moves == @saved.has_failed
 var text_at_load = Storage.get(:local, storage_key)
 
 // What the player is told couldn't be read, until they dismiss it.

@@ -1,5 +1,5 @@
 import test_tabs { css, open_tab, wait }
-import ./helpers { fresh_map, open_nearly_solved, shown_map, store_records, type_row }
+import ./helpers { fresh_map, not_saved, open_nearly_solved, shown_map, store_records, type_row }
 import ./rules/ticket { TicketNumber }
 
 with test_tabs
@@ -155,12 +155,12 @@ test "a tab whose save failed says so, keeps its moves, and never erases another
   type_row(first, 1, "2")
   first.set_storage_full(true)
   type_row(first, 2, "123")
-  expect first.has_text(css("body"), "Your changes couldn't be saved on this device.")
+  expect first.has_text(css("body"), not_saved)
   first.set_storage_full(false)
   type_row(second, 1, "1")
   type_row(first, 3, "3")
   expect shown_map(first) == "21... 123.. 3.... ..5.. ....3"
-  expect not first.has_text(css("body"), "Your changes couldn't be saved on this device.")
+  expect not first.has_text(css("body"), not_saved)
   second.reload()
   expect shown_map(second, size: 4) == "1... 4.2. .... ...."
   first.visit("/?range=5-stroll-4")
@@ -172,9 +172,8 @@ test "a last move that couldn't be saved is saved once there's room, though no o
   tab.set_reduced_motion(true)
   tab.set_storage_full(true)
   type_row(tab, 1, "....5")
-  tab.click("Dismiss")
   wait(1m)
-  expect not tab.is_visible("Dismiss")
+  expect tab.is_visible(not_saved) and not tab.is_visible("Dismiss")
   tab.set_storage_full(false)
   wait(6s)
   tab.reload()

@@ -95,7 +95,8 @@ test "the notice of a failed save stays, clear of the map and its buttons, until
   expect tab.count(notice) == 1
   tab.click("New range")
   box = tab.bounding_box(css("dialog p", text: not_saved))
-  expect box.y + box.height <= tab.bounding_box(css(".logbook")).y <= 600.0
+  (dialog, list) = (tab.bounding_box(css("dialog")), tab.bounding_box(css(".logbook")))
+  expect box.y + box.height <= list.y <= dialog.y + dialog.height <= 640.0
   tab.click("Set out")
   expect tab.count(notice) == 1
   expect_with_map(tab, ".unsaved, .keypad, .toolbar")

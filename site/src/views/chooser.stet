@@ -5,6 +5,7 @@ import ../game
 import ../rules/logbook { Record }
 import ../rules/ticket { Grade, TicketSize, sizes }
 import ../words
+import ./stage { UnsavedNotice }
 
 pub view Chooser(on.close) {
   var size: TicketSize = game.ticket.size
@@ -46,6 +47,7 @@ pub view Chooser(on.close) {
     </form>
     if not game.logbook.records.is_empty() {
       <h3>"Your logbook"</h3>
+      <UnsavedNotice/>
       <ul class="logbook">
         for record in game.logbook.records key record.ticket {
           <Entry record={record} on.open={on.close()}/>

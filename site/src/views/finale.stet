@@ -4,6 +4,7 @@ import ../game
 import ../words
 import ./board { Board }
 import ./range { Range }
+import ./stage { Stage }
 
 pub view Finale() {
   var shows_map = false
@@ -12,9 +13,9 @@ pub view Finale() {
   // On a phone, the last move may have been made with the map scrolled away.
   task come_into_view { Window.scroll_into_view("stage") }
 
-  <div id="stage" class="stage">
+  <Stage>
     if @shows_map { <Board/> } else { <div class="sky"><Range degrees={edit @degrees}/></div> }
-  </div>
+  </Stage>
   <div class="viewing">
     <div class="segmented" role="group" aria-label="View">
       <button aria-pressed={not @shows_map} on.click={@shows_map = false}>"Range"</button>

@@ -1,0 +1,15 @@
+// The place of the map or the risen range, which is on the screen whenever a move is being made.
+import ../game
+
+pub view Stage(children: view()) {
+  <div id="stage" class="frame">
+    <div class="stage">children()</div>
+    <UnsavedNotice/>
+  </div>
+}
+
+pub view UnsavedNotice() {
+  if game.has_unsaved_moves {
+    <p class="unsaved" role="alert">"Your changes couldn't be saved on this device."</p>
+  }
+}
