@@ -1,6 +1,7 @@
 // A second tap makes no move with a button that the first one put under the finger.
-import test_tabs { BrowserTab, css, wait }
-import ./helpers { first_row, fresh_map, listed, open_phone, shown_map, type_row }
+import random { Rng }
+import test_tabs { BoundingBox, BrowserTab, css, wait }
+import ./helpers { clue, first_row, fresh_map, listed, open_phone, shown_map, type_row }
 
 with test_tabs
 
@@ -13,12 +14,13 @@ fn middle_of(tab: BrowserTab, target: Str) -> Spot {
 
 // Taps or clicks a place on the screen, whatever is there.
 fn tap_at(tab: BrowserTab, spot: Spot, has_touch: Bool) {
-  (html, page) = (css("html"), tab.bounding_box(css("html")))
+  top = if tab.is_visible(css("dialog")) { css("dialog") } else { css("html") }
+  box = tab.bounding_box(top)
   if has_touch {
-    tab.finger_down(html, spot.x - page.x, spot.y - page.y)
+    tab.finger_down(top, spot.x - box.x, spot.y - box.y)
     tab.finger_up()
   } else {
-    tab.point_at(html, spot.x - page.x, spot.y - page.y)
+    tab.point_at(top, spot.x - box.x, spot.y - box.y)
     tab.pointer_down()
     tab.pointer_up()
   }
@@ -91,4 +93,51 @@ test "a key that the player scrolls to the spot of the last tap works at once" {
   wait(500ms)
   tap_at(tab, spot, false)
   expect shown_map(tab) == ".1... ..... ..... ..5.. 2...3"
+}
+
+// Which of the keys and tools is at a spot, if no dialog covers it.
+fn button_at(tab: BrowserTab, spot: Spot) -> Int? {
+  if tab.is_visible(css("dialog")) { return none }
+  point = BoundingBox { x: spot.x, y: spot.y, width: 0.1, height: 0.1 }
+  tab.bounding_boxes(css(".keypad button, .toolbar button")).find_where(box => box.overlaps(point))
+}
+
+// Gives a spot on something that opens or closes a card or a dialog, or that enters a height.
+fn choose_spot(tab: BrowserTab, edit rng: Rng) -> Spot {
+  is_in_dialog = tab.is_visible(css("dialog"))
+  if is_in_dialog and rng.below(4) == 0 { return Spot { x: 15.0, y: F64(300 + rng.below(300)) } }
+  targets: List<Text> = if is_in_dialog {
+    ["Cancel", "Got it", css(".logbook button")]
+  } else {
+    ["Hint", "Show me why", "Close the hint", css(".follow"), clue("left", 4), "Deselect the clue"]
+      + ["Height 5", "New range", "How to play"]
+  }
+
+  shown = targets.filter(target => tab.is_visible(target))
+  target = shown[rng.below(shown.size)]
+  tab.hover(target)
+  box = tab.bounding_box(target)
+  Spot { x: box.x + box.width * (0.2 + 0.6 * rng.float()), y: box.y + box.height / 2.0 }
+}
+
+test "wherever a tap puts a key or a tool under the finger, a second tap there makes no move" {
+  set_time_limit(5m)
+  var rng = random.new(each(1..=3)), arrivals = 0
+  tab = open_phone("5-stroll-4", true)
+  type_row(tab, 2, "1")
+  tab.press("down")
+  while arrivals < 8 {
+    spot = choose_spot(tab, edit rng)
+    before = button_at(tab, spot)
+    tap_at(tab, spot, true)
+    wait(Duration.from_ms(rng.below(1900)))
+    if button_at(tab, spot) is some(button) and before != button {
+      saved = tab.stored(:local, "logbook")
+      tap_at(tab, spot, true)
+      expect tab.stored(:local, "logbook") == saved
+      arrivals += 1
+    }
+
+    wait(2s)
+  }
 }
