@@ -23,6 +23,9 @@ one has only been tried in Chromium.
 - **New range** offers sizes from 4 × 4 to 7 × 7, in three grades. The link button copies an address
   that gives a friend the same puzzle.
 - The browser keeps a logbook of the ranges that you've made a move in. It's under **New range**.
+- When a tap or click uncovers a key or a tool, or moves one under your finger, another on that spot
+  within two seconds makes no move. Taps elsewhere, the keyboard, and repeated taps on a button that
+  hasn't moved work at once.
 
 ## Grades
 
@@ -230,6 +233,9 @@ These are only tested:
   runs straight across, so that higher camps are higher on the screen. The player can turn it on
   from there, and the rope may then seem to fall.
 - The plain address opens the range that was played last, in any tab.
+- Two taps are on one spot if they're within 24 pixels. The two seconds run from the tap that moved
+  or uncovered the button, and cover Climb it again too. Notes and Hint make no move, and a hint's
+  own buttons aren't keys or tools, so those always work at once.
 - A held key counts once, apart from the arrows, undo and redo.
 - If a save fails, play goes on. The page tries again at each move and every 5 seconds, and keeps
   whatever another tab has saved meanwhile. Until a save works, leaving or reloading the page loses
@@ -247,7 +253,7 @@ These are only tested:
 | rules/ | Chains, clues, deduction, the setter, the draw, moves, hints and the logbook, with their claims. It has no vars or views |
 | rules/proofs/ | The lemmas about deduction and hints. A step, a candidate and a way are defined at the top of deduction.stet, candidates.stet and ways.stet |
 | scene/ | The geometry of the risen range |
-| game.stet, keys.stet | The page's state and its saving, and the keyboard |
+| game.stet, keys.stet, taps.stet | The page's state and its saving, the keyboard, and second taps |
 | views/, words.stet | What's drawn, each with its styles beside it, and what's said |
 
 It uses Stet's look, icons, dialog, toasts, tooltips, shortcuts, undo and gestures. It leaves

@@ -4,6 +4,7 @@ import widgets/toasts
 import widgets/tooltips
 import ./game
 import ./keys
+import ./taps
 import ./views/board { Board }
 import ./views/finale { Finale, SummitCard }
 import ./views/guide { Guide }
@@ -15,7 +16,7 @@ import ./views/toolbar { Toolbar }
 import ./words
 
 view Page() {
-  <div class="page" on.keydown={keys.press(event)}>
+  <div class="page" on.mount={taps.watch()} on.keydown={keys.press(event)}>
     <Masthead/>
     if game.is_link_broken {
       <p class="alert warning" role="alert">

@@ -1,11 +1,11 @@
 // A second tap makes no move with a button that the first one put under the finger.
 import random { Rng }
 import test_tabs { BoundingBox, BrowserTab, css, wait }
-import ./helpers { clue, first_row, fresh_map, listed, open_phone, shown_map, type_row }
+import ./helpers {
+  clue, first_row, fresh_map, listed, open_phone, open_solved, shown_map, type_row,
+}
 
 with test_tabs
-
-data Spot { x: F64, y: F64 }
 
 fn middle_of(tab: BrowserTab, target: Str) -> Spot {
   box = tab.bounding_box(target)
@@ -93,6 +93,44 @@ test "a key that the player scrolls to the spot of the last tap works at once" {
   wait(500ms)
   tap_at(tab, spot, false)
   expect shown_map(tab) == ".1... ..... ..... ..5.. 2...3"
+}
+
+// The taps are on the 4, the 5, the 4 and Undo, near where those meet.
+test "buttons that haven't moved work at once, however close together they're tapped" {
+  has_touch = each(false, true)
+  tab = open_phone("5-stroll-4", has_touch)
+  four = tab.bounding_box(css(".key", text: "4"))
+  (x, y) = (four.x + four.width - 8.0, four.y + four.height - 5.0)
+  for (right, down, height) in [
+    (0.0, 0.0, "4"), (20.0, 0.0, "5"), (0.0, 0.0, "4"), (-8.0, 20.0, "5"),
+  ] {
+    tap_at(tab, Spot { x: x + right, y: y + down }, has_touch)
+    expect shown_map(tab).starts_with(height)
+  }
+}
+
+test "a second click beside a dialog doesn't climb the range again" {
+  tab = open_solved()
+  spot = middle_of(tab, "Climb it again")
+  tab.click("New range")
+  for _ in 0..3 {
+    expect tab.is_visible("Summit!")
+    tap_at(tab, spot, false)
+    wait(1s)
+  }
+
+  expect shown_map(tab) == fresh_map
+}
+
+test "a second tap on a toast's button doesn't start over" {
+  tab = open_phone("5-stroll-4", true)
+  type_row(tab, 1, "2.435")
+  tab.tap("Copy a link to this range")
+  wait(2s)
+  spot = middle_of(tab, "Dismiss")
+  expect button_at(tab, spot) is not none
+  tap_twice(tab, "Dismiss", true)
+  expect shown_map(tab) == first_row
 }
 
 // Which of the keys and tools is at a spot, if no dialog covers it.

@@ -44,7 +44,7 @@ pub view SummitCard() {
       <button class="primary" on.click={game.set_out(game.ticket.size, game.ticket.grade)}>
         "Another like this"
       </button>
-      <button on.click={game.start_over()}>"Climb it again"</button>
+      <button class="move" on.click={game.start_over()}>"Climb it again"</button>
     </div>
   </section>
 }

@@ -11,7 +11,7 @@ pub view Keypad() {
   <div class="keypad" class.noting={game.is_noting} role="group" aria-label="Heights">
     for height in 1..=game.size {
       <button
-        class="key"
+        class="key move"
         style.--tint="var(--land-{tint(height, game.size)})"
         aria-label={if game.is_noting { "Note {height}" } else { "Height {height}" }}
         disabled={@is_locked or @has_no_room}
@@ -20,7 +20,7 @@ pub view Keypad() {
         {height}
       </button>
     }
-    <button aria-label="Erase" disabled={@is_locked} on.click={game.erase()}>
+    <button class="move" aria-label="Erase" disabled={@is_locked} on.click={game.erase()}>
       <Icon name={icons.eraser}/>
     </button>
   </div>
