@@ -72,11 +72,15 @@ pub fn follow_a_hint(tab: BrowserTab) -> Text {
 // A clue, by the side that it's on and the number of its row or column.
 pub fn clue(side: Str, line: Int) -> Text { css(".clue[data-side={side}][data-line='{line}']") }
 
+// A screen's width and height.
+pub const upright = (360, 640)
+pub const on_its_side = (740, 360)
+
 // A touch screen gets larger buttons and words.
-pub fn open_phone(code: Str, has_touch: Bool) -> BrowserTab {
+pub fn open_phone(code: Str, has_touch: Bool, screen: (Int, Int) = upright) -> BrowserTab {
   tab = open_blank_tab()
   if has_touch { tab.add_touch_screen() }
-  tab.resize(360, 640)
+  tab.resize(screen.0, screen.1)
   tab.set_reduced_motion(true)
   tab.visit("/?range={code}")
   tab

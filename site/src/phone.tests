@@ -1,19 +1,20 @@
-// At 360 × 640, a line, its clues and what's said about it are on the screen together.
+// On a phone, upright or on its side, a line, its clues and what's said about it are on the screen
+// together.
 import test_tabs { BrowserTab, css, wait }
 import ./helpers {
-  advice, clue, first_row, follow_a_hint, not_saved, open_phone, shown_map, store_after_hints,
-  type_row,
+  advice, clue, first_row, follow_a_hint, not_saved, on_its_side, open_phone, shown_map,
+  store_after_hints, type_row, upright,
 }
 
 with test_tabs
 
 // The whole map or range, and each of these, is on the screen, and none covers another.
-fn expect_with_map(tab: BrowserTab, selector: Str) {
+fn expect_with_map(tab: BrowserTab, selector: Str, screen: (Int, Int) = upright) {
   boxes = tab.bounding_boxes(css(".stage, {selector}"))
   expect boxes.size > 1
   for box in boxes {
-    expect box.x >= 0.0 and box.x + box.width <= 360.0
-    expect box.y > -1.0 and box.y + box.height < 641.0
+    expect box.x >= 0.0 and box.x + box.width <= F64(screen.0)
+    expect box.y > -1.0 and box.y + box.height < F64(screen.1 + 1)
     expect boxes.count(other => other.overlaps(box)) == 1
   }
 }
@@ -31,6 +32,17 @@ test "every reason of the first hint at 7 × 7 shares the screen with the map" {
     expect_with_map(tab, "#hint")
     tab.tap("Next reason")
   }
+}
+
+test "on its side, the screen has a reason with its row, and then a report with its column" {
+  tab = open_phone("7-trek-4", each(false, true), screen: on_its_side)
+  for label in ["Hint", "Show me why"] { tab.click(label) }
+  expect advice(tab)
+    == "With the 2 in row 4, column 1, the team would make at least 4 camps. Its clue is 2."
+  expect_with_map(tab, ".advice > p, .dismiss, .way, .steps > *", screen: on_its_side)
+  for label in ["Close the hint", clue("top", 1)] { tab.click(label) }
+  expect tab.is_visible("Column 1 from the top")
+  expect_with_map(tab, "#report", screen: on_its_side)
 }
 
 test "each of 57 hints shares the screen with the map, and the last one finishes it" {
