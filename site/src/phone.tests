@@ -1,5 +1,6 @@
 // On a phone, upright or on its side, a line, its clues and what's said about it are on the screen
 // together.
+import random
 import test_tabs { BrowserTab, css, wait }
 import ./helpers {
   advice, clue, first_row, follow_a_hint, not_saved, on_its_side, open_phone, shown_map,
@@ -59,11 +60,12 @@ test "each of 57 hints shares the screen with the map, and the last one finishes
 }
 
 test "the longest list of orders shares the screen with the map" {
-  tab = open_phone("7-expedition-14", each(false, true))
+  screen = each(upright, on_its_side)
+  tab = open_phone("7-expedition-14", each(false, true), screen: screen)
   store_after_hints(tab, "7-expedition-14", 18)
   for label in ["Hint", "Show me why"] { tab.click(label) }
   expect tab.count(css(".orders li")) == 6
-  expect_with_map(tab, ".advice > p, .orders, .follow")
+  expect_with_map(tab, ".advice > p, .orders, .follow", screen: screen)
 }
 
 test "a clue's report shares the screen with the map and the keypad, however it was selected" {
@@ -87,10 +89,38 @@ test "of a hint and a report, the one that was asked for last is next to the map
 }
 
 test "a report shares the screen with the risen range" {
-  tab = open_phone("7-trek-4", each(false, true))
+  screen = each(upright, on_its_side)
+  tab = open_phone("7-trek-4", each(false, true), screen: screen)
   store_after_hints(tab, "7-trek-4", 57)
   tab.click("Column 7 from the bottom: 5 camps, met")
-  expect_with_map(tab, "#report, .viewing")
+  expect_with_map(tab, "#report, .viewing", screen: screen)
+}
+
+test "whatever was last asked for shares the screen with the map, however the phone is held" {
+  set_time_limit(5m)
+  (seed, sideways) = each((1, on_its_side), (2, on_its_side), (3, (667, 375)), (4, (915, 412)))
+  var rng = random.new(seed), screen = sideways
+  tab = open_phone("7-trek-4", true, screen: screen)
+  tab.set_storage_full(seed % 2 == 0)
+  tab.press("f")
+  for _ in 0..25 {
+    asks = ["Hint", "Show me why", "Next reason", clue("left", 4), clue("bottom", 7)].filter(
+      ask => tab.is_visible(ask)
+    )
+    if tab.is_visible(css(".follow")) and rng.below(3) == 0 {
+      tab.click(css(".follow"))
+      continue
+    }
+
+    tab.click(asks[rng.below(asks.size)])
+    if rng.below(4) == 0 {
+      screen = if screen == upright { sideways } else { upright }
+      tab.resize(screen.0, screen.1)
+    }
+
+    card = if tab.is_visible(css("#report")) { "#report" } else { "#hint" }
+    if tab.is_visible(css(card)) { expect_with_map(tab, "{card}, .unsaved", screen: screen) }
+  }
 }
 
 test "the notice of a failed save stays, clear of the map and its buttons, until there's room" {
