@@ -74,7 +74,8 @@ A hint is the first of these that applies. Following it is one move, and looking
   then lowest height first. A reason has the exact number of camps, and shows one way that makes
   that many, with a best chain.
 - Rule them out sets each marked cell's notes to its remaining candidates, and changes nothing else.
-- At 360 × 640, a hint or a selected clue's report is on the screen with its line and its clues.
+- At 360 × 640 and at 740 × 360, a hint or a selected clue's report is on the screen with its
+  buttons, its line and that line's clues, and none covers another.
 - On the risen range, no peak covers a clue, and a selected team climbs up the screen.
 
 At 7 × 7, a hint took about 6 ms in Chromium, and the slowest of some 400 took 32 ms.
@@ -229,6 +230,8 @@ These are only tested:
   scrolls to show either with the map, even when it's an entry that selects a broken clue. If both
   are open, the report is next to the map until the player goes on with the hint. On a screen lower
   than 640, the map shrinks to make room for a way or a list of orders.
+- On a wide screen lower than 480, such as a phone on its side, the cards, keys and tools go beside
+  the map, which stays put while they scroll. Turning the phone keeps an open card on the screen.
 - On the risen range, the far clues stand on poles. Selecting a clue turns the range until its line
   runs straight across, so that higher camps are higher on the screen. The player can turn it on
   from there, and the rope may then seem to fall.

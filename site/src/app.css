@@ -25,7 +25,7 @@ aside { display: grid; gap: 1rem; padding-top: 0.8rem }
 }
 
 /* In one column, whatever is said about a line stays near enough to the map to share its screen. */
-@media (width < 56rem) {
+@media (width < 56rem), (height < 30rem) {
   .page { padding: 0.8rem 0.6rem 2rem }
 
   main {
@@ -46,5 +46,22 @@ aside { display: grid; gap: 1rem; padding-top: 0.8rem }
   /* On a short screen, the map makes room for the tallest hints. */
   main:has(:global(.way), :global(.orders)) :global(#stage) {
     width: min(100%, max(16rem, 100svh - 18.5rem));
+  }
+}
+
+/* On a phone on its side, that column goes beside the map, which stays put while it scrolls. */
+@media (height < 30rem) and (orientation: landscape) {
+  main {
+    grid-template-columns: min(100svh - 1rem, 50%) minmax(0, 1fr);
+    grid-template-rows: repeat(6, auto) 1fr;
+    max-width: 52rem;
+  }
+
+  main .play :global(#stage) {
+    position: sticky;
+    top: 0.5rem;
+    grid-row: 1 / -1;
+    flex-direction: column-reverse; /* The notice of a failed save goes on top, level with the keys. */
+    width: 100%;
   }
 }

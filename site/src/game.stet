@@ -39,6 +39,7 @@ pub var selected_team: Team? = none
 pub var is_noting = false
 pub var hint: Hint? = none
 pub var is_hint_explained = false
+pub var times_asked = 0  // Each time, the hint comes onto the screen.
 pub var reason_index = 0
 var history = saved_history(@logbook, @climb.puzzle)
 
@@ -167,6 +168,7 @@ pub fn redo_move() {
 
 // Asking a second time explains the hint that's showing.
 pub fn ask_for_hint() {
+  @times_asked += 1
   @is_hint_explained = @hint is not none
   if @hint is none { @hint = @climb.hint() }
   @selected_team = none

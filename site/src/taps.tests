@@ -2,7 +2,8 @@
 import random { Rng }
 import test_tabs { BoundingBox, BrowserTab, css, wait }
 import ./helpers {
-  clue, first_row, fresh_map, listed, open_phone, open_solved, shown_map, type_row,
+  clue, first_row, fresh_map, listed, on_its_side, open_phone, open_solved, shown_map, type_row,
+  upright,
 }
 
 with test_tabs
@@ -143,7 +144,11 @@ fn button_at(tab: BrowserTab, spot: Spot) -> Int? {
 // Gives a spot on something that opens or closes a card or a dialog, or that enters a height.
 fn choose_spot(tab: BrowserTab, edit rng: Rng) -> Spot {
   is_in_dialog = tab.is_visible(css("dialog"))
-  if is_in_dialog and rng.below(4) == 0 { return Spot { x: 15.0, y: F64(300 + rng.below(300)) } }
+  if is_in_dialog and rng.below(4) == 0 {
+    box = tab.bounding_box(css("dialog"))
+    return Spot { x: box.x + box.width + 4.0, y: box.y + box.height * rng.float() }
+  }
+
   targets: List<Text> = if is_in_dialog {
     ["Cancel", "Got it", css(".logbook button")]
   } else {
@@ -160,8 +165,9 @@ fn choose_spot(tab: BrowserTab, edit rng: Rng) -> Spot {
 
 test "wherever a tap puts a key or a tool under the finger, a second tap there makes no move" {
   set_time_limit(5m)
-  var rng = random.new(each(1..=3)), arrivals = 0
-  tab = open_phone("5-stroll-4", true)
+  (seed, screen) = each((1, upright), (2, upright), (3, upright), (4, on_its_side))
+  var rng = random.new(seed), arrivals = 0
+  tab = open_phone("5-stroll-4", true, screen: screen)
   type_row(tab, 2, "1")
   tab.press("down")
   while arrivals < 8 {

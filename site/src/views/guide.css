@@ -23,7 +23,7 @@ b { white-space: nowrap }
 .cross { stroke: var(--bad); stroke-width: 2.5; stroke-linecap: round }
 
 /* Below the map, the words come first. A report comes apart, so other cards can go above its picture. */
-@media (width < 56rem) {
+@media (width < 56rem), (height < 30rem) {
   .guide { display: flex; flex-direction: column-reverse }
   .guide.reporting { display: contents }
   .reporting > div { overflow: hidden; border: 1px solid var(--edge); border-radius: 14px }

@@ -27,7 +27,7 @@
 .orders .agreed { border-color: transparent; background: var(--lamp); color: var(--land-ink); font-weight: 700 }
 
 /* Only the words make room for the icons, so that a reason or six orders fit under the map. */
-@media (width < 56rem) {
+@media (width < 56rem), (height < 30rem) {
   .hint { position: relative; display: block; padding: 0.6rem 0.8rem }
   .lamp { position: absolute }
   .dismiss { position: absolute; top: 0.3rem; right: 0.2rem }

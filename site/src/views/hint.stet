@@ -5,15 +5,18 @@ import ../rules/climb { Hint }
 import ../rules/deduction { Finding }
 import ../words
 import ./reasons { Reasons }
-import ./scrolling { show_with_map }
+import ./scrolling { next_turn_of_phone, show_with_map }
 
 pub view HintCard(hint: Hint) {
   // A selected clue's report comes between the map and this card, and has the screen until it goes.
   task come_into_view {
     run while game.selected_team is none
-    restart on game.is_hint_explained, game.reason_index
+    restart on game.times_asked, game.reason_index
 
-    await show_with_map("hint")
+    loop {
+      await show_with_map("hint")
+      await next_turn_of_phone()
+    }
   }
 
   <section id="hint" class="card hint" aria-label="Hint">

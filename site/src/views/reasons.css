@@ -5,7 +5,7 @@
 .position { min-width: 3.4em; font-size: 0.9rem; text-align: center; white-space: nowrap }
 .follow { margin-left: auto; padding-inline: 0.6rem }
 
-@media (width < 56rem) {
+@media (width < 56rem), (height < 30rem) {
   .way { max-width: 15.5rem }
   .steps { max-width: 19rem }
 }

@@ -1,4 +1,5 @@
-// On a phone, the cards are below the map, and may be below the edge of the screen.
+// On a phone, a card may be off the edge of the screen.
+import browser
 
 // Brings the tools, the map and a card onto the screen. If they can't all fit, the later ones win.
 pub fn show_with_map(card: Str) {
@@ -6,5 +7,9 @@ pub fn show_with_map(card: Str) {
   for id in ["tools", "stage", card] { Window.scroll_into_view(id) }
 }
 
-// This is the width at which app.css changes its layout.
-pub fn is_one_column() -> Bool { Window.matches_media("(width < 56rem)") }
+pub fn next_turn_of_phone() {
+  _ = await window.match_media("(orientation: landscape)").next_change()
+}
+
+// These are the sizes at which app.css changes its layout.
+pub fn is_small_screen() -> Bool { Window.matches_media("(width < 56rem), (height < 30rem)") }

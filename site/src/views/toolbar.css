@@ -6,8 +6,8 @@
 
 button[aria-pressed="true"] { background: var(--ink); color: var(--paper) }
 
-/* The map's column is narrow on a phone, and where the cards first fit beside it. */
-@media (width < 40rem), (56rem <= width < 68rem) {
+/* The tools' column is narrow on a phone, and where the cards first fit beside it. */
+@media (width < 40rem), (56rem <= width < 68rem), (height < 30rem) {
   button {
     flex: 1 1 auto;
     flex-direction: column;
