@@ -1,6 +1,6 @@
 // Saved text that can't be read, in whole or in part.
 import test_tabs { BrowserTab, css, open_tab, role, wait }
-import ./helpers { fresh_map, listed, shown_map, type_row }
+import ./helpers { first_row, fresh_map, listed, shown_map, type_notes, type_row }
 
 with test_tabs
 
@@ -48,6 +48,37 @@ test "a damaged record costs only itself, and the page says so until it's been s
   tab.reload()
   expect listed(tab) == ["{tors}: 5 placed"] and messages(tab).is_empty()
   expect is_in_storage(tab, damaged_record(9))
+}
+
+test "a record with an entry off its map doesn't displace the one whose range it names" {
+  tab = open_tab("/")
+  type_row(tab, 1, "2.435")
+  tab.visit("/?range=7-stroll-4")
+  type_row(tab, 7, "1")
+  if each(false, true) { tab.click("Start over") }
+  tab.store(:local, "logbook", saved_text(tab).replace(`"size":7`, `"size":5`), is_heard: false)
+  tab.visit("/?range=5-stroll-4")
+  expect shown_map(tab) == first_row and messages(tab) == [part_unread]
+  expect listed(tab) == ["{tors}: 4 placed"]
+}
+
+test "a record with an impossible entry or note is reported, and set aside whole" {
+  (sound, damage) = each(
+    (`"height":2`, `"height":9`),
+    (`"row":0,"column":0`, `"row":9,"column":0`),
+    (`"height":1`, `"height":0`),
+  )
+
+  tab = open_tab("/")
+  type_row(tab, 1, "2.435")
+  type_notes(tab, 3, 3, "1")
+  text = saved_text(tab).replace(sound, damage)
+  reopen_with(tab, text)
+  expect shown_map(tab) == fresh_map and listed(tab).is_empty() and messages(tab) == [part_unread]
+  type_row(tab, 2, "1")
+  tab.reload()
+  expect listed(tab) == ["{tors}: 1 placed"] and messages(tab).is_empty()
+  expect is_in_storage(tab, text.replace(`{"records":[`, "").replace(`],"set_aside":[]}`, ""))
 }
 
 test "text with no records to tell apart opens an empty logbook, and the page says so" {
