@@ -75,6 +75,48 @@ test "a piece that isn't a record is set aside as it was written, and is damage 
   expect again.set_aside.map(raw => raw.json()) == [piece]
 }
 
+type Shelf = placed | notes | cleared_placed | cleared_notes
+
+// The text of a record of a Stroll no. 12, which has just this mark.
+fn with_one_mark(size: TicketSize, shelf: Shelf, row: Int, column: Int, height: Int) -> Text {
+  mark = json.fill(`{"cell":{"row":?,"column":?},"height":?}`, row, column, height)
+  lists = Shelf.all.map(other => if other == shelf { "[{mark}]" } else { "[]" })
+  """
+    \{"ticket":\{"size":{size},"grade":"stroll","number":12},"placed":{lists[0]},"notes":{lists[1]},
+    "cleared":\{"placed":{lists[2]},"notes":{lists[3]}},"is_finished":false}
+    """
+}
+
+fn expect_read_first_if(is_sound: Bool, piece: Text, rival: Record) {
+  alone = read_back(saved_as([piece]))
+  expect alone.records.size == Int(is_sound) and (alone.damage is none) == is_sound
+
+  // A list that's broken is read in another way.
+  pieces = [piece, json.encode(rival)]
+  for text in [saved_as(pieces), saved_as(pieces) + "]"] {
+    logbook = read_back(text)
+    expect logbook.records == if is_sound { alone.records } else { [rival] }
+    expect logbook.set_aside[0].json() == pieces[Int(is_sound)] and logbook.damage == :part
+  }
+}
+
+test "a record is read just when its marks are on its map, and otherwise displaces no other" {
+  set_time_limit(2m)
+  size = TicketSize(each(4..=7))
+  edges = [-1, 0, 1, size - 1, size, size + 1]
+  for shelf in Shelf.all {
+    for row in edges {
+      for column in edges {
+        for height in edges {
+          is_sound = 0 <= row < size and 0 <= column < size and 1 <= height <= size
+          piece = with_one_mark(size, shelf, row, column, height)
+          expect_read_first_if(is_sound, piece, record_of(size, :stroll))
+        }
+      }
+    }
+  }
+}
+
 test "any text gives a logbook that can be saved, and read again with no damage" (text: Str) {
   expect read_back(json.encode(read_back(text))).damage is none
 }
