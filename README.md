@@ -99,6 +99,8 @@ At 7 × 7, a hint took about 6 ms in Chromium, and the slowest of some 400 took 
 - A record that can't be read costs only itself, and the page says "Part of your logbook couldn't
   be read." If no records can be told apart, the logbook opens empty, and the page says "Your
   logbook couldn't be read." Either message can be dismissed, and play goes on.
+- A record can't be read if it has an entry or a note that's off its map, or whose height isn't from
+  1 to its size. That goes for those that Start over cleared too.
 - Text that can't be read is set aside by the next save, and later visits then say nothing. It stays
   for good in the saved logbook's `set_aside` list.
 - A size, a grade and a number name the same puzzle for good, in every link and save. That's all
@@ -175,12 +177,13 @@ Reading and writing the browser's storage is only tested, and has the three limi
   if its map was finished before the move or after it, even with the help of another tab's entries.
 - **A save keeps the entries that another tab has saved,** apart from the cells that this tab
   changed. If both changed a cell, the later save wins.
-- **A record that can't be read costs no other.** It's set aside, and no save drops it. The rest are
-  kept in order, unless two name the same range.
+- **No record in a logbook has an entry or a note that's off its map,** or a height that isn't from 1
+  to its size. So none that has is ever read, or saved.
+- **A record that can't be read costs no other.** It's set aside, and no save drops it. Every range
+  that has a readable record is listed, and they're kept in order unless two name the same range.
 
-That last rule misses damage that leaves a record readable. If a record comes to name another's
-range, the older one is set aside, even if it's the sound one. An impossible entry, such as a height
-of 9, is dropped with no message.
+That last rule misses damage that leaves every entry and note possible. Where two such records name
+one range, the first opens and the other is set aside, even if it's the sound one.
 
 These are only tested:
 
@@ -247,7 +250,6 @@ These are only tested:
   damage that was there when the page loaded, and leaves alone JSON with a name or a shape that it
   doesn't know.
 - If the saved text is no longer JSON, as when it's cut short, each record that's whole still opens.
-- If two records name the same range, the first opens, and the other is set aside.
 
 ## The code
 

@@ -15,8 +15,13 @@ import ./rules/ticket { Grade, Ticket, TicketSize }
 const first_ticket = Ticket { size: 5, grade: :stroll, number: 4 }
 const storage_key = "logbook"
 
-live saved =
-  storage.slot(storage_key, Logbook(), from_text: reading.read, shows_notice: false, on.outside_change: take_in())
+live saved = storage.slot(
+  storage_key,
+  Logbook(),
+  from_text: reading.read,
+  shows_notice: false,
+  on.outside_change: take_in(),
+)
 
 pub live logbook = @saved.value
 var unsaved = List<Change>()

@@ -1,6 +1,8 @@
 // One Undo takes back Start over, wherever the player has been since.
 import test_tabs { css, open_tab, wait }
-import ./helpers { first_row, fresh_map, listed, note_count, open_solved, shown_map, solution, type_row }
+import ./helpers {
+  first_row, fresh_map, listed, note_count, open_solved, shown_map, solution, type_row,
+}
 
 with test_tabs
 

@@ -23,6 +23,15 @@ pub fn Marks.new(climb: Climb) -> Marks {
   Marks { placed: climb.placed(), notes: climb.notes }
 }
 
+// Whether each is on a map of this size, and has one of its heights.
+fn Marks.fit(self, size: Int) -> Bool {
+  @placed.all(mark => fits(mark, size)) and @notes.all(mark => fits(mark, size))
+}
+
+fn fits(mark: Mark, size: Int) -> Bool {
+  0 <= mark.cell.row < size and 0 <= mark.cell.column < size and 1 <= mark.height <= size
+}
+
 // reading.stet finds the end of a record by `is_finished`, so no list or record may follow that.
 pub data Record {
   ticket: Ticket,
@@ -41,7 +50,18 @@ pub spec fn Record.is_of(self, climb: Climb) -> Bool {
   @ticket == climb.puzzle.ticket and @marks().are_of(climb)
 }
 
+// One that isn't has been damaged, since a logbook never saves such a record.
+fn Record.is_sound(self) -> Bool {
+  @marks().fit(@ticket.size) and (@cleared?.fit(@ticket.size) else true)
+}
+
+fn read_record(piece: RawJson) -> Record? {
+  record = try json.try_decode<Record>(piece.text())
+  if record.is_sound() { record } else { none }
+}
+
 pub fn Record.new(climb: Climb) -> Record {
+  claim result.is_sound()
   claim result.is_of(climb) and result.is_finished == (climb.entries == climb.puzzle.solution)
   claim result.is_under_way()
     == (climb.entries != climb.puzzle.solution and not climb.is_untouched())
@@ -82,6 +102,7 @@ pub type Logbook {
   pub readonly damage: Damage? = none,  // It isn't saved, so the next reading finds none.
 }
   claim every method { identical(@set_aside, old @set_aside) }
+  claim every record in @records { record.is_sound() }
   // No range is listed twice.
   // allow(slow-guard): a browser's storage only has room for some thousands of records.
   claim every later in 0..@records.size {
@@ -101,22 +122,22 @@ pub fn Logbook.unreadable(text: Str) -> Logbook {
 
 // Reads each piece as a record, or else sets it aside, as it does a second record of one range.
 pub fn Logbook.from_pieces(pieces: [RawJson], take set_aside: List<RawJson>) -> Logbook {
-  spec sound = pieces.filter_map(piece => json.try_decode<Record>(piece.text()))
+  spec sound = pieces.filter_map(read_record)
 
   // The harm: a damaged record never costs a sound one, or its place, and nothing is destroyed.
   claim if sound.all_distinct(record => record.ticket) { result.records == sound }
+  claim every record in sound { result.records.any(kept => kept.ticket == record.ticket) }
   claim every piece in old set_aside { result.set_aside.has(piece) }
   claim every piece in pieces {
     result.set_aside.has(piece)
-      or (json.try_decode<Record>(piece.text()) is some(record) and result.records.has(record))
+      or (read_record(piece) is some(record) and result.records.has(record))
   }
 
   claim result.damage == if result.records.size == pieces.size { none } else { some(:part) }
 
   var records = List<Record>()
   for piece in pieces {
-    if json.try_decode<Record>(piece.text()) is some(record)
-        and records.all(other => other.ticket != record.ticket) {
+    if read_record(piece) is some(record) and records.all(other => other.ticket != record.ticket) {
       records.push(record)
     } else {
       set_aside.push(piece)
@@ -147,6 +168,7 @@ pub data Change {
 
 // Only what has changed is written, since another tab may have saved moves that this one never saw.
 pub fn Logbook.save(edit self, change: Change) {
+  require change.cleared?.fit(change.after.entries.size) else true
   spec ticket = change.after.puzzle.ticket
   claim if (old self).find(ticket) is none {
     @find(ticket) is some(record) and record.is_of(change.after)
@@ -224,6 +246,7 @@ spec fn at_rest(records: [Record]) -> [Record] {
 }
 
 fn Logbook.write(edit self, take record: Record) {
+  proved require record.is_sound()
   spec all = [old record] + (old @records).filter(other => other.ticket != old record.ticket)
   claim @records == all.filter(other => not at_rest(all)[min(at_rest(all).size, 30)..].has(other))
   claim @find(old record.ticket) == old record

@@ -81,10 +81,11 @@ type Shelf = placed | notes | cleared_placed | cleared_notes
 fn with_one_mark(size: TicketSize, shelf: Shelf, row: Int, column: Int, height: Int) -> Text {
   mark = json.fill(`{"cell":{"row":?,"column":?},"height":?}`, row, column, height)
   lists = Shelf.all.map(other => if other == shelf { "[{mark}]" } else { "[]" })
-  """
+  text = """
     \{"ticket":\{"size":{size},"grade":"stroll","number":12},"placed":{lists[0]},"notes":{lists[1]},
     "cleared":\{"placed":{lists[2]},"notes":{lists[3]}},"is_finished":false}
     """
+  text.replace("\n", "")
 }
 
 fn expect_read_first_if(is_sound: Bool, piece: Text, rival: Record) {
