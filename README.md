@@ -6,7 +6,7 @@ last, and the clue is the most camps it could make. Solve the map, and it rises 
 that you can turn.
 
 It's a page of HTML and SVG with no server, written in Stet. Stet's pages are experimental, and this
-one has only been tried in Chromium.
+one has only been tried in Chromium. High-contrast colors and enlarged text aren't promised.
 
     stet run --watch    # serves it at http://127.0.0.1:8080, and needs Node 22.15 or later
     stet prove          # proves the claims
@@ -113,7 +113,7 @@ It has three limits:
 - A browser that's killed may lose its last minute of moves.
 - If two tabs save within some 10 ms of each other, one tab's move can be lost with no warning.
 - A browser gives the page about 5 MB. That's some 3,000 half-done 7 × 7 ranges, or about 550 with
-  Fill notes in each. Past that, saves fail, and the page says so.
+  Fill notes in each. Past that, saves fail. Start over makes no room, since Undo needs it.
 
 With 300 half-done 7 × 7 ranges, a move took 7 ms in Chromium, or 37 ms with 300 notes in each.
 
@@ -138,8 +138,8 @@ Puzzles:
 - **A grade keeps its share of the clues.** A Stroll has at least three quarters of them, and a Trek
   at least half. An Expedition has none to spare: without any one of them, its steps get stuck.
   A Stroll or a Trek keeps more than its share only if it has none to spare either.
-- **A new range earns its grade.** It has the size and grade that were asked for, and isn't the one
-  that's open. From 5 × 5 up, a Stroll's steps get stuck on a new Trek, and a Trek's on a new
+- **A new range earns its grade.** It has the size and grade that were asked for, and isn't the
+  number that's open. From 5 × 5 up, a Stroll's steps get stuck on a new Trek, and a Trek's on a new
   Expedition. A range that's hard enough is never taken for an easy one.
 - **A link's code reads back** as the same size, grade and number.
 
@@ -171,6 +171,9 @@ The logbook has a *record* for each range, and the next rules are about records 
 Reading and writing the browser's storage is only tested, and has the three limits above.
 
 - **A record brings back its entries and notes,** as long as the setter makes the same puzzle.
+- **What Start over cleared comes back.** A save keeps the entries and notes that it's told were
+  cleared, until the range's next save. All those entries come back, and if the saved map is empty,
+  it's just as it was left, notes and all. Telling the save, and giving that to Undo, is only tested.
 - **A save never forgets or alters another range that's under way.** It puts its own range first,
   and alters no other. Of the finished or empty ones, it keeps the newest 30.
 - **A climbed range stays climbed** for as long as it's in the logbook. A save marks it as climbed
@@ -194,7 +197,10 @@ These are only tested:
   rules/draw.tests samples each size and grade for how many will do. grades.tests sets out on the
   page, and takes a plain model's steps on what it gets.
 - Entries, notes, the cursor, undo, starting over and saving on the page, which play.tests compares
-  with a plain model on a 4 × 4 map, with a second tab watching.
+  with a plain model on a 4 × 4 map, with a second tab watching. That includes undoing Start over
+  after leaving the range.
+- That the page says a move is unsaved for just as long as it is, which saving.tests tries at random.
+- That a second tap makes no move, which taps.tests tries at random on a phone held either way.
 - That the page saves every entry when two tabs miss each other's saves or find storage full, which
   saving.tests tries at random, and that a save keeps both tabs' notes.
 - That a finish still counts if it's undone while saves are failing, which saving.tests also tries
@@ -204,7 +210,8 @@ These are only tested:
 - That a list of orders takes the easiest line, and that the setter leaves most of the heights
   blank.
 - Writing the saved text, reading it back, and finding the records in it when it's damaged.
-  rules/reading.tests damages a record at every byte, and cuts a logbook short at every byte.
+  rules/reading.tests damages a record at every byte, cuts a logbook short at every byte, and puts
+  a mark just on and just off each edge of the map.
 - That trying a save again never writes over what a newer page saved.
 - Everything that's drawn or said, including the ropes, the hint's words, the risen range and what
   fits a phone's screen.
@@ -217,8 +224,8 @@ These are only tested:
 - Edge clues alone seldom pin a grid down, so most puzzles give a few heights. The setter drops
   heights first and clues second. A Stroll keeps at least three quarters of its clues, and a Trek at
   least half.
-- A new range is never the one that's open. It may by chance be another in the logbook, which then
-  opens as it was left.
+- A new range never has the number of the one that's open. It may by chance be another in the
+  logbook, which then opens as it was left, or repeat another number's puzzle.
 - A range is judged by steps alone. The hints also use notes, so they may finish a hard one without
   ever listing orders.
 - A shortfall shows as soon as it's certain from that line alone, and doesn't wait for a full line.
