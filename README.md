@@ -173,15 +173,16 @@ Reading and writing the browser's storage is only tested, and has the three limi
 - **A record brings back its entries and notes,** as long as the setter makes the same puzzle.
 - **What Start over cleared comes back.** A save keeps the entries and notes that it's told were
   cleared, until the range's next save. All those entries come back, and if the saved map is empty,
-  it's just as it was left, notes and all. Telling the save, and giving that to Undo, is only tested.
+  it's just as it was left, notes and all. Telling the save, and giving that to Undo, is only
+  tested.
 - **A save never forgets or alters another range that's under way.** It puts its own range first,
   and alters no other. Of the finished or empty ones, it keeps the newest 30.
 - **A climbed range stays climbed** for as long as it's in the logbook. A save marks it as climbed
   if its map was finished before the move or after it, even with the help of another tab's entries.
 - **A save keeps the entries that another tab has saved,** apart from the cells that this tab
   changed. If both changed a cell, the later save wins.
-- **No record in a logbook has an entry or a note that's off its map,** or a height that isn't from 1
-  to its size. So none that has is ever read, or saved.
+- **No record in a logbook has an entry or a note that's off its map,** or a height that isn't from
+  1 to its size. So a record like that is never read or saved.
 - **A record that can't be read costs no other.** It's set aside, and no save drops it. Every range
   that has a readable record is listed, and they're kept in order unless two name the same range.
 
@@ -199,7 +200,8 @@ These are only tested:
 - Entries, notes, the cursor, undo, starting over and saving on the page, which play.tests compares
   with a plain model on a 4 × 4 map, with a second tab watching. That includes undoing Start over
   after leaving the range.
-- That the page says a move is unsaved for just as long as it is, which saving.tests tries at random.
+- That the page says a move is unsaved for just as long as it is, which saving.tests tries at
+  random.
 - That a second tap makes no move, which taps.tests tries at random on a phone held either way.
 - That the page saves every entry when two tabs miss each other's saves or find storage full, which
   saving.tests tries at random, and that a save keeps both tabs' notes.
@@ -272,5 +274,5 @@ It uses Stet's look, icons, dialog, toasts, tooltips, shortcuts, undo and gestur
 extra/data_table, since the map is a game board and the hint's orders are a few tiles, with nothing
 to sort or filter. It leaves extra/zoomable, since the range is turned and not panned, and
 widgets/tabs, since Range and Map are two looks at one thing, for which the look has a segmented
-button. Damage and failed saves are reported on the page itself, and not in a toast or the slot's own
-notice, so that they cover no key on a phone.
+button. Damage and failed saves are reported on the page itself, and not in a toast or the slot's
+own notice, so that they cover no key on a phone.
