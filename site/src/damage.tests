@@ -1,27 +1,16 @@
 // Saved text that can't be read, in whole or in part.
-import test_tabs { BrowserTab, css, open_tab, role, wait }
-import ./helpers { first_row, fresh_map, listed, shown_map, type_notes, type_row }
+import test_tabs { BrowserTab, css, open_tab, role }
+import ./helpers { first_row, fresh_map, listed, shown_map, tors, type_notes, type_row }
+import ./storage_helpers {
+  is_in_storage, make_room_and_wait, reopen_with, saved_text, store_text, wait_for_retry,
+}
 
 with test_tabs
 
 const part_unread = "Part of your logbook couldn't be read."
 const all_unread = "Your logbook couldn't be read."
-const tors = "5 × 5 Stroll, no. 4"
 
 fn messages(tab: BrowserTab) -> List<Text> { tab.texts(css(".alert p")) }
-
-fn saved_text(tab: BrowserTab) -> Text {
-  tab.stored(:local, "logbook") else panic("nothing was saved")
-}
-
-fn is_in_storage(tab: BrowserTab, text: Str) -> Bool {
-  tab.stored_keys(:local).any(key => (tab.stored(:local, key) else "").contains(text))
-}
-
-fn reopen_with(tab: BrowserTab, text: Str) {
-  tab.store(:local, "logbook", text, is_heard: false)
-  tab.visit("/")
-}
 
 // Row 1 of the first range is complete, and 4 × 4 Stroll no. 1 was played after it.
 fn open_two_ranges() -> BrowserTab {
@@ -56,8 +45,7 @@ test "a record with an entry off its map doesn't displace the one whose range it
   tab.visit("/?range=7-stroll-4")
   type_row(tab, 7, "1")
   if each(false, true) { tab.click("Start over") }
-  tab.store(:local, "logbook", saved_text(tab).replace(`"size":7`, `"size":5`), is_heard: false)
-  tab.visit("/?range=5-stroll-4")
+  reopen_with(tab, saved_text(tab).replace(`"size":7`, `"size":5`), address: "/?range=5-stroll-4")
   expect shown_map(tab) == first_row and messages(tab) == [part_unread]
   expect listed(tab) == ["{tors}: 4 placed"]
 }
@@ -104,12 +92,7 @@ test "damage while the page is open is reported too, and never replaces what's b
   is_heard = each(true, false)
   tab = open_two_ranges()
   for size in [8, 9] {
-    tab.store(
-      :local,
-      "logbook",
-      saved_text(tab).replace(`"size":4`, `"size":` + "{size}"),
-      is_heard: is_heard,
-    )
+    store_text(tab, saved_text(tab).replace(`"size":4`, `"size":` + "{size}"), is_heard: is_heard)
     type_row(tab, 1, "2")
     expect messages(tab) == [part_unread] and shown_map(tab, size: 4) == "2... 4.2. .... ...."
     tab.click("Dismiss")
@@ -130,10 +113,9 @@ test "a move in a damaged logbook is saved once there's room, though no other fo
   reopen_with(tab, text)
   tab.set_storage_full(true)
   type_row(tab, 2, "1")
-  wait(6s)
+  wait_for_retry()
   expect saved_text(tab) == text
-  tab.set_storage_full(false)
-  wait(6s)
+  make_room_and_wait(tab)
   tab.reload()
   expect shown_map(tab).words().list()[1] == "1...." and messages(tab).is_empty()
   expect is_in_storage(tab, damage)
@@ -145,18 +127,16 @@ test "trying a save again leaves alone a newer page's save that was there from t
   reopen_with(tab, newer)
   tab.set_storage_full(true)
   type_row(tab, 1, "2")
-  tab.set_storage_full(false)
-  wait(6s)
+  make_room_and_wait(tab)
   expect saved_text(tab) == newer
 }
 
 test "trying a save again leaves alone what looks like damage, if it came after the page loaded" {
   tab = open_two_ranges()
   newer = saved_text(tab).replace(`"size":5`, `"size":8`)
-  tab.store(:local, "logbook", newer)
+  store_text(tab, newer)
   tab.set_storage_full(true)
   type_row(tab, 1, "2")
-  tab.set_storage_full(false)
-  wait(6s)
+  make_room_and_wait(tab)
   expect saved_text(tab) == newer
 }

@@ -1,6 +1,10 @@
 import test_tabs { css, open_tab, wait }
-import ./helpers { fresh_map, not_saved, open_nearly_solved, shown_map, store_records, type_row }
+import ./helpers { fresh_map, not_saved, open_nearly_solved, shown_map, type_row }
 import ./rules/ticket { TicketNumber }
+import ./storage_helpers {
+  make_room_and_wait, open_tabs_apart, reopen_with, saved_text, share_save, store_records,
+  store_text, stored_text, wait_for_retry,
+}
 
 with test_tabs
 
@@ -38,8 +42,7 @@ test "an old save opens the map that it was made on" {
     "placed":[\{"cell":\{"row":0,"column":0},"height":5},\{"cell":\{"row":0,"column":2},"height":2}],
     "notes":[\{"cell":\{"row":1,"column":0},"height":6}],"is_finished":false}]}
     """
-  tab.store(:local, "logbook", old_save, is_heard: false)
-  tab.reload()
+  reopen_with(tab, old_save)
   expect shown_map(tab, size: 7) == "572..2. ..2.... .2..... 3...... ...1... 7...... ......."
   expect tab.is_visible("Row 2, column 1: blank, notes 6") and tab.is_visible("The Twilight Pikes")
   clues = ["left", "right", "top", "bottom"].map(side => {
@@ -92,12 +95,11 @@ test "two tabs on one range share their moves, and Undo can't erase the other's"
   expect shown_map(second) == shown_map(first)
 }
 
-// A tab that's frozen in the background isn't told of another's saves.
 test "a tab that missed another's moves keeps them when it makes its own" {
-  (asleep, other) = (open_tab("/"), open_tab("/", browser: "other"))
+  (asleep, other) = open_tabs_apart()
   type_row(asleep, 1, "2")
   type_row(other, 1, "2.435")
-  asleep.store(:local, "logbook", other.stored(:local, "logbook"), is_heard: false)
+  share_save(other, asleep, is_heard: false)
   type_row(asleep, 2, "1")
   expect shown_map(asleep) == "21435 1.... ..... ..5.. ....3" and asleep.is_disabled("Undo")
   asleep.reload()
@@ -117,14 +119,13 @@ test "two tabs on different ranges leave each other alone" {
 test "a save that's been tampered with can't change a given height" {
   tab = open_tab("/")
   type_row(tab, 1, "2")
-  stored = tab.stored(:local, "logbook") else panic("nothing was saved")
+  stored = saved_text(tab)
   for text in [
     stored.replace(`"column":0`, `"column":1`),
     stored.replace(`"height":2`, `"height":9`),
     "[",
   ] {
-    tab.store(:local, "logbook", text, is_heard: false)
-    tab.reload()
+    reopen_with(tab, text)
     expect shown_map(tab) == fresh_map
   }
 }
@@ -135,7 +136,7 @@ test "the game goes on when nothing can be saved" {
   tab.set_storage_full(true)
   type_row(tab, 2, "123")
   expect shown_map(tab) == "21... 123.. ..... ..5.. ....3"
-  wait(6s)
+  wait_for_retry()
   for _ in 0..4 { tab.press("ctrl+z") }
   expect shown_map(tab) == fresh_map
 }
@@ -174,8 +175,7 @@ test "a last move that couldn't be saved is saved once there's room, though no o
   type_row(tab, 1, "....5")
   wait(1m)
   expect tab.is_visible(not_saved) and not tab.is_visible("Dismiss")
-  tab.set_storage_full(false)
-  wait(6s)
+  make_room_and_wait(tab)
   tab.reload()
   expect tab.is_visible("Summit!")
 }
@@ -191,9 +191,9 @@ test "trying a save again never writes over what this version of the page can't 
   tab.set_storage_full(true)
   type_row(tab, 1, "2")
   tab.set_storage_full(false)
-  tab.store(:local, "logbook", newer)
-  wait(6s)
+  store_text(tab, newer)
+  wait_for_retry()
   type_row(tab, 2, "1")
-  expect tab.stored(:local, "logbook") == newer
+  expect stored_text(tab) == newer
   expect shown_map(tab) == "21... 1.... ..... ..5.. ....3"
 }

@@ -1,4 +1,4 @@
-// The page opens on this puzzle, where the three heights in brackets are given.
+// The page opens on this puzzle, The Cloudy Tors, where the three heights in brackets are given.
 //
 //         4   4   2   2   2
 //     3   2  [1]  4   3   5
@@ -7,14 +7,15 @@
 //     2   4   3  [5]  2   1   4
 //     2   5   4   2   1  [3]
 //         2       3   4   4
-import json
 import test_tabs { BrowserTab, css, open_blank_tab, open_tab }
 import ./rules/climb { Mark }
 import ./rules/grid { Cell }
 import ./rules/helpers { fresh_climb, line_of }
 import ./rules/logbook { Record }
 import ./rules/ticket { Ticket }
+import ./storage_helpers { store_records }
 
+pub const tors = "5 × 5 Stroll, no. 4"
 pub const solution = ["21435", "12354", "35142", "43521", "54213"]
 pub const fresh_map = ".1... ..... ..... ..5.. ....3"
 pub const first_row = "21435 ..... ..... ..5.. ....3"
@@ -86,13 +87,8 @@ pub fn open_phone(code: Str, has_touch: Bool, screen: (Int, Int) = upright) -> B
   tab
 }
 
-// Saves a logbook, as another tab would.
-pub fn store_records(tab: BrowserTab, records: List<Record>) {
-  tab.store(:local, "logbook", json.fill(`{"records": ?}`, records))
-}
-
-// Opens the first range with all of its solution saved, but for the 5 at the end of row 1.
-pub fn open_nearly_solved() -> BrowserTab {
+// Saves all of the first range's solution, but for the 5 at the end of row 1.
+pub fn store_nearly_solved(tab: BrowserTab) {
   var placed = List<Mark>()
   for row, digits in solution {
     for column, height in line_of(digits) {
@@ -101,8 +97,12 @@ pub fn open_nearly_solved() -> BrowserTab {
   }
 
   ticket = Ticket { size: 5, grade: :stroll, number: 4 }
-  tab = open_tab("/")
   store_records(tab, [Record { ticket, placed, notes: [], is_finished: false }])
+}
+
+pub fn open_nearly_solved() -> BrowserTab {
+  tab = open_tab("/")
+  store_nearly_solved(tab)
   tab
 }
 

@@ -1,17 +1,19 @@
 // What the logbook keeps, and what it says of each range.
 import json
-import test_tabs { BrowserTab, css, open_blank_tab, open_tab, wait }
+import test_tabs { BrowserTab, css, open_blank_tab, open_tab }
 import ./helpers {
-  fresh_map, listed, open_nearly_solved, open_solved, shown_map, store_records, type_row,
+  fresh_map, listed, open_nearly_solved, open_solved, shown_map, store_nearly_solved, tors,
+  type_row,
 }
 import ./rules/climb { Mark }
 import ./rules/grid { Cell }
 import ./rules/logbook { Record }
 import ./rules/ticket { Ticket, TicketNumber }
+import ./storage_helpers {
+  make_room_and_wait, open_tabs_apart, share_save, store_records, store_text,
+}
 
 with test_tabs
-
-const tors = "5 × 5 Stroll, no. 4"
 
 // The lines of the 4 × 4 Treks with nothing placed, from the last number down to the first.
 fn treks(last: Int, first: Int) -> List<Text> {
@@ -60,8 +62,7 @@ test "300 ranges under way are all kept and listed, even if a save fails at firs
   store_records(tab, records)
   tab.set_storage_full(each(false, true))
   type_row(tab, 1, "2.435")
-  tab.set_storage_full(false)
-  wait(6s)
+  make_room_and_wait(tab)
   tab.reload()
   expect listed(tab)
     == ["{tors}: 4 placed"] + List.filled_by(300, at => "7 × 7 Trek, no. {at + 1}: 0 placed")
@@ -113,7 +114,7 @@ fn open_old_save() -> BrowserTab {
   begun = old_record(4, 1, ["1"], false)
   tab = open_blank_tab()
   tab.set_reduced_motion(true)
-  tab.store(:local, "logbook", `{"records":[` + "{finished},{begun}]}")
+  store_text(tab, `{"records":[` + "{finished},{begun}]}")
   tab.visit("/")
   tab
 }
@@ -124,18 +125,17 @@ test "a range that's finished in an old save is climbed, even if saving fails at
   expect listed(tab) == lines
   tab.set_storage_full(each(false, true))
   tab.click("Climb it again")
-  tab.set_storage_full(false)
-  wait(6s)
+  make_room_and_wait(tab)
   tab.reload()
   expect listed(tab) == lines and shown_map(tab) == fresh_map
 }
 
 test "a tab that missed the finishing move leaves the range climbed" {
-  asleep = open_nearly_solved()
-  other = open_tab("/", browser: "other")
-  other.store(:local, "logbook", asleep.stored(:local, "logbook"))
+  (asleep, other) = open_tabs_apart()
+  store_nearly_solved(asleep)
+  share_save(asleep, other)
   type_row(other, 1, "....5")
-  asleep.store(:local, "logbook", other.stored(:local, "logbook"), is_heard: false)
+  share_save(other, asleep, is_heard: false)
   type_row(asleep, 1, "0")
   expect listed(asleep) == ["{tors}: Climbed, 21 placed"]
   expect shown_map(asleep) == ".1435 12354 35142 43521 54213"
@@ -146,8 +146,7 @@ test "a finish that was undone before it could be saved still counts" {
   tab.set_storage_full(true)
   type_row(tab, 1, "....5")
   tab.press("ctrl+z")
-  tab.set_storage_full(false)
-  wait(6s)
+  make_room_and_wait(tab)
   tab.reload()
   expect listed(tab) == ["{tors}: Climbed, 21 placed"]
 }

@@ -6,6 +6,7 @@ import ./helpers {
   advice, clue, first_row, follow_a_hint, not_saved, on_its_side, open_phone, shown_map,
   store_after_hints, type_row, upright,
 }
+import ./storage_helpers { make_room_and_wait }
 
 with test_tabs
 
@@ -142,8 +143,7 @@ test "the notice of a failed save stays, clear of the map and its buttons, until
   tab.click("Set out")
   expect tab.count(notice) == 1
   expect_with_map(tab, ".unsaved, .keypad, .toolbar")
-  tab.set_storage_full(false)
-  wait(6s)
+  make_room_and_wait(tab)
   expect tab.count(notice) == 0
   tab.visit("/?range=5-stroll-4")
   expect shown_map(tab) == first_row

@@ -2,13 +2,17 @@
 // own, and the test carries the saves between them, so that it can choose which go unheard.
 import json
 import random { Rng }
-import test_tabs { BrowserTab, css, open_tab, wait }
+import test_tabs { BrowserTab, css, open_tab }
 import ./helpers {
-  click_cell, listed, not_saved, open_nearly_solved, shown_map, store_records, type_notes, type_row,
+  click_cell, listed, not_saved, shown_map, store_nearly_solved, type_notes, type_row,
 }
 import ./rules/grid { Cell }
 import ./rules/logbook { Logbook, Record }
 import ./rules/ticket { Ticket }
+import ./storage_helpers {
+  make_room_and_wait, open_tabs_apart, saved_text, share_save, store_records, store_text,
+  stored_text, wait_for_retry,
+}
 
 with test_tabs
 
@@ -52,23 +56,18 @@ fn Player.expect_own_row(self, made: Entries) {
 
 fn Player.saved(self) -> Entries {
   var entries = Entries()
-  for record in json.decode<Logbook>(@tab.stored(:local, "logbook") else "").records {
+  for record in json.decode<Logbook>(saved_text(@tab)).records {
     for mark in record.placed { entries[(record.ticket, mark.cell)] = mark.height }
   }
 
   entries
 }
 
-fn Player.share_save(self, other: Player, is_heard: Bool) {
-  other.tab.store(:local, "logbook", @tab.stored(:local, "logbook"), is_heard: is_heard)
-}
-
 // Lets each tab in turn save what it couldn't.
 fn make_room(players: [Player]) {
   for at, player in players {
-    player.tab.set_storage_full(false)
-    wait(6s)
-    player.share_save(players[1 - at], true)
+    make_room_and_wait(player.tab)
+    share_save(player.tab, players[1 - at].tab)
   }
 }
 
@@ -93,7 +92,7 @@ test "every move is shown and saved, whichever saves fail at first or go unheard
     }
 
     expect player.saved() == saved
-    player.share_save(players[1 - at], rng.below(2) == 0)
+    share_save(player.tab, players[1 - at].tab, is_heard: rng.below(2) == 0)
   }
 
   make_room(players)
@@ -104,13 +103,11 @@ test "every move is shown and saved, whichever saves fail at first or go unheard
 test "a summit that either tab has shown is saved, whichever saves fail at first or go unheard" {
   set_time_limit(5m)
   var rng = random.new(each(1..=8))
-  players = [
-    Player { tab: open_nearly_solved(), row: 0 },
-    Player { tab: open_tab("/", browser: "second"), row: 0 },
-  ]
-
-  type_row(players[0].tab, 1, "0")
-  players[0].share_save(players[1], true)
+  (first, second) = open_tabs_apart()
+  players = [Player { tab: first, row: 0 }, Player { tab: second, row: 0 }]
+  store_nearly_solved(first)
+  type_row(first, 1, "0")
+  share_save(first, second)
   for player in players { player.tab.set_reduced_motion(true) }
   var at = 0
   while not players[at].tab.is_visible("Summit!") {
@@ -118,7 +115,7 @@ test "a summit that either tab has shown is saved, whichever saves fail at first
     is_blank = shown_map(players[at].tab)[4 * at] == '.'
     players[at].tab.set_storage_full(rng.below(2) == 0)
     type_row(players[at].tab, 1, if is_blank { ["2", "....5"][at] } else { ["0", "....0"][at] })
-    players[at].share_save(players[1 - at], rng.below(2) == 0)
+    share_save(players[at].tab, players[1 - at].tab, is_heard: rng.below(2) == 0)
   }
 
   for _ in 0..3 {
@@ -126,7 +123,7 @@ test "a summit that either tab has shown is saved, whichever saves fail at first
     tab = players[at].tab
     tab.set_storage_full(rng.below(2) == 0)
     if tab.is_visible("Summit!") { tab.click("Climb it again") } else { type_row(tab, 2, "0") }
-    players[at].share_save(players[1 - at], rng.below(2) == 0)
+    share_save(players[at].tab, players[1 - at].tab, is_heard: rng.below(2) == 0)
   }
 
   make_room(players)
@@ -140,15 +137,15 @@ test "the page says that a move is unsaved for just as long as it is, whatever e
   var player = Player("first", 0)
   player.open(tickets[1])
   tab = player.tab
-  sound = tab.stored(:local, "logbook")
+  sound = stored_text(tab)
   for step in 0..32 {
     match rng.below(8) {
       0 | 1 => tab.set_storage_full(rng.below(3) > 0)
-      2 => wait(6s)
+      2 => wait_for_retry()
       3 => if tab.address().contains("trek") { tab.back() } else { tab.forward() }
       4 => {
         text = [sound, sound, none, some("[oops"), some(`{"records":[],"medals":3}`)][rng.below(5)]
-        tab.store(:local, "logbook", text, is_heard: rng.below(2) == 0)
+        store_text(tab, text, is_heard: rng.below(2) == 0)
       }
       else => {
         (row, column, height) = (step / 16 * 3, step % 4, 1 + step / 4 % 4)
@@ -158,7 +155,7 @@ test "the page says that a move is unsaved for just as long as it is, whatever e
     }
 
     if tab.is_visible("Dismiss") { tab.click("Dismiss") }
-    saved = tab.stored(:local, "logbook") else ""
+    saved = stored_text(tab) else ""
     unsaved.retain(note => not saved.contains(note))
     expect tab.is_visible(not_saved) == not unsaved.is_empty()
   }

@@ -1,12 +1,11 @@
 // One Undo takes back Start over, wherever the player has been since.
-import test_tabs { css, open_tab, wait }
+import test_tabs { css, open_tab }
 import ./helpers {
-  first_row, fresh_map, listed, note_count, open_solved, shown_map, solution, type_row,
+  first_row, fresh_map, listed, note_count, open_solved, shown_map, solution, tors, type_row,
 }
+import ./storage_helpers { make_room_and_wait, open_tabs_apart, share_save }
 
 with test_tabs
-
-const tors = "5 × 5 Stroll, no. 4"
 
 test "after Start over and a reload, one Undo brings back every entry and note" {
   tab = open_tab("/")
@@ -43,8 +42,7 @@ test "a Start over that couldn't be saved at first can be undone, with the moves
   tab.set_storage_full(true)
   type_row(tab, 1, "..435")
   tab.click("Start over")
-  tab.set_storage_full(false)
-  wait(6s)
+  make_room_and_wait(tab)
   tab.close()
   later = open_tab("/")
   expect shown_map(later) == fresh_map
@@ -53,10 +51,10 @@ test "a Start over that couldn't be saved at first can be undone, with the moves
 }
 
 test "a tab that missed another's moves can undo its own Start over, and keeps theirs" {
-  (asleep, other) = (open_tab("/"), open_tab("/", browser: "other"))
+  (asleep, other) = open_tabs_apart()
   for tab in [asleep, other] { type_row(tab, 1, "2.435") }
   type_row(other, 2, "1")
-  asleep.store(:local, "logbook", other.stored(:local, "logbook"), is_heard: false)
+  share_save(other, asleep, is_heard: false)
   asleep.click("Start over")
   expect shown_map(asleep) == ".1... 1.... ..... ..5.. ....3"
   asleep.press("ctrl+z")
@@ -64,11 +62,11 @@ test "a tab that missed another's moves can undo its own Start over, and keeps t
 }
 
 test "a tab that wakes to the same empty map undoes the latest Start over, and not its own" {
-  (asleep, other) = (open_tab("/"), open_tab("/", browser: "other"))
+  (asleep, other) = open_tabs_apart()
   type_row(asleep, 1, "2")
   type_row(other, 1, "2.435")
   for tab in [asleep, other] { tab.click("Start over") }
-  asleep.store(:local, "logbook", other.stored(:local, "logbook"))
+  share_save(other, asleep)
   asleep.press("ctrl+z")
   expect shown_map(asleep) == first_row
 }

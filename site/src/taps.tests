@@ -5,6 +5,7 @@ import ./helpers {
   clue, first_row, fresh_map, listed, on_its_side, open_phone, open_solved, shown_map, type_row,
   upright,
 }
+import ./storage_helpers { stored_text }
 
 with test_tabs
 
@@ -176,9 +177,9 @@ test "wherever a tap puts a key or a tool under the finger, a second tap there m
     tap_at(tab, spot, true)
     wait(Duration.from_ms(rng.below(1900)))
     if button_at(tab, spot) is some(button) and before != button {
-      saved = tab.stored(:local, "logbook")
+      saved = stored_text(tab)
       tap_at(tab, spot, true)
-      expect tab.stored(:local, "logbook") == saved
+      expect stored_text(tab) == saved
       arrivals += 1
     }
 

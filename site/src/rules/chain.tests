@@ -1,3 +1,5 @@
+import ./helpers { camps_slowly }
+
 test most_camps {
   []                    => 0
   [0, 0, 0]             => 0
@@ -16,15 +18,7 @@ test "a team passes a tall peak by, if that gets it more camps" {
 type Peak = Int where 0 <= it <= 7
 type Peaks = List<Peak> where it.size <= 7
 
-// Tries every selection of the peaks.
-fn most_camps_slowly(heights: [Int], last_camp: Int = 0) -> Int {
-  first = heights.first() else return 0
-  skipping = most_camps_slowly(heights[1..], last_camp: last_camp)
-  if first <= last_camp { return skipping }
-  max(skipping, 1 + most_camps_slowly(heights[1..], last_camp: first))
-}
-
 test "no selection beats the best chain" (peaks: Peaks) {
   heights = peaks.map(peak => Int(peak))
-  expect most_camps(heights) == most_camps_slowly(heights)
+  expect most_camps(heights) == camps_slowly(heights)
 }
