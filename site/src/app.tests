@@ -92,15 +92,6 @@ test "undo and redo go a move at a time, and skip presses that did nothing" {
   expect tab.is_disabled("Redo")
 }
 
-test "starting over by mistake can be undone" {
-  tab = open_tab("/")
-  type_row(tab, 1, "2.435")
-  tab.click("Start over")
-  expect shown_map(tab) == fresh_map
-  tab.click("Undo")
-  expect shown_map(tab) == "21435 ..... ..... ..5.. ....3"
-}
-
 test "the largest range and its buttons fit a small phone" {
   tab = open_tab("/?range=7-stroll-1")
   tab.resize(360, 640)

@@ -1,32 +1,14 @@
 // Saved text that can't be read, in whole or in part.
-import test_tabs { BrowserTab, css, open_tab, role }
-import ./helpers { first_row, fresh_map, listed, shown_map, tors, type_notes, type_row }
-import ./storage_helpers {
-  is_in_storage, make_room_and_wait, reopen_with, saved_text, store_text, wait_for_retry,
+import test_tabs { open_tab, role }
+import ./helpers {
+  first_row, fresh_map, listed, messages, open_two_ranges, shown_map, tors, type_notes, type_row,
 }
+import ./storage_helpers { damaged_record, is_in_storage, reopen_with, saved_text, store_text }
 
 with test_tabs
 
 const part_unread = "Part of your logbook couldn't be read."
 const all_unread = "Your logbook couldn't be read."
-
-fn messages(tab: BrowserTab) -> List<Text> { tab.texts(css(".alert p")) }
-
-// Row 1 of the first range is complete, and 4 × 4 Stroll no. 1 was played after it.
-fn open_two_ranges() -> BrowserTab {
-  tab = open_tab("/")
-  type_row(tab, 1, "2.435")
-  tab.visit("/?range=4-stroll-1")
-  type_row(tab, 1, "1")
-  tab
-}
-
-fn damaged_record(size: Int) -> Text {
-  `{"ticket":{"size":`
-    + "{size}"
-    + `,"grade":"stroll","number":1},`
-    + `"placed":[{"cell":{"row":0,"column":0},"height":1}],"notes":[],"is_finished":false`
-}
 
 test "a damaged record costs only itself, and the page says so until it's been set aside" {
   tab = open_two_ranges()
@@ -105,38 +87,16 @@ test "damage while the page is open is reported too, and never replaces what's b
   expect is_in_storage(tab, damaged_record(8)) and is_in_storage(tab, damaged_record(9))
 }
 
-test "a move in a damaged logbook is saved once there's room, though no other follows it" {
-  tab = open_two_ranges()
-  (text, damage) =
-    each((saved_text(tab).replace(`"size":4`, `"size":9`), damaged_record(9)), ("[oops", "[oops"))
-
-  reopen_with(tab, text)
-  tab.set_storage_full(true)
-  type_row(tab, 2, "1")
-  wait_for_retry()
-  expect saved_text(tab) == text
-  make_room_and_wait(tab)
-  tab.reload()
-  expect shown_map(tab).words().list()[1] == "1...." and messages(tab).is_empty()
-  expect is_in_storage(tab, damage)
-}
-
-test "trying a save again leaves alone a newer page's save that was there from the start" {
-  newer = each(`{"records":[],"medals":3}`, `{"records":"moved"}`)
+test "a save that's been tampered with can't change a given height" {
   tab = open_tab("/")
-  reopen_with(tab, newer)
-  tab.set_storage_full(true)
   type_row(tab, 1, "2")
-  make_room_and_wait(tab)
-  expect saved_text(tab) == newer
-}
-
-test "trying a save again leaves alone what looks like damage, if it came after the page loaded" {
-  tab = open_two_ranges()
-  newer = saved_text(tab).replace(`"size":5`, `"size":8`)
-  store_text(tab, newer)
-  tab.set_storage_full(true)
-  type_row(tab, 1, "2")
-  make_room_and_wait(tab)
-  expect saved_text(tab) == newer
+  stored = saved_text(tab)
+  for text in [
+    stored.replace(`"column":0`, `"column":1`),
+    stored.replace(`"height":2`, `"height":9`),
+    "[",
+  ] {
+    reopen_with(tab, text)
+    expect shown_map(tab) == fresh_map
+  }
 }

@@ -12,13 +12,14 @@ import ./rules/climb { Mark }
 import ./rules/grid { Cell }
 import ./rules/helpers { fresh_climb, line_of }
 import ./rules/logbook { Record }
-import ./rules/ticket { Ticket }
+import ./rules/ticket { Ticket, TicketNumber }
 import ./storage_helpers { store_records }
 
 pub const tors = "5 × 5 Stroll, no. 4"
 pub const solution = ["21435", "12354", "35142", "43521", "54213"]
 pub const fresh_map = ".1... ..... ..... ..5.. ....3"
 pub const first_row = "21435 ..... ..... ..5.. ....3"
+pub const small_range = "/?range=4-stroll-1"
 pub const not_saved = "Your changes couldn't be saved on this device."
 
 // Rows and columns count from 1 here, as they do on the page.
@@ -87,6 +88,17 @@ pub fn open_phone(code: Str, has_touch: Bool, screen: (Int, Int) = upright) -> B
   tab
 }
 
+// The whole map or range, and each of these, is on the screen, and none covers another.
+pub fn expect_with_map(tab: BrowserTab, selector: Str, screen: (Int, Int) = upright) {
+  boxes = tab.bounding_boxes(css(".stage, {selector}"))
+  expect boxes.size > 1
+  for box in boxes {
+    expect box.x >= 0.0 and box.x + box.width <= F64(screen.0)
+    expect box.y > -1.0 and box.y + box.height < F64(screen.1 + 1)
+    expect boxes.count(other => other.overlaps(box)) == 1
+  }
+}
+
 // Saves all of the first range's solution, but for the 5 at the end of row 1.
 pub fn store_nearly_solved(tab: BrowserTab) {
   var placed = List<Mark>()
@@ -104,6 +116,18 @@ pub fn open_nearly_solved() -> BrowserTab {
   tab = open_tab("/")
   store_nearly_solved(tab)
   tab
+}
+
+// Saves 300 ranges that each have 49 notes, and returns the logbook's lines for them.
+pub fn store_300_ranges(tab: BrowserTab) -> List<Text> {
+  notes = List.filled_by(49, at => Mark { cell: Cell { row: at / 7, column: at % 7 }, height: 1 })
+  records = List.filled_by(300, at => {
+    ticket = Ticket { size: 7, grade: :trek, number: TicketNumber(at + 1) }
+    Record { ticket, placed: [], notes, is_finished: false }
+  })
+
+  store_records(tab, records)
+  List.filled_by(300, at => "7 × 7 Trek, no. {at + 1}: 0 placed")
 }
 
 // Saves a range as it stands after this many hints have been followed.
@@ -133,4 +157,16 @@ pub fn listed(tab: BrowserTab) -> List<Text> {
   (ranges, progress) = (tab.texts(css(".logbook small")), tab.texts(css(".progress")))
   tab.click("Cancel")
   List.filled_by(ranges.size, at => "{ranges[at]}: {progress[at]}")
+}
+
+// What the page says of damage to the logbook.
+pub fn messages(tab: BrowserTab) -> List<Text> { tab.texts(css(".alert p")) }
+
+// Row 1 of the first range is complete, and 4 × 4 Stroll no. 1 was played after it.
+pub fn open_two_ranges() -> BrowserTab {
+  tab = open_tab("/")
+  type_row(tab, 1, "2.435")
+  tab.visit(small_range)
+  type_row(tab, 1, "1")
+  tab
 }

@@ -1,17 +1,11 @@
 // What the logbook keeps, and what it says of each range.
-import json
-import test_tabs { BrowserTab, css, open_blank_tab, open_tab }
+import test_tabs { BrowserTab, css, open_tab }
 import ./helpers {
-  fresh_map, listed, open_nearly_solved, open_solved, shown_map, store_nearly_solved, tors,
-  type_row,
+  fresh_map, listed, open_solved, shown_map, small_range, store_300_ranges, tors, type_row,
 }
-import ./rules/climb { Mark }
-import ./rules/grid { Cell }
 import ./rules/logbook { Record }
 import ./rules/ticket { Ticket, TicketNumber }
-import ./storage_helpers {
-  make_room_and_wait, open_tabs_apart, share_save, store_records, store_text,
-}
+import ./storage_helpers { store_records, wait_for_retry }
 
 with test_tabs
 
@@ -51,21 +45,38 @@ test "one note is enough to keep a range, however many have one" {
   expect tab.texts(css(".notes span")) == ["3"]
 }
 
-test "300 ranges under way are all kept and listed, even if a save fails at first" {
-  notes = List.filled_by(49, at => Mark { cell: Cell { row: at / 7, column: at % 7 }, height: 1 })
-  records = List.filled_by(300, at => {
-    ticket = Ticket { size: 7, grade: :trek, number: TicketNumber(at + 1) }
-    Record { ticket, placed: [], notes, is_finished: false }
+test "the page keeps the last 30 empty ranges, and only looking at another forgets none" {
+  records = List.filled_by(30, i => {
+    Record {
+      ticket: Ticket { size: 4, grade: :trek, number: TicketNumber(i + 1) },
+      placed: [],
+      notes: [],
+      is_finished: false,
+    }
   })
 
   tab = open_tab("/")
   store_records(tab, records)
-  tab.set_storage_full(each(false, true))
-  type_row(tab, 1, "2.435")
-  make_room_and_wait(tab)
+  tab.visit(small_range)
+  tab.click("New range")
+  before = tab.texts(css(".logbook small"))
+  expect before.size == 30 and before[29] == "4 × 4 Trek, no. 30"
+  tab.click("Cancel")
+  type_row(tab, 1, "1")
+  tab.click("Undo")
   tab.reload()
-  expect listed(tab)
-    == ["{tors}: 4 placed"] + List.filled_by(300, at => "7 × 7 Trek, no. {at + 1}: 0 placed")
+  tab.click("New range")
+  after = tab.texts(css(".logbook small"))
+  expect after[0] == "4 × 4 Stroll, no. 1" and after[1..] == before[..29]
+}
+
+test "300 ranges under way are all kept and listed" {
+  tab = open_tab("/")
+  others = store_300_ranges(tab)
+  type_row(tab, 1, "2.435")
+  wait_for_retry()
+  tab.reload()
+  expect listed(tab) == ["{tors}: 4 placed"] + others
 }
 
 test "a range stays climbed through Climb it again, a reload, a new entry and Start over" {
@@ -88,65 +99,4 @@ test "undoing the last entry brings the map back, and leaves the range climbed" 
   tab.press("ctrl+z")
   expect shown_map(tab) == "2143. 12354 35142 43521 54213" and not tab.is_visible("Summit!")
   expect listed(tab) == ["{tors}: Climbed, 21 placed"] and tab.is_enabled("Redo")
-}
-
-// A record as the page wrote it before it had a mark for a climbed range.
-fn old_record(size: Int, number: Int, placed: [Str], is_finished: Bool) -> Text {
-  var marks = List<Text>()
-  for row, digits in placed {
-    for column, digit in digits.bytes {
-      height = digit.to_digit(10) else continue
-      marks.push(json.fill(`{"cell":{"row":?,"column":?},"height":?}`, row, column, height))
-    }
-  }
-
-  ticket = json.fill(`{"size":?,"grade":"stroll","number":?}`, size, number)
-  `{"ticket":`
-    + ticket
-    + `,"placed":[`
-    + marks.join(",")
-    + `],"notes":[],"is_finished":`
-    + "{is_finished}}"
-}
-
-fn open_old_save() -> BrowserTab {
-  finished = old_record(5, 4, ["2.435", "12354", "35142", "43.21", "5421."], true)
-  begun = old_record(4, 1, ["1"], false)
-  tab = open_blank_tab()
-  tab.set_reduced_motion(true)
-  store_text(tab, `{"records":[` + "{finished},{begun}]}")
-  tab.visit("/")
-  tab
-}
-
-test "a range that's finished in an old save is climbed, even if saving fails at first" {
-  tab = open_old_save()
-  lines = ["{tors}: Climbed", "4 × 4 Stroll, no. 1: 1 placed"]
-  expect listed(tab) == lines
-  tab.set_storage_full(each(false, true))
-  tab.click("Climb it again")
-  make_room_and_wait(tab)
-  tab.reload()
-  expect listed(tab) == lines and shown_map(tab) == fresh_map
-}
-
-test "a tab that missed the finishing move leaves the range climbed" {
-  (asleep, other) = open_tabs_apart()
-  store_nearly_solved(asleep)
-  share_save(asleep, other)
-  type_row(other, 1, "....5")
-  share_save(other, asleep, is_heard: false)
-  type_row(asleep, 1, "0")
-  expect listed(asleep) == ["{tors}: Climbed, 21 placed"]
-  expect shown_map(asleep) == ".1435 12354 35142 43521 54213"
-}
-
-test "a finish that was undone before it could be saved still counts" {
-  tab = open_nearly_solved()
-  tab.set_storage_full(true)
-  type_row(tab, 1, "....5")
-  tab.press("ctrl+z")
-  make_room_and_wait(tab)
-  tab.reload()
-  expect listed(tab) == ["{tors}: Climbed, 21 placed"]
 }

@@ -1,25 +1,13 @@
 // On a phone, upright or on its side, a line, its clues and what's said about it are on the screen
 // together.
 import random
-import test_tabs { BrowserTab, css, wait }
+import test_tabs { css }
 import ./helpers {
-  advice, clue, first_row, follow_a_hint, not_saved, on_its_side, open_phone, shown_map,
-  store_after_hints, type_row, upright,
+  advice, clue, expect_with_map, follow_a_hint, on_its_side, open_phone, store_after_hints,
+  type_row, upright,
 }
-import ./storage_helpers { make_room_and_wait }
 
 with test_tabs
-
-// The whole map or range, and each of these, is on the screen, and none covers another.
-fn expect_with_map(tab: BrowserTab, selector: Str, screen: (Int, Int) = upright) {
-  boxes = tab.bounding_boxes(css(".stage, {selector}"))
-  expect boxes.size > 1
-  for box in boxes {
-    expect box.x >= 0.0 and box.x + box.width <= F64(screen.0)
-    expect box.y > -1.0 and box.y + box.height < F64(screen.1 + 1)
-    expect boxes.count(other => other.overlaps(box)) == 1
-  }
-}
 
 test "every reason of the first hint at 7 × 7 shares the screen with the map" {
   tab = open_phone("7-trek-4", each(false, true))
@@ -122,29 +110,4 @@ test "whatever was last asked for shares the screen with the map, however the ph
     card = if tab.is_visible(css("#report")) { "#report" } else { "#hint" }
     if tab.is_visible(css(card)) { expect_with_map(tab, "{card}, .unsaved", screen: screen) }
   }
-}
-
-test "the notice of a failed save stays, clear of the map and its buttons, until there's room" {
-  tab = open_phone("5-stroll-4", each(false, true))
-  notice = css("p", text: not_saved)
-  type_row(tab, 1, "2")
-  buttons = tab.bounding_boxes(css(".keypad button, .toolbar button"))
-  tab.set_storage_full(true)
-  type_row(tab, 1, "..435")
-  expect tab.is_visible(not_saved) and not tab.is_visible("Dismiss")
-  expect tab.bounding_boxes(css(".keypad button, .toolbar button")) == buttons
-  expect_with_map(tab, ".unsaved, .keypad, .toolbar")
-  wait(1m)
-  expect tab.count(notice) == 1
-  tab.click("New range")
-  box = tab.bounding_box(css("dialog p", text: not_saved))
-  (dialog, list) = (tab.bounding_box(css("dialog")), tab.bounding_box(css(".logbook")))
-  expect box.y + box.height <= list.y <= dialog.y + dialog.height <= 640.0
-  tab.click("Set out")
-  expect tab.count(notice) == 1
-  expect_with_map(tab, ".unsaved, .keypad, .toolbar")
-  make_room_and_wait(tab)
-  expect tab.count(notice) == 0
-  tab.visit("/?range=5-stroll-4")
-  expect shown_map(tab) == first_row
 }

@@ -45,3 +45,11 @@ pub fn make_room_and_wait(tab: BrowserTab) {
   tab.set_storage_full(false)
   wait_for_retry()
 }
+
+// How the saved record of a 1 in 4 × 4 Stroll no. 1 starts, once its size has been changed to this.
+pub fn damaged_record(size: Int) -> Text {
+  `{"ticket":{"size":`
+    + "{size}"
+    + `,"grade":"stroll","number":1},`
+    + `"placed":[{"cell":{"row":0,"column":0},"height":1}],"notes":[],"is_finished":false`
+}

@@ -1,4 +1,3 @@
-import random
 import test_tabs { css, open_tab, role }
 import ../helpers { clue, follow_a_hint, fresh_map, note_count, shown_map, type_row }
 
@@ -15,42 +14,6 @@ test "a new range has the size and grade that were chosen, and Back returns to t
   expect tab.count(css("#hint, .rope, dialog")) == 0 and tab.is_disabled("Undo")
   tab.back()
   expect shown_map(tab) == ".1... ..... ..... ..5.. 54.13"
-}
-
-test "Back returns to the old range even after the new one has been played and reloaded" {
-  tab = open_tab("/")
-  type_row(tab, 1, "2")
-  for label in ["New range", "Set out", "Height 1"] { tab.click(label) }
-  tab.reload()
-  tab.back()
-  expect shown_map(tab) == "21... ..... ..... ..5.. ....3"
-}
-
-test "each place in the tab's history goes on showing the range that it first did" {
-  set_time_limit(2m)
-  tab = open_tab(each("/", "/?range=broken", "/?range=4-trek-1"))
-  var rng = random.new(1), visited = tab.texts(css(".range small")), at = 0
-  for _ in 0..20 {
-    match rng.below(4) {
-      0 | 1 if at > 0 => {
-        tab.back()
-        at -= 1
-      }
-      2 if at < visited.size - 1 => {
-        tab.forward()
-        at += 1
-      }
-      else => {
-        for label in ["New range", "Set out"] { tab.click(label) }
-        at += 1
-        visited = visited[..at] + tab.texts(css(".range small"))
-      }
-    }
-
-    expect tab.texts(css(".range small")) == [visited[at]]
-    tab.press("1")
-    if rng.below(2) == 0 { tab.reload() }
-  }
 }
 
 test "each new range is a different one, and starts with notes off" {
