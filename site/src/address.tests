@@ -1,7 +1,7 @@
 // Which range an address opens, and where Back goes.
 import random
 import test_tabs { css, open_tab }
-import ./helpers { fresh_map, shown_map, small_range, type_row }
+import ./helpers { broken_link, fresh_map, shown_map, small_range, type_row }
 
 with test_tabs
 
@@ -19,11 +19,11 @@ test "a link opens its own range, and the plain address opens the one that was p
 
 test "a broken link says so, and there's still a puzzle to play" {
   tab = open_tab("/?range=9-trek-1")
-  expect tab.is_visible("That link doesn’t lead to a range, so here’s another.")
+  expect tab.is_visible(broken_link)
   expect shown_map(tab) == fresh_map
   for address in ["/", small_range] {
     tab.visit(address)
-    expect not tab.is_visible("That link doesn’t lead to a range, so here’s another.")
+    expect not tab.is_visible(broken_link)
   }
 }
 

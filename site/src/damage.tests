@@ -1,7 +1,8 @@
 // Saved text that can't be read, in whole or in part.
 import test_tabs { open_tab, role }
 import ./helpers {
-  first_row, fresh_map, listed, messages, open_two_ranges, shown_map, tors, type_notes, type_row,
+  broken_link, first_row, fresh_map, listed, messages, note_count, open_two_ranges, shown_map,
+  small_range, tors, type_notes, type_row,
 }
 import ./storage_helpers { damaged_record, is_in_storage, reopen_with, saved_text, store_text }
 
@@ -99,4 +100,25 @@ test "a save that's been tampered with can't change a given height" {
     reopen_with(tab, text)
     expect shown_map(tab) == fresh_map
   }
+}
+
+test "a logbook that's cut short keeps a whole record, with what Start over cleared" {
+  tab = open_tab(small_range)
+  type_row(tab, 1, "1")
+  tab.visit("/?range=5-stroll-4")
+  type_row(tab, 1, "2.435")
+  for label in ["Fill notes", "Start over"] { tab.click(label) }
+  text = saved_text(tab)
+  reopen_with(tab, text[..text.size - 30])
+  expect messages(tab) == [part_unread] and listed(tab) == ["{tors}: 0 placed"]
+  tab.click("Undo")
+  expect shown_map(tab) == first_row and note_count(tab) == 60
+}
+
+test "a broken link and an unreadable logbook are both reported, and Dismiss is only for the logbook" {
+  tab = open_tab("/")
+  reopen_with(tab, "[", address: "/?range=9-trek-1")
+  expect shown_map(tab) == fresh_map and tab.is_visible(broken_link) and tab.is_visible(all_unread)
+  tab.click("Dismiss")
+  expect tab.is_visible(broken_link) and not tab.is_visible(all_unread)
 }

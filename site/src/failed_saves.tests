@@ -4,9 +4,9 @@ import json
 import random { Rng }
 import test_tabs { BrowserTab, css, open_tab, wait }
 import ./helpers {
-  click_cell, expect_with_map, first_row, fresh_map, listed, messages, not_saved,
+  click_cell, expect_with_map, first_row, fresh_map, listed, messages, not_saved, on_its_side,
   open_nearly_solved, open_phone, open_two_ranges, shown_map, small_range, store_300_ranges,
-  store_nearly_solved, tors, type_notes, type_row,
+  store_nearly_solved, tors, type_notes, type_row, upright,
 }
 import ./old_saves { open_old_save }
 import ./rules/grid { Cell }
@@ -77,6 +77,21 @@ test "the notice of a failed save stays, clear of the map and its buttons, until
   expect shown_map(tab) == first_row
 }
 
+test "the notice is above the map on a phone on its side, and below it on an upright one" {
+  tab = open_phone("5-stroll-4", each(false, true), screen: on_its_side)
+  type_row(tab, 1, "2")
+  buttons = tab.bounding_boxes(css(".keypad button, .toolbar button"))
+  tab.set_storage_full(true)
+  for key in ["right", "right", "4"] { tab.press(key) }
+  expect tab.is_visible(not_saved) and shown_map(tab) == "214.. ..... ..... ..5.. ....3"
+  (notice, map) = (tab.bounding_box(css(".unsaved")), tab.bounding_box(css(".stage")))
+  expect notice.y + notice.height <= map.y
+  expect tab.bounding_boxes(css(".keypad button, .toolbar button")) == buttons
+  tab.resize(upright.0, upright.1)
+  upright_map = tab.bounding_box(css(".stage"))
+  expect tab.bounding_box(css(".unsaved")).y >= upright_map.y + upright_map.height
+}
+
 test "a tab whose save failed says so, keeps its moves, and never erases another tab's" {
   (first, second) = (open_tab("/"), open_tab(small_range))
   type_row(first, 1, "2")
@@ -116,6 +131,27 @@ test "a Start over that couldn't be saved at first can be undone, with the moves
   expect shown_map(later) == fresh_map
   later.press("ctrl+z")
   expect shown_map(later) == first_row
+}
+
+test "a summit, Climb it again and another range's notes are all saved once there's room" {
+  tab = open_tab("/")
+  tab.set_reduced_motion(true)
+  tab.set_storage_full(true)
+  for row, digits in ["2.435", "12354", "35142", "43.21", "5421."] {
+    type_row(tab, row + 1, digits)
+  }
+
+  for label in ["Climb it again", "New range", "Set out", "Fill notes"] { tab.click(label) }
+  notes = tab.texts(css(".notes"))
+  expect tab.is_visible(not_saved)
+  make_room_and_wait(tab)
+  expect not tab.is_visible(not_saved)
+  tab.reload()
+  expect not notes.is_empty() and tab.texts(css(".notes")) == notes
+  tab.visit("/?range=5-stroll-4")
+  expect shown_map(tab) == fresh_map and listed(tab)[1] == "{tors}: Climbed"
+  tab.click("Undo")
+  expect tab.is_visible("Summit!")
 }
 
 test "300 ranges under way are all kept and listed, even if a save fails at first" {

@@ -20,6 +20,7 @@ pub const solution = ["21435", "12354", "35142", "43521", "54213"]
 pub const fresh_map = ".1... ..... ..... ..5.. ....3"
 pub const first_row = "21435 ..... ..... ..5.. ....3"
 pub const small_range = "/?range=4-stroll-1"
+pub const broken_link = "That link doesn’t lead to a range, so here’s another."
 pub const not_saved = "Your changes couldn't be saved on this device."
 
 // Rows and columns count from 1 here, as they do on the page.

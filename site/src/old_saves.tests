@@ -2,8 +2,8 @@
 // a change to the saved types can't change the tests too.
 import json
 import test_tabs { BrowserTab, css, open_blank_tab, open_tab }
-import ./helpers { fresh_map, listed, shown_map, tors }
-import ./storage_helpers { reopen_with, store_text, wait_for_retry }
+import ./helpers { fresh_map, listed, messages, shown_map, shown_notes, tors }
+import ./storage_helpers { is_in_storage, reopen_with, store_text, wait_for_retry }
 
 with test_tabs
 
@@ -24,6 +24,21 @@ test "an old save opens the map that it was made on" {
   })
 
   expect clues == ["342", "4534", "2523", "346"]
+}
+
+test "an old save keeps its climbed range, what Start over cleared and what was set aside" {
+  tab = open_tab("/")
+  old_save = """
+    \{"records":[\{"ticket":\{"size":5,"grade":"stroll","number":4},"placed":[],"notes":[],
+    "cleared":\{"placed":[\{"cell":\{"row":0,"column":0},"height":2}],
+    "notes":[\{"cell":\{"row":1,"column":0},"height":1}]},
+    "is_finished":false,"was_ever_finished":true}],"set_aside":["[oops"]}
+    """
+  reopen_with(tab, old_save)
+  expect shown_map(tab) == fresh_map and listed(tab) == ["{tors}: Climbed"]
+  tab.click("Undo")
+  expect shown_map(tab) == "21... ..... ..... ..5.. ....3" and shown_notes(tab, 2, 1) == "1"
+  expect messages(tab).is_empty() and is_in_storage(tab, "[oops")
 }
 
 // A record as the page wrote it before it had a mark for a climbed range.

@@ -1,6 +1,6 @@
 import test_tabs { BrowserTab, css, open_tab }
 import ../helpers {
-  advice, follow_a_hint, fresh_map, listed, note_count, shown_map, shown_notes, type_notes,
+  advice, clue, follow_a_hint, fresh_map, listed, note_count, shown_map, shown_notes, type_notes,
 }
 
 with test_tabs
@@ -70,4 +70,28 @@ test "the keyboard steps through the reasons, and leaves the map's cursor where 
   expect tab.is_visible("3 of 3")
   tab.press_in("Previous reason", "enter")
   expect tab.is_visible("2 of 3") and tab.is_focused("Previous reason")
+}
+
+test "asking again keeps the reason that's showing, but a hint that was closed starts afresh" {
+  tab = open_tab("/")
+  for label in ["Hint", "Show me why", "Next reason", "Hint"] { tab.click(label) }
+  expect tab.is_visible("2 of 3") and advice(tab).starts_with("With the 2 in row 4, column 1,")
+  for label in ["Close the hint", "Hint"] { tab.click(label) }
+  expect advice(tab) == "Look at row 4 from the left. Its clue rules out 3 candidates."
+  expect tab.count(css(".marked")) == 0
+  tab.click("Show me why")
+  expect tab.is_visible("1 of 3") and listed(tab).is_empty()
+}
+
+test "a clue's report leaves the reason as it is, and goes when the next one is asked for" {
+  tab = open_tab("/")
+  for label in ["Hint", "Show me why", "Next reason", "Next reason", clue("left", 1)] {
+    tab.click(label)
+  }
+
+  expect tab.is_visible("Row 1 from the left") and tab.is_visible("3 of 3")
+  tab.press("escape")
+  expect not tab.is_visible("Row 1 from the left") and tab.is_visible("3 of 3")
+  for label in [clue("left", 1), "Next reason"] { tab.click(label) }
+  expect not tab.is_visible("Row 1 from the left") and tab.is_visible("1 of 3")
 }
