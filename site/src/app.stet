@@ -2,6 +2,7 @@
 // in views/.
 import widgets/toasts
 import widgets/tooltips
+import ./address
 import ./game
 import ./keys
 import ./taps
@@ -18,15 +19,15 @@ import ./words
 view Page() {
   <div class="page" on.mount={taps.watch()} on.keydown={keys.press(event)}>
     <Masthead/>
-    if game.is_link_broken {
+    if address.is_link_broken {
       <p class="alert warning" role="alert">
         "That link doesn’t lead to a range, so here’s another."
       </p>
     }
-    if game.damage is some(damage) {
+    if game.saves.damage is some(damage) {
       <div class="alert warning damage" role="alert">
         <p>{words.damage_report(damage)}</p>
-        <button class="small" on.click={game.dismiss_damage()}>"Dismiss"</button>
+        <button class="small" on.click={game.saves.dismiss_damage()}>"Dismiss"</button>
       </div>
     }
     <main>

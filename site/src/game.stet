@@ -1,44 +1,23 @@
 // The game in progress. The views read it, and change it only through the functions here.
-import json
-import router
-import storage
 import extra/undo
+import ./address
 import ./rules/climb { Climb, Hint, Mark }
 import ./rules/clues { Team }
-import ./rules/draw { draw, earns_its_name }
 import ./rules/grid { Cell }
-import ./rules/logbook { Change, Damage, Logbook, Marks, Record }
+import ./rules/logbook { Change, Logbook, Marks }
 import ./rules/puzzle { Puzzle }
-import ./rules/reading
-import ./rules/ticket { Grade, Ticket, TicketSize }
+import ./rules/ticket { Ticket }
+import ./saving
 
 const first_ticket = Ticket { size: 5, grade: :stroll, number: 4 }
-const storage_key = "logbook"
 
-live saved = storage.slot(
-  storage_key,
-  Logbook(),
-  from_text: reading.read,
-  shows_notice: false,
-  on.outside_change: take_in(),
-)
-
-pub live logbook = @saved.value
-var unsaved = List<Change>()
-pub live has_unsaved_moves = not @unsaved.is_empty()
-tested claim @has_unsaved_moves == @saved.has_failed
-var text_at_load = Storage.get(:local, storage_key)
-
-// What the player is told couldn't be read, until they dismiss it.
-pub var damage: Damage? = @logbook.damage
+pub live saves = saving.keeper(on.update: show_other_tabs_moves())
 
 // An address that names no range opens the one that was being played when the page loaded.
-var home_ticket = @logbook.records.first()?.ticket else first_ticket
-live linked_ticket = Ticket.from_code(router.query("range") else "")
-live wanted_ticket = @linked_ticket else @home_ticket
-pub live is_link_broken = router.query("range") is not none and @linked_ticket is none
+var home_ticket = @saves.logbook.records.first()?.ticket else first_ticket
+live wanted_ticket = address.linked_ticket else @home_ticket
 
-pub var climb = @logbook.resume(Puzzle.set(@wanted_ticket))
+pub var climb = @saves.logbook.resume(Puzzle.set(@wanted_ticket))
 pub var cursor = @climb.first_blank()
 pub var selected_team: Team? = none
 pub var is_noting = false
@@ -46,10 +25,10 @@ pub var hint: Hint? = none
 pub var is_hint_explained = false
 pub var times_asked = 0  // Each time, the hint comes onto the screen.
 pub var reason_index = 0
-var history = saved_history(@logbook, @climb.puzzle)
+var history = saved_history(@saves.logbook, @climb.puzzle)
 
 // What the last move took off the map, if it was Start over.
-var cleared = @logbook.find(@wanted_ticket)?.cleared
+var cleared = @saves.logbook.find(@wanted_ticket)?.cleared
 
 pub live ticket = @climb.puzzle.ticket
 pub live size = @climb.entries.size
@@ -67,22 +46,6 @@ pub live hint_marks: List<Mark> = if @is_hint_explained and @hint is some(hint) 
 
 pub live selected_route = @routes.first_where(route => route.team == @selected_team)
 
-pub fn set_out(new_size: TicketSize, grade: Grade) {
-  claim go_to.calls.size == 1
-  claim before go_to(next) {
-    next.size == new_size and next.grade == grade and earns_its_name(next)
-  }
-
-  go_to(draw(new_size, grade, @ticket))
-}
-
-// Ranges are opened by way of the address, so that Back returns to the last one.
-pub fn go_to(next: Ticket) {
-  // An address that names no range would mean another one after a reload.
-  if @linked_ticket is none { router.replace("?range={@ticket.code()}") }
-  router.push("?range={next.code()}")
-}
-
 task follow_address {
   restart on @wanted_ticket
 
@@ -91,23 +54,16 @@ task follow_address {
   (@cursor, @selected_team, @is_noting) = (@climb.first_blank(), none, false)
 }
 
-fn take_in() {
-  if @logbook.damage is not none { @damage = @logbook.damage }
-  catch_up()
-}
-
-pub fn dismiss_damage() { @damage = none }
-
 // If the logbook has another tab's moves in this range, they're shown, and Undo mustn't lose them.
-fn catch_up() {
-  record = @logbook.find(@ticket) else return
+fn show_other_tabs_moves() {
+  record = @saves.logbook.find(@ticket) else return
   if not record.shows(@climb) or record.cleared != @cleared { load(@climb.puzzle) }
 }
 
 fn load(take puzzle: Puzzle) {
-  @history = saved_history(@logbook, puzzle)
-  @cleared = @logbook.find(puzzle.ticket)?.cleared
-  @climb = @logbook.resume(puzzle)
+  @history = saved_history(@saves.logbook, puzzle)
+  @cleared = @saves.logbook.find(puzzle.ticket)?.cleared
+  @climb = @saves.logbook.resume(puzzle)
   close_hint()
 }
 
@@ -206,50 +162,5 @@ fn make_move(change: fn(edit Climb), starts_over: Bool = false) {
 fn after_change(take before: Climb, starts_over: Bool = false) {
   close_hint()
   @cleared = if starts_over { Marks(before) } else { none }
-  change = Change { before, after: @climb, cleared: @cleared }
-  @saved.change(it => it.save(change))
-  if @saved.has_failed {
-    keep_unsaved(change)
-    save_again()
-  } else {
-    @unsaved.clear()
-  }
-
-  catch_up()
-}
-
-// A run of moves is kept as one change, so that the list stays short if saving never works.
-fn keep_unsaved(take change: Change) {
-  if @unsaved.last() is some(last) and Record(last.after) == Record(change.before) {
-    @unsaved[@unsaved.size - 1].after = change.after
-    @unsaved[@unsaved.size - 1].cleared = change.cleared
-  } else {
-    @unsaved.push(change)
-  }
-
-  // Neither end of the run need show that the map was finished.
-  if @logbook.find(@ticket) is some(record) and record.is_climbed() {
-    @unsaved[@unsaved.size - 1].was_ever_finished = true
-  }
-}
-
-// After a failure, the slot won't take in another tab's save, or write over it. So this reads it,
-// and adds our changes. It leaves alone what a newer page may have saved.
-fn save_again() {
-  text = Storage.get(:local, storage_key) else json.encode(Logbook())
-  var newest = reading.read_unless_newer(text, text == @text_at_load) else return
-  for change in @unsaved { newest.save(change) }
-  @saved.set(newest)
-  if not @saved.has_failed { @unsaved.clear() }
-}
-
-// The move that failed may be the last, as when it finishes the map.
-task keep_trying_to_save {
-  run while @saved.has_failed
-
-  loop {
-    await sleep(5s)
-    save_again()
-    catch_up()
-  }
+  @saves.save(Change { before, after: @climb, cleared: @cleared })
 }

@@ -166,6 +166,13 @@ pub data Change {
   was_ever_finished: Bool = false,
 }
 
+// The two as one change, if the later one starts where this one ends.
+pub fn Change.joined_to(self, later: Change) -> Change? {
+  if Record(@after) != Record(later.before) { return none }
+  was_ever_finished = @was_ever_finished or later.was_ever_finished
+  Change { before: @before, after: later.after, cleared: later.cleared, was_ever_finished }
+}
+
 // Only what has changed is written, since another tab may have saved moves that this one never saw.
 pub fn Logbook.save(edit self, change: Change) {
   require change.cleared?.fit(change.after.entries.size) else true

@@ -61,6 +61,20 @@ test "two tabs' notes are both saved, and the later entry wins a cell that both 
   expect logbook.records == [Record(both)]
 }
 
+test "two changes are joined only if the later one starts where the earlier one ends" {
+  start = Climb(puzzle_number(1))
+  summit = solved(start)
+  finishing = Change { before: start, after: summit, was_ever_finished: true }
+  starting_over = Change { before: summit, after: start, cleared: Marks(summit) }
+  run = finishing.joined_to(starting_over) else panic("they weren't joined")
+  expect run.before.is_untouched() and run.after.is_untouched()
+  expect run.cleared == Marks(summit) and run.was_ever_finished
+  expect run.joined_to(finishing) is some(longer) and longer.cleared is none
+  expect finishing.joined_to(finishing) is none
+  other = Climb(puzzle_number(2))
+  expect run.joined_to(Change { before: other, after: solved(other) }) is none
+}
+
 test "of 31 empty climbs, the logbook forgets the one that was played longest ago" {
   var logbook = Logbook {}
   for number in 1..=30 { logbook.write(Record(Climb(puzzle_number(number)))) }

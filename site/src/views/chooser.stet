@@ -1,6 +1,7 @@
 // The dialog for starting a new range, or going back to one in the logbook.
 import icons { Icon }
 import widgets/dialog
+import ../address
 import ../game
 import ../rules/logbook { Record }
 import ../rules/ticket { Grade, TicketSize, sizes }
@@ -14,7 +15,7 @@ pub view Chooser(on.close) {
   <dialog.Dialog class="chooser" aria-label="New range" on.close={on.close()}>
     <form
       on.submit={
-        game.set_out(@size, @grade)
+        address.set_out(@size, @grade, game.ticket)
         on.close()
       }
     >
@@ -45,11 +46,11 @@ pub view Chooser(on.close) {
         <button class="primary">"Set out"</button>
       </footer>
     </form>
-    if not game.logbook.records.is_empty() {
+    if not game.saves.logbook.records.is_empty() {
       <h3>"Your logbook"</h3>
       <UnsavedNotice/>
       <ul class="logbook">
-        for record in game.logbook.records key record.ticket {
+        for record in game.saves.logbook.records key record.ticket {
           <Entry record={record} on.open={on.close()}/>
         }
       </ul>
@@ -63,7 +64,7 @@ view Entry(record: Record, on.open) {
       class="plain"
       type="button"
       on.click={
-        game.go_to(record.ticket)
+        address.go_to(record.ticket, game.ticket)
         on.open()
       }
     >

@@ -1,5 +1,6 @@
 // What takes the place of the map and the keypad once the puzzle is solved.
 import icons { Icon }
+import ../address
 import ../game
 import ../words
 import ./board { Board }
@@ -41,7 +42,10 @@ pub view SummitCard() {
       ", and every clue is exact. Drag the range to turn it, or select a clue to follow its team."
     </p>
     <div class="row">
-      <button class="primary" on.click={game.set_out(game.ticket.size, game.ticket.grade)}>
+      <button
+        class="primary"
+        on.click={address.set_out(game.ticket.size, game.ticket.grade, game.ticket)}
+      >
         "Another like this"
       </button>
       <button class="move" on.click={game.start_over()}>"Climb it again"</button>

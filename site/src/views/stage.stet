@@ -9,7 +9,7 @@ pub view Stage(children: view()) {
 }
 
 pub view UnsavedNotice() {
-  if game.has_unsaved_moves {
+  if game.saves.has_unsaved_moves {
     <p class="unsaved" role="alert">"Your changes couldn't be saved on this device."</p>
   }
 }
