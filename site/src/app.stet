@@ -42,7 +42,7 @@ view Page() {
         }
       </section>
       <aside>
-        if game.hint is some(hint) { <HintCard hint={hint}/> }
+        if game.open_hint is some(open) { <HintCard open={open}/> }
         if game.is_finished { <SummitCard/> }
         <Guide/>
       </aside>

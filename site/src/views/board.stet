@@ -72,7 +72,7 @@ view Notes(cell: Cell, noted: [Int], marked: [Int]) {
         class.noted={noted.has(height)}
         class.marked={marked.has(height)}
         class.ruled-out={marked.has(height) and game.hint is some(:ruling(_))}
-        class.current={game.hint_marks.get(game.reason_index) == Mark { cell, height }}
+        class.current={game.current_mark == Mark { cell, height }}
         style.grid-row={(height - 1) / @columns + 1}
         style.grid-column={(height - 1) % @columns + 1}
       >

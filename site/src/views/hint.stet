@@ -1,17 +1,17 @@
 // A hint comes in stages: where to look, then why, and only then a change.
 import icons { Icon }
 import ../game
-import ../rules/climb { Hint }
+import ../open_hint { OpenHint }
 import ../rules/deduction { Finding }
 import ../words
 import ./reasons { Reasons }
 import ./scrolling { next_turn_of_phone, show_with_map }
 
-pub view HintCard(hint: Hint) {
+pub view HintCard(open: OpenHint) {
   // A selected clue's report comes between the map and this card, and has the screen until it goes.
   task come_into_view {
     run while game.selected_team is none
-    restart on game.times_asked, game.reason_index
+    restart on open.times_asked, open.reason_index
 
     loop {
       await show_with_map("hint")
@@ -22,7 +22,7 @@ pub view HintCard(hint: Hint) {
   <section id="hint" class="card hint" aria-label="Hint">
     <Icon name={icons.lightbulb} class="lamp"/>
     <div class="advice" role="status">
-      match hint {
+      match open.hint {
         :mistake(cell) => {
           <p>
             "The {game.climb.entries.at(cell)} in {words.cell_name(cell)} doesn’t belong there."
@@ -33,26 +33,26 @@ pub view HintCard(hint: Hint) {
           <p>"The notes in {words.cell_name(cell)} leave out its height."</p>
           <button class="follow" on.click={game.follow_hint()}>"Clear them"</button>
         }
-        :only_height(mark) => if game.is_hint_explained {
+        :only_height(mark) => if open.is_explained() {
           <p>"Only the {mark.height} is left for {words.cell_name(mark.cell)}."</p>
           <WriteItIn/>
         } else {
           <LookAt place={words.cell_name(mark.cell)}>"It has only one candidate."</LookAt>
         }
-        :only_place(line, mark) => if game.is_hint_explained {
+        :only_place(line, mark) => if open.is_explained() {
           <p>"The {mark.height} has only one place in {words.line_name(line)}."</p>
           <WriteItIn/>
         } else {
           <LookAt place={words.line_name(line)}>"One of its heights has only one place."</LookAt>
         }
-        :ruling(ruling) => if game.is_hint_explained {
-          <Reasons ruling={ruling}/>
+        :ruling(ruling) => if open.is_explained() {
+          <Reasons ruling={ruling} index={open.reason_index}/>
         } else {
           <LookAt place={words.approach(ruling.team)}>
             "Its clue rules out {ruling.reasons.size.with_noun("candidate", "candidates")}."
           </LookAt>
         }
-        :next_step(finding) => if game.is_hint_explained {
+        :next_step(finding) => if open.is_explained() {
           <p>{words.reasoning(finding)}</p>
           <div class="listing"><OrderList finding={finding}/><WriteItIn/></div>
         } else {

@@ -6,13 +6,13 @@ import ../rules/ways { Reason, Ruling }
 import ../words
 import ./profile { Ascent, Profile, Spotlight, facing }
 
-pub view Reasons(ruling: Ruling) {
+pub view Reasons(ruling: Ruling, index: Int) {
   // While the focus is here, the arrows aren't the map's.
   fn press(key: KeyEvent) {
     if key.ctrl or key.meta or key.alt { return }
     match key.key {
-      "ArrowLeft" => game.step_reason(-1)
-      "ArrowRight" => game.step_reason(1)
+      "ArrowLeft" => game.turn_reason(-1)
+      "ArrowRight" => game.turn_reason(1)
       else => return
     }
 
@@ -20,17 +20,17 @@ pub view Reasons(ruling: Ruling) {
     key.stop_propagation()
   }
 
-  if ruling.reasons.get(game.reason_index) is some(reason) {
+  if ruling.reasons.get(index) is some(reason) {
     <p>{words.reason(reason, ruling.clue)}</p>
     <Way ruling={ruling} reason={reason}/>
   }
   <div class="steps" on.keydown={press(event)}>
     if ruling.reasons.size > 1 {
-      <button class="icon" aria-label="Previous reason" on.click={game.step_reason(-1)}>
+      <button class="icon" aria-label="Previous reason" on.click={game.turn_reason(-1)}>
         <Icon name={icons.chevron_left}/>
       </button>
-      <span class="position">"{game.reason_index + 1} of {ruling.reasons.size}"</span>
-      <button class="icon" aria-label="Next reason" on.click={game.step_reason(1)}>
+      <span class="position">"{index + 1} of {ruling.reasons.size}"</span>
+      <button class="icon" aria-label="Next reason" on.click={game.turn_reason(1)}>
         <Icon name={icons.chevron_right}/>
       </button>
     }
