@@ -10,11 +10,11 @@ import ./helpers {
 }
 import ./old_saves { open_old_save }
 import ./rules/grid { Cell }
-import ./rules/logbook { Logbook, Record }
+import ./rules/logbook { Logbook }
 import ./rules/ticket { Ticket }
 import ./storage_helpers {
   damaged_record, is_in_storage, make_room_and_wait, open_tabs_apart, reopen_with, saved_text,
-  share_save, store_records, store_text, stored_text, wait_for_retry,
+  share_save, store_records, store_text, stored_text, unfinished, wait_for_retry,
 }
 
 with test_tabs
@@ -244,7 +244,7 @@ type Entries = Map<(Ticket, Cell), Int>
 
 fn Player.new(browser: Str, row: Int) -> Player {
   tab = open_tab("/?range={tickets[0].code()}", browser: browser)
-  records = tickets.map(ticket => Record { ticket, placed: [], notes: [], is_finished: false })
+  records = tickets.map(ticket => unfinished(ticket))
   store_records(tab, records)
   Player { tab, row }
 }
@@ -273,7 +273,7 @@ fn Player.expect_own_row(self, made: Entries) {
 fn Player.saved(self) -> Entries {
   var entries = Entries()
   for record in json.decode<Logbook>(saved_text(@tab)).records {
-    for mark in record.placed { entries[(record.ticket, mark.cell)] = mark.height }
+    for mark in record.marks.placed { entries[(record.ticket, mark.cell)] = mark.height }
   }
 
   entries

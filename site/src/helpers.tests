@@ -13,7 +13,7 @@ import ./rules/grid { Cell }
 import ./rules/helpers { fresh_climb, line_of }
 import ./rules/logbook { Record }
 import ./rules/ticket { Ticket, TicketNumber }
-import ./storage_helpers { store_records }
+import ./storage_helpers { store_records, unfinished }
 
 pub const tors = "5 × 5 Stroll, no. 4"
 pub const solution = ["21435", "12354", "35142", "43521", "54213"]
@@ -110,7 +110,7 @@ pub fn store_nearly_solved(tab: BrowserTab) {
   }
 
   ticket = Ticket { size: 5, grade: :stroll, number: 4 }
-  store_records(tab, [Record { ticket, placed, notes: [], is_finished: false }])
+  store_records(tab, [unfinished(ticket, placed: placed)])
 }
 
 pub fn open_nearly_solved() -> BrowserTab {
@@ -124,7 +124,7 @@ pub fn store_300_ranges(tab: BrowserTab) -> List<Text> {
   notes = List.filled_by(49, at => Mark { cell: Cell { row: at / 7, column: at % 7 }, height: 1 })
   records = List.filled_by(300, at => {
     ticket = Ticket { size: 7, grade: :trek, number: TicketNumber(at + 1) }
-    Record { ticket, placed: [], notes, is_finished: false }
+    unfinished(ticket, notes: notes)
   })
 
   store_records(tab, records)

@@ -3,9 +3,8 @@ import test_tabs { BrowserTab, css, open_tab }
 import ./helpers {
   fresh_map, listed, open_solved, shown_map, small_range, store_300_ranges, tors, type_row,
 }
-import ./rules/logbook { Record }
 import ./rules/ticket { Ticket, TicketNumber }
-import ./storage_helpers { store_records, wait_for_retry }
+import ./storage_helpers { store_records, unfinished, wait_for_retry }
 
 with test_tabs
 
@@ -47,12 +46,7 @@ test "one note is enough to keep a range, however many have one" {
 
 test "the page keeps the last 30 empty ranges, and only looking at another forgets none" {
   records = List.filled_by(30, i => {
-    Record {
-      ticket: Ticket { size: 4, grade: :trek, number: TicketNumber(i + 1) },
-      placed: [],
-      notes: [],
-      is_finished: false,
-    }
+    unfinished(Ticket { size: 4, grade: :trek, number: TicketNumber(i + 1) })
   })
 
   tab = open_tab("/")

@@ -2,7 +2,6 @@
 import json
 import storage
 import ./rules/logbook { Change, Damage, Logbook }
-import ./rules/reading
 
 const storage_key = "logbook"
 
@@ -12,7 +11,7 @@ pub helper keeper(on.update) {
   live slot = storage.slot(
     storage_key,
     Logbook(),
-    from_text: reading.read,
+    from_text: Logbook.from_text,
     shows_notice: false,
     on.outside_change: hear_of_other_save(),
   )
@@ -62,7 +61,7 @@ pub helper keeper(on.update) {
   // and adds our changes. It leaves alone what a newer page may have saved.
   fn save_again() {
     text = Storage.get(:local, storage_key) else json.encode(Logbook())
-    var newest = reading.read_unless_newer(text, text == @text_at_load) else return
+    var newest = Logbook.from_text_unless_newer(text, text == @text_at_load) else return
     for change in @unsaved { newest.save(change) }
     @slot.set(newest)
     if not @slot.has_failed { @unsaved.clear() }

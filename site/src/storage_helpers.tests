@@ -1,7 +1,9 @@
 // How a test reads and changes the saved logbook. No other test file reaches into storage.
 import json
 import test_tabs { BrowserTab, open_tab, wait }
-import ./rules/logbook { Record }
+import ./rules/climb { Mark }
+import ./rules/logbook { Marks, Record }
+import ./rules/ticket { Ticket }
 
 const storage_key = "logbook"
 
@@ -17,6 +19,10 @@ pub fn is_in_storage(tab: BrowserTab, text: Str) -> Bool {
 // Saves a text, as another tab would. A tab that's frozen in the background doesn't hear of that.
 pub fn store_text(tab: BrowserTab, text: Str?, is_heard: Bool = true) {
   tab.store(:local, storage_key, text, is_heard: is_heard)
+}
+
+pub fn unfinished(ticket: Ticket, placed: [Mark] = [], notes: [Mark] = []) -> Record {
+  Record { ticket, marks: Marks { placed, notes }, is_finished: false }
 }
 
 pub fn store_records(tab: BrowserTab, records: List<Record>) {

@@ -30,7 +30,7 @@ pub fn ticket_summary(ticket: Ticket) -> Text {
 }
 
 pub fn progress(record: Record) -> Text {
-  placed = "{record.placed.size} placed"
+  placed = "{record.marks.placed.size} placed"
   if not record.is_climbed() { return placed }
   if record.is_under_way() { "Climbed, {placed}" } else { "Climbed" }
 }

@@ -6,6 +6,8 @@ import ./grid { Cell }
 import ./puzzle { Puzzle }
 import ./ticket { Ticket }
 
+part reading
+
 // The limit on records that are at rest, which means finished or empty. The others have none.
 const max_at_rest = 30
 
@@ -23,6 +25,8 @@ pub fn Marks.new(climb: Climb) -> Marks {
   Marks { placed: climb.placed(), notes: climb.notes }
 }
 
+fn Marks.is_empty(self) -> Bool { @placed.is_empty() and @notes.is_empty() }
+
 // Whether each is on a map of this size, and has one of its heights.
 fn Marks.fit(self, size: Int) -> Bool {
   @placed.all(mark => fits(mark, size)) and @notes.all(mark => fits(mark, size))
@@ -32,11 +36,9 @@ fn fits(mark: Mark, size: Int) -> Bool {
   0 <= mark.cell.row < size and 0 <= mark.cell.column < size and 1 <= mark.height <= size
 }
 
-// reading.stet finds the end of a record by `is_finished`, so no list or record may follow that.
 pub data Record {
   ticket: Ticket,
-  placed: List<Mark>,
-  notes: List<Mark>,
+  marks: Marks,
   cleared: Marks? = none,  // What Start over took off the map, if that was the last move.
   is_finished: Bool,
   was_ever_finished: Bool = false,
@@ -44,20 +46,13 @@ pub data Record {
 
 pub Record is Json
 
-fn Record.marks(self) -> Marks { Marks { placed: @placed, notes: @notes } }
-
 pub spec fn Record.is_of(self, climb: Climb) -> Bool {
-  @ticket == climb.puzzle.ticket and @marks().are_of(climb)
+  @ticket == climb.puzzle.ticket and @marks.are_of(climb)
 }
 
 // One that isn't has been damaged, since a logbook never saves such a record.
 fn Record.is_sound(self) -> Bool {
-  @marks().fit(@ticket.size) and (@cleared?.fit(@ticket.size) else true)
-}
-
-fn read_record(piece: RawJson) -> Record? {
-  record = try json.try_decode<Record>(piece.text())
-  if record.is_sound() { record } else { none }
+  @marks.fit(@ticket.size) and (@cleared?.fit(@ticket.size) else true)
 }
 
 pub fn Record.new(climb: Climb) -> Record {
@@ -66,18 +61,13 @@ pub fn Record.new(climb: Climb) -> Record {
   claim result.is_under_way()
     == (climb.entries != climb.puzzle.solution and not climb.is_untouched())
 
-  Record {
-    ticket: climb.puzzle.ticket,
-    placed: climb.placed(),
-    notes: climb.notes,
-    is_finished: climb.is_finished(),
-  }
+  Record { ticket: climb.puzzle.ticket, marks: Marks(climb), is_finished: climb.is_finished() }
 }
 
 pub fn Record.is_under_way(self) -> Bool {
-  claim result == (not @is_finished and @placed.size + @notes.size > 0)
+  claim result == (not @is_finished and @marks.placed.size + @marks.notes.size > 0)
 
-  not @is_finished and not (@placed.is_empty() and @notes.is_empty())
+  not @is_finished and not @marks.is_empty()
 }
 
 // An old save only says whether its map is finished now.
@@ -89,7 +79,7 @@ pub fn Record.is_climbed(self) -> Bool {
 
 // Whether it has this climb's entries and notes, whatever came before them.
 pub fn Record.shows(self, climb: Climb) -> Bool {
-  Record { ..self, cleared: none, was_ever_finished: false } == Record(climb)
+  @ticket == climb.puzzle.ticket and @marks == Marks(climb) and @is_finished == climb.is_finished()
 }
 
 // How much of the saved text couldn't be read.
@@ -115,38 +105,6 @@ pub Logbook is Json {
 }
 
 pub fn Logbook.new() -> Logbook { Logbook {} }
-
-pub fn Logbook.unreadable(text: Str) -> Logbook {
-  Logbook { set_aside: [json.encode_raw(text)], damage: :whole }
-}
-
-// Reads each piece as a record, or else sets it aside, as it does a second record of one range.
-pub fn Logbook.from_pieces(pieces: [RawJson], take set_aside: List<RawJson>) -> Logbook {
-  spec sound = pieces.filter_map(read_record)
-
-  // The harm: a damaged record never costs a sound one, or its place, and nothing is destroyed.
-  claim if sound.all_distinct(record => record.ticket) { result.records == sound }
-  claim every record in sound { result.records.any(kept => kept.ticket == record.ticket) }
-  claim every piece in old set_aside { result.set_aside.has(piece) }
-  claim every piece in pieces {
-    result.set_aside.has(piece)
-      or (read_record(piece) is some(record) and result.records.has(record))
-  }
-
-  claim result.damage == if result.records.size == pieces.size { none } else { some(:part) }
-
-  var records = List<Record>()
-  for piece in pieces {
-    if read_record(piece) is some(record) and records.all(other => other.ticket != record.ticket) {
-      records.push(record)
-    } else {
-      set_aside.push(piece)
-    }
-  }
-
-  damage: Damage? = if records.size == pieces.size { none } else { :part }
-  Logbook { records, set_aside, damage }
-}
 
 pub fn Logbook.find(self, ticket: Ticket) -> Record? {
   claim (result is none) == every record in @records { record.ticket != ticket }
@@ -187,7 +145,7 @@ pub fn Logbook.save(edit self, change: Change) {
         and (old self).find(ticket) is some(earlier)
         and earlier.is_of(left) {
       @find(ticket) is some(record) and every mark: Mark {
-        record.placed.has(mark)
+        record.marks.placed.has(mark)
           == if change.before.entries.at(mark.cell) == change.after.entries.at(mark.cell) {
             left.has_entered(mark)
           } else {
@@ -306,7 +264,7 @@ pub fn Logbook.resume(self, take puzzle: Puzzle) -> Climb {
   }
 
   record = @find(puzzle.ticket) else return Climb(puzzle)
-  record.marks().replay(puzzle)
+  record.marks.replay(puzzle)
 }
 
 // The climb that Undo brings back, if the last move in this range was Start over.
@@ -323,7 +281,7 @@ pub fn Logbook.before_start_over(self, puzzle: Puzzle) -> Climb? {
         and (every mark: Mark {
           if left.has_entered(mark) { climb.has_entered(mark) }
         })
-        and if record.placed.is_empty() and record.notes.is_empty() {
+        and if record.marks.is_empty() {
           (every cell: Cell { climb.entries.at(cell) == left.entries.at(cell) })
             and every note: Mark { climb.notes.has(note) == left.notes.has(note) }
         }
@@ -340,7 +298,7 @@ pub fn Logbook.before_start_over(self, puzzle: Puzzle) -> Climb? {
 // Plays the saved moves again, so any that the puzzle wouldn't allow are left out.
 fn Marks.replay(self, take puzzle: Puzzle) -> Climb {
   claim identical(result.puzzle, old puzzle)
-  claim if @placed.is_empty() and @notes.is_empty() {
+  claim if @is_empty() {
     result.entries == result.puzzle.givens and result.notes.is_empty()
   }
 

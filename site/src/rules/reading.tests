@@ -1,21 +1,17 @@
-import ./climb { Mark }
-import ./grid { Cell }
-import ./logbook { Damage, Marks, Record }
-import ./ticket { Grade, Ticket, TicketSize }
+import ./helpers { mark }
+import ./ticket { Grade, TicketSize }
 
 fn record_of(size: TicketSize, grade: Grade) -> Record {
   Record {
     ticket: Ticket { size, grade, number: 12 },
-    placed: [Mark { cell: Cell { row: 0, column: 1 }, height: size }],
-    notes: [Mark { cell: Cell { row: 2, column: 3 }, height: 1 }],
+    marks: Marks { placed: [mark(0, 1, size)], notes: [mark(2, 3, 1)] },
     is_finished: false,
     was_ever_finished: grade == :trek,
   }
 }
 
 fn started_over(record: Record) -> Record {
-  cleared = Marks { placed: record.placed, notes: record.notes }
-  Record { ..record, placed: [], notes: [], cleared }
+  Record { ..record, marks: Marks { placed: [], notes: [] }, cleared: record.marks }
 }
 
 const sound: List<Record> = [
@@ -24,7 +20,9 @@ const sound: List<Record> = [
 
 fn saved_as(pieces: [Text]) -> Text { `{"records":[` + pieces.join(",") + "]}" }
 
-fn read_back(text: Str) -> Logbook { read(text) else panic("any text gives a logbook") }
+fn read_back(text: Str) -> Logbook {
+  Logbook.from_text(text) else panic("any text gives a logbook")
+}
 
 // Every way to put one of these in at a place in the text, or in place of one or several bytes.
 fn damaged(text: Str) -> List<Text> {
@@ -79,8 +77,8 @@ type Shelf = placed | notes | cleared_placed | cleared_notes
 
 // The text of a record of a Stroll no. 12, which has just this mark.
 fn with_one_mark(size: TicketSize, shelf: Shelf, row: Int, column: Int, height: Int) -> Text {
-  mark = json.fill(`{"cell":{"row":?,"column":?},"height":?}`, row, column, height)
-  lists = Shelf.all.map(other => if other == shelf { "[{mark}]" } else { "[]" })
+  written = json.fill(`{"cell":{"row":?,"column":?},"height":?}`, row, column, height)
+  lists = Shelf.all.map(other => if other == shelf { "[{written}]" } else { "[]" })
   text = """
     \{"ticket":\{"size":{size},"grade":"stroll","number":12},"placed":{lists[0]},"notes":{lists[1]},
     "cleared":\{"placed":{lists[2]},"notes":{lists[3]}},"is_finished":false}
