@@ -9,6 +9,7 @@ import ./ticket { Ticket }
 part reading
 
 // The limit on records that are at rest, which means finished or empty. The others have none.
+// The claims say 30, as README.md does, so that a slip here can't change them too.
 const max_at_rest = 30
 
 // The player's entries and notes on one map.
@@ -24,8 +25,6 @@ pub fn Marks.new(climb: Climb) -> Marks {
 
   Marks { placed: climb.placed(), notes: climb.notes }
 }
-
-fn Marks.is_empty(self) -> Bool { @placed.is_empty() and @notes.is_empty() }
 
 // Whether each is on a map of this size, and has one of its heights.
 fn Marks.fit(self, size: Int) -> Bool {
@@ -67,7 +66,7 @@ pub fn Record.new(climb: Climb) -> Record {
 pub fn Record.is_under_way(self) -> Bool {
   claim result == (not @is_finished and @marks.placed.size + @marks.notes.size > 0)
 
-  not @is_finished and not @marks.is_empty()
+  not @is_finished and not (@marks.placed.is_empty() and @marks.notes.is_empty())
 }
 
 // An old save only says whether its map is finished now.
@@ -135,11 +134,22 @@ pub fn Change.joined_to(self, later: Change) -> Change? {
 pub fn Logbook.save(edit self, change: Change) {
   require change.cleared?.fit(change.after.entries.size) else true
   spec ticket = change.after.puzzle.ticket
+
+  // The first five claims are about the range that's saved. It comes first, and it's finished just
+  // when its saved entries are the answer.
+  claim @records.first() is some(record) and record.ticket == ticket and any climb: Climb {
+    identical(climb.puzzle, change.after.puzzle)
+      and record.is_of(climb)
+      and record.is_finished == (climb.entries == climb.puzzle.solution)
+  }
+
+  // If it had no record, it has just the marks that the change left.
   claim if (old self).find(ticket) is none {
     @find(ticket) is some(record) and record.is_of(change.after)
   }
 
-  // The harm: a save loses neither the new entries, nor any that were saved in other cells.
+  // The harm: if it had one, a save loses neither the new entries, nor any that were saved in
+  // other cells.
   claim every left: Climb {
     if identical(left.puzzle, change.after.puzzle)
         and (old self).find(ticket) is some(earlier)
@@ -155,7 +165,26 @@ pub fn Logbook.save(edit self, change: Change) {
     }
   }
 
-  // The harm: nothing that's done in one range forgets or alters another that's under way.
+  // What Start over cleared is kept, until the next change to this range.
+  claim @find(ticket) is some(record) and record.cleared == change.cleared
+
+  // Finishing the map is the only way to be marked as climbed.
+  claim @find(ticket) is some(record)
+    and record.is_climbed()
+      == (record.is_finished
+        or change.was_ever_finished
+        or change.before.entries == change.before.puzzle.solution
+        or change.after.entries == change.after.puzzle.solution
+        or ((old self).find(ticket) is some(earlier) and earlier.is_climbed()))
+
+  // Any other range is left as it was, unless there were 30 at rest and it's forgotten.
+  claim every other: Ticket {
+    other == ticket
+      or @find(other) == old @find(other)
+      or (@find(other) is none and at_rest(old @records).size >= 30)
+  }
+
+  // The harm: the claim above doesn't say which may be forgotten. It's never one that's under way.
   claim every other: Ticket {
     if other != ticket and (old self).find(other) is some(record) and record.is_under_way() {
       @find(other) == record
@@ -169,31 +198,6 @@ pub fn Logbook.save(edit self, change: Change) {
         and @find(kept) is some(record) {
       record.is_climbed()
     }
-  }
-
-  // The range comes first, and it's finished just when its saved entries are the answer.
-  claim @records.first() is some(record) and record.ticket == ticket and any climb: Climb {
-    identical(climb.puzzle, change.after.puzzle)
-      and record.is_of(climb)
-      and record.is_finished == (climb.entries == climb.puzzle.solution)
-  }
-
-  // What Start over cleared is kept, until the next change to this range.
-  claim @find(ticket) is some(record) and record.cleared == change.cleared
-
-  // Finishing the map is the only way to be marked as climbed.
-  claim @find(ticket) is some(record)
-    and record.is_climbed()
-      == (record.is_finished
-        or change.was_ever_finished
-        or change.before.entries == change.before.puzzle.solution
-        or change.after.entries == change.after.puzzle.solution
-        or ((old self).find(ticket) is some(earlier) and earlier.is_climbed()))
-
-  claim every other: Ticket {
-    other == ticket
-      or @find(other) == old @find(other)
-      or (@find(other) is none and at_rest(old @records).size >= 30)
   }
 
   cleared = change.cleared
@@ -281,7 +285,7 @@ pub fn Logbook.before_start_over(self, puzzle: Puzzle) -> Climb? {
         and (every mark: Mark {
           if left.has_entered(mark) { climb.has_entered(mark) }
         })
-        and if record.marks.is_empty() {
+        and if record.marks.placed.is_empty() and record.marks.notes.is_empty() {
           (every cell: Cell { climb.entries.at(cell) == left.entries.at(cell) })
             and every note: Mark { climb.notes.has(note) == left.notes.has(note) }
         }
@@ -298,7 +302,7 @@ pub fn Logbook.before_start_over(self, puzzle: Puzzle) -> Climb? {
 // Plays the saved moves again, so any that the puzzle wouldn't allow are left out.
 fn Marks.replay(self, take puzzle: Puzzle) -> Climb {
   claim identical(result.puzzle, old puzzle)
-  claim if @is_empty() {
+  claim if @placed.is_empty() and @notes.is_empty() {
     result.entries == result.puzzle.givens and result.notes.is_empty()
   }
 
