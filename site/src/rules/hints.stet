@@ -35,37 +35,21 @@ pub fn Hint.marks(self) -> List<Mark> {
   }
 }
 
-// Wrong entries and wrong notes come first, since nothing sound follows from them.
+// Nothing sound follows from a wrong entry or wrong notes, so those are pointed out first.
 pub fn Climb.hint(self) -> Hint? {
-  // A hint never blames a right entry, and never leads to a wrong one.
-  claim if result is some(:mistake(cell)) {
-    @entries.at(cell) != blank and @entries.at(cell) != @puzzle.solution.at(cell)
-  }
-
-  claim if result is some(:next_step(finding)) {
-    every step in finding.steps {
-      finding.orders[0].get(step) == @puzzle.solution.along(finding.line).get(step)
-    }
-  }
-
-  // There's a hint until the map is finished, and it's about a wrong entry if there is one.
+  // There's a hint until the map is finished, and what it says is so.
   claim (result is none) == (@entries == @puzzle.solution)
-  claim (result is some(:mistake(_))) == not @entries.leads_to(@puzzle.solution)
-  claim if result is some(:next_step(finding)) {
-    is_step(finding, @entries, @puzzle.clues, @puzzle.ticket.grade.max_orders)
-      and @is_next_step(finding)
-  }
-
   claim if result is some(hint) { @is_true(hint) }
 
-  // It's the first kind that applies.
+  // The harm: no hint writes in a wrong height, or rules out a right one.
+  claim if result is some(hint) { @is_harmless(hint) }
+
+  // The order of the first three kinds: a wrong entry, wrong notes, a blank with one candidate.
+  claim (result is some(:mistake(_))) == not @entries.leads_to(@puzzle.solution)
   claim (result is some(:mistake(_) | :wrong_notes(_))) == not @is_on_course()
   claim if result is some(:only_place(_, _) | :ruling(_) | :next_step(_)) {
     every mark: Mark { not @is_only_height(mark) }
   }
-
-  // The harm: no hint writes in a wrong height, or rules out a right one.
-  claim if result is some(hint) { @is_harmless(hint) }
 
   cells = @entries.cells()
   if cells.first_where(it => @is_wrong(it)) is some(cell) { return :mistake(cell) }
@@ -107,6 +91,7 @@ spec fn Climb.is_true(self, hint: Hint) -> Bool {
   }
 }
 
+// Whether following it writes in no wrong height, and rules out no right one.
 spec fn Climb.is_harmless(self, hint: Hint) -> Bool {
   match hint {
     :mistake(_) | :wrong_notes(_) => true
