@@ -95,7 +95,7 @@ pub fn headline(route: Route) -> Text {
 }
 
 pub fn report(route: Route) -> Text {
-  chain = listed(route.camps.map(step => route.entries[step]))
+  chain = listed(route.camps.map(position => route.entries[position]))
   match route.verdict {
     :open if route.camps.is_empty() => "There’s nowhere to camp until this line has a height."
     :open if not route.entries.has(blank) =>
@@ -109,9 +109,9 @@ pub fn report(route: Route) -> Text {
   }
 }
 
-pub fn reason(why: Reason, clue: Int) -> Text {
-  bound = if why.camps > clue { "would make at least" } else { "could make at most" }
-  "With the {why.mark.height} in {cell_name(why.mark.cell)}, the team {bound} {camps(why.camps)}. Its clue is {clue}."
+pub fn why_ruled_out(reason: Reason, clue: Int) -> Text {
+  bound = if reason.camps > clue { "would make at least" } else { "could make at most" }
+  "With the {reason.mark.height} in {cell_name(reason.mark.cell)}, the team {bound} {camps(reason.camps)}. Its clue is {clue}."
 }
 
 pub fn way_label(line: Line, way: [Int], chain: [Int]) -> Text {
@@ -122,11 +122,11 @@ fn direction(line: Line) -> Str {
   if line.axis == :row { "left to right" } else { "top to bottom" }
 }
 
-pub fn reasoning(finding: Finding) -> Text {
+pub fn orders_that_fit(finding: Finding) -> Text {
   reading = direction(finding.line)
   place = "{line_name(finding.line)}, its clues and the lines that cross it"
   if finding.orders.size == 1 { return "Only one order fits {place}. From {reading}:" }
-  agreed = listed(finding.steps.map(step => finding.height_at(step)))
+  agreed = listed(finding.positions.map(position => finding.height_at(position)))
   "Only {finding.orders.size} orders fit {place}, and they agree on the {agreed}. From {reading}:"
 }
 

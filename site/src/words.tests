@@ -10,15 +10,15 @@ test listed {
 }
 
 test "a reason counts a single camp" {
-  expect reason(Reason { mark: mark(0, 1, 4), camps: 1, way: [] }, 2)
+  expect why_ruled_out(Reason { mark: mark(0, 1, 4), camps: 1, way: [] }, 2)
     == "With the 4 in row 1, column 2, the team could make at most 1 camp. Its clue is 2."
 }
 
-test "a hint's reasoning counts the orders, and names the heights that they agree on" {
+test "a list of orders counts them, and names the heights that they agree on" {
   line = Line { axis: :column, index: 0 }
   var clues = Clues()
   for heading in Heading.all { clues[Team { line, heading }] = 2 }
   finding = examine(grid_of(".... .... .... .3.."), line, clues, Orders(4), 6) else panic("none")
-  expect reasoning(finding)
+  expect orders_that_fit(finding)
     == "Only 2 orders fit column 1, its clues and the lines that cross it, and they agree on the 3 and 2. From top to bottom:"
 }

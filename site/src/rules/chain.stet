@@ -1,5 +1,5 @@
 // Chains of camps. A team walks along a line of peaks and may skip any of them, but each camp has
-// to be higher than its last. A chain lists the steps at which it camps, counting from 0.
+// to be higher than its last. A chain lists the positions at which it camps, counting from 0.
 
 // The height of a peak that hasn't been filled in. Nobody can camp there.
 pub const blank = 0
@@ -44,13 +44,13 @@ fn chains_to_each_peak(heights: [Int]) -> List<List<Int>> {
   claim result.size == heights.size and are_best_chains(heights, result)
 
   var chains = List<List<Int>>()
-  for step, height in heights {
-    invariant chains.size == step and are_best_chains(heights, chains)
+  for position, height in heights {
+    invariant chains.size == position and are_best_chains(heights, chains)
 
     var lead = List<Int>()
     for earlier, chain in chains {
       invariant is_chain(heights, lead)
-      invariant if lead.last() is some(camp) { camp < step and heights[camp] < height }
+      invariant if lead.last() is some(camp) { camp < position and heights[camp] < height }
       invariant every i in 0..earlier {
         if heights[i] < height { chains[i].size <= lead.size }
       }
@@ -58,7 +58,7 @@ fn chains_to_each_peak(heights: [Int]) -> List<List<Int>> {
       if heights[earlier] < height and chain.size > lead.size { lead = chain }
     }
 
-    chains.push(if height == blank { [] } else { lead + [step] })
+    chains.push(if height == blank { [] } else { lead + [position] })
   }
 
   chains
@@ -66,13 +66,13 @@ fn chains_to_each_peak(heights: [Int]) -> List<List<Int>> {
 
 // Each chain ends on its own peak, and is longer than those that end on earlier, lower ones.
 spec fn are_best_chains(heights: [Int], chains: [List<Int>]) -> Bool {
-  chains.size <= heights.size and every step, chain in chains {
+  chains.size <= heights.size and every position, chain in chains {
     is_chain(heights, chain)
-      and if heights[step] == blank {
+      and if heights[position] == blank {
         chain.is_empty()
       } else {
-        chain.last() == step and every earlier in 0..step {
-          if heights[earlier] < heights[step] { chains[earlier].size < chain.size }
+        chain.last() == position and every earlier in 0..position {
+          if heights[earlier] < heights[position] { chains[earlier].size < chain.size }
         }
       }
   }

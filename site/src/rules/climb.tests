@@ -66,8 +66,8 @@ test "hints finish a puzzle, whichever right entries came first" (
   while climb.hint() is some(hint) {
     expect not climb.is_finished() and hint is not :mistake(_) | :wrong_notes(_)
     if hint is :next_step(finding) {
-      step = finding.steps[0]
-      climb.place(Mark { cell: finding.line.cell(step), height: finding.height_at(step) })
+      position = finding.positions[0]
+      climb.place(Mark { cell: finding.line.cell(position), height: finding.height_at(position) })
     } else {
       climb.follow(hint)
     }

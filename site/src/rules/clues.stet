@@ -15,21 +15,21 @@ pub spec fn are_among(fewer: Clues, more: Clues) -> Bool {
   every team, camps in fewer { more.get(team) == camps }
 }
 
-// Whether the team stands on this cell after this many steps.
-pub spec fn Team.stands_on(self, cell: Cell, step: Int, size: Int) -> Bool {
+// Whether the team stands on this cell at this position, counting from its own end.
+pub spec fn Team.stands_on(self, cell: Cell, position: Int, size: Int) -> Bool {
   match (@line.axis, @heading) {
-    (:row, :forward) => cell.row == @line.index and cell.column == step  // From the left.
-    (:row, :backward) => cell.row == @line.index and cell.column == size - 1 - step
-    (:column, :forward) => cell.column == @line.index and cell.row == step  // From the top.
-    (:column, :backward) => cell.column == @line.index and cell.row == size - 1 - step
+    (:row, :forward) => cell.row == @line.index and cell.column == position  // From the left.
+    (:row, :backward) => cell.row == @line.index and cell.column == size - 1 - position
+    (:column, :forward) => cell.column == @line.index and cell.row == position  // From the top.
+    (:column, :backward) => cell.column == @line.index and cell.row == size - 1 - position
   }
 }
 
 // The line's heights, in the order that the team meets them.
 pub fn Team.sees(self, grid: Grid) -> List<Int> {
-  claim result.size == grid.size and every step, height in result {
+  claim result.size == grid.size and every position, height in result {
     every cell: Cell {
-      if @stands_on(cell, step, grid.size) { height == grid.at(cell) }
+      if @stands_on(cell, position, grid.size) { height == grid.at(cell) }
     }
   }
 
@@ -37,11 +37,11 @@ pub fn Team.sees(self, grid: Grid) -> List<Int> {
   if @heading == :forward { heights } else { heights.reversed() }
 }
 
-// The cell that the team reaches after this many steps. Step -1 is its clue, outside the grid.
-pub fn Team.cell(self, step: Int, size: Int) -> Cell {
-  claim @stands_on(result, step, size)
+// The cell at this position from the team's own end. Position -1 is its clue, outside the grid.
+pub fn Team.cell(self, position: Int, size: Int) -> Cell {
+  claim @stands_on(result, position, size)
 
-  @line.cell(if @heading == :forward { step } else { size - 1 - step })
+  @line.cell(if @heading == :forward { position } else { size - 1 - position })
 }
 
 // The whole puzzle: each line has each height once, and each clue is exact.
@@ -97,10 +97,10 @@ pub fn judge(entries: [Int], clue: Int) -> Verdict {
 // Whether `heights` keeps the entries, and gives each blank a height that's nowhere else in the
 // line. Unless the entries repeat a height themselves, that makes an order.
 pub spec fn can_finish(entries: [Int], heights: [Int]) -> Bool {
-  completes(heights, entries) and every step, height in heights {
-    if entries[step] == blank {
+  completes(heights, entries) and every position, height in heights {
+    if entries[position] == blank {
       1 <= height <= heights.size
-        and every other in 0..heights.size { other == step or heights[other] != height }
+        and every other in 0..heights.size { other == position or heights[other] != height }
     }
   }
 }
@@ -116,7 +116,7 @@ fn best_finish(entries: [Int], enough: Int) -> List<Int> {
   claim never panics except ["deep recursion"]
   decreases entries.count(entry => entry == blank)
 
-  step = entries.find(blank) else return entries
+  position = entries.find(blank) else return entries
   proof has_height_to_spare(entries)
   var best: List<Int>? = none
   for height in 1..=entries.size {
@@ -126,14 +126,14 @@ fn best_finish(entries: [Int], enough: Int) -> List<Int> {
 
     invariant if best is some(leader) { can_finish(entries, leader) }
     invariant every heights: List<Int> {
-      if can_finish(entries, heights) and heights[step] < height {
+      if can_finish(entries, heights) and heights[position] < height {
         best is some(leader) and most_camps(heights) <= most_camps(leader)
       }
     }
 
     if entries.has(height) { continue }
     var fuller: List<Int> = copy entries
-    fuller[step] = height
+    fuller[position] = height
     finish = best_finish(fuller, enough)
     if most_camps(finish) >= enough { return finish }
     if best is some(leader) and most_camps(leader) >= most_camps(finish) { continue }

@@ -25,7 +25,7 @@ pub spec fn fits(heights: [Int], grid: Grid, line: Line, clues: Clues) -> Bool {
     and (if clues.get(Team { line, heading: :backward }) is some(camps) {
       most_camps(heights.reversed()) == camps
     })
-    and every step, height in heights { can_hold(grid, line.cell(step), height) }
+    and every position, height in heights { can_hold(grid, line.cell(position), height) }
 }
 
 spec fn can_hold(grid: Grid, cell: Cell, height: Int) -> Bool {
@@ -54,13 +54,19 @@ spec fn are_different_fits(listed: [List<Int>], grid: Grid, line: Line, clues: C
 }
 
 // One step of line-by-line deduction: few enough orders fit the line, and they agree on this blank.
-pub spec fn gives_away(grid: Grid, line: Line, step: Int, clues: Clues, max_orders: Int) -> Bool {
-  grid.has(line.cell(step))
-    and grid.at(line.cell(step)) == blank
+pub spec fn gives_away(
+  grid: Grid,
+  line: Line,
+  position: Int,
+  clues: Clues,
+  max_orders: Int,
+) -> Bool {
+  grid.has(line.cell(position))
+    and grid.at(line.cell(position)) == blank
     and has_few_orders(grid, line, clues, max_orders)
     and any first: List<Int> {
       fits(first, grid, line, clues) and every other: List<Int> {
-        if fits(other, grid, line, clues) { other[step] == first[step] }
+        if fits(other, grid, line, clues) { other[position] == first[position] }
       }
     }
 }
@@ -68,7 +74,7 @@ pub spec fn gives_away(grid: Grid, line: Line, step: Int, clues: Clues, max_orde
 // No line gives anything away. That's so of a full grid too.
 pub spec fn is_stuck(grid: Grid, clues: Clues, max_orders: Int) -> Bool {
   every line: Line {
-    every step: Int { not gives_away(grid, line, step, clues, max_orders) }
+    every position: Int { not gives_away(grid, line, position, clues, max_orders) }
   }
 }
 
@@ -77,7 +83,7 @@ pub spec fn is_on_the_way(grid: Grid, start: Grid, answer: Grid) -> Bool {
   start.leads_to(grid) and grid.leads_to(answer)
 }
 
-// The brief's rule: line-by-line deduction finishes, whichever right entries come first.
+// SPEC.md's rule: line-by-line deduction finishes, whichever right entries come first.
 pub spec fn is_never_stuck(start: Grid, answer: Grid, clues: Clues, max_orders: Int) -> Bool {
   every grid: Grid {
     if is_on_the_way(grid, start, answer) and is_stuck(grid, clues, max_orders) { grid == answer }
@@ -100,30 +106,30 @@ pub spec fn is_needed(
   }
 }
 
-// What one line gives away: the orders that fit it, and the blank steps on which they agree.
+// What one line gives away: the orders that fit it, and the blank positions on which they agree.
 pub type Finding {
   pub readonly line: Line,
   pub readonly orders: List<List<Int>>,
-  pub readonly steps: List<Int>,
+  pub readonly positions: List<Int>,
 }
-  claim not @orders.is_empty() and not @steps.is_empty()
-  claim @steps.all_distinct(step => step)
-  claim every step in @steps {
-    every order in @orders { order.get(step) == @orders[0].get(step) }
+  claim not @orders.is_empty() and not @positions.is_empty()
+  claim @positions.all_distinct(position => position)
+  claim every position in @positions {
+    every order in @orders { order.get(position) == @orders[0].get(position) }
   }
 
-pub fn Finding.height_at(self, step: Int) -> Int { @orders[0][step] }
+pub fn Finding.height_at(self, position: Int) -> Int { @orders[0][position] }
 
 pub spec fn Finding.finds(self, cell: Cell) -> Bool {
-  @line.has(cell) and @steps.has(@line.step_to(cell))
+  @line.has(cell) and @positions.has(@line.position_of(cell))
 }
 
 // Whether a finding is one whole step on this grid, as a hint describes it.
 pub spec fn is_step(finding: Finding, grid: Grid, clues: Clues, max_orders: Int) -> Bool {
   lists_what_fits(finding.orders, grid, finding.line, clues)
     and finding.orders.size <= max_orders
-    and every step: Int {
-      finding.steps.has(step) == gives_away(grid, finding.line, step, clues, max_orders)
+    and every position: Int {
+      finding.positions.has(position) == gives_away(grid, finding.line, position, clues, max_orders)
     }
 }
 
@@ -131,9 +137,11 @@ pub spec fn is_step(finding: Finding, grid: Grid, clues: Clues, max_orders: Int)
 pub fn examine(grid: Grid, line: Line, clues: Clues, orders: Orders, max_orders: Int) -> Finding? {
   require grid.size == orders.size and 0 <= line.index < grid.size
   claim if result is some(finding) {
-    finding.line == line and finding.orders.size <= max_orders and every step in finding.steps {
-      0 <= step < grid.size and grid.at(line.cell(step)) == blank
-    }
+    finding.line == line
+      and finding.orders.size <= max_orders
+      and every position in finding.positions {
+        0 <= position < grid.size and grid.at(line.cell(position)) == blank
+      }
   }
 
   claim every answer: Grid {
@@ -145,9 +153,9 @@ pub fn examine(grid: Grid, line: Line, clues: Clues, orders: Orders, max_orders:
   claim if result is some(finding) { lists_what_fits(finding.orders, grid, line, clues) }
 
   // It finds all that the line gives away, and no more.
-  claim every step: Int {
-    gives_away(grid, line, step, clues, max_orders)
-      == (result is some(finding) and finding.steps.has(step))
+  claim every position: Int {
+    gives_away(grid, line, position, clues, max_orders)
+      == (result is some(finding) and finding.positions.has(position))
   }
 
   entries = grid.along(line)
@@ -155,18 +163,21 @@ pub fn examine(grid: Grid, line: Line, clues: Clues, orders: Orders, max_orders:
   fitting = try fitting_orders(grid, line, clues, orders, max_orders)
   first = try fitting.first()
   proof are_few(fitting, grid, line, clues, max_orders)
-  var steps = List<Int>()
-  for step, entry in entries {
+  var positions = List<Int>()
+  for position, entry in entries {
     invariant every other: Int {
-      steps.has(other) == (0 <= other < step and gives_away(grid, line, other, clues, max_orders))
+      positions.has(other)
+        == (0 <= other < position and gives_away(grid, line, other, clues, max_orders))
     }
 
-    proof agreed_is_given_away(fitting, grid, line, step, clues, max_orders)
-    if entry == blank and fitting.all(order => order[step] == first[step]) { steps.push(step) }
+    proof agreed_is_given_away(fitting, grid, line, position, clues, max_orders)
+    if entry == blank and fitting.all(order => order[position] == first[position]) {
+      positions.push(position)
+    }
   }
 
-  if steps.is_empty() { return none }
-  Finding { line, orders: fitting, steps }
+  if positions.is_empty() { return none }
+  Finding { line, orders: fitting, positions }
 }
 
 // All that a step may know about its line.
@@ -180,7 +191,7 @@ data Evidence {
 fn Evidence.new(grid: Grid, line: Line, clues: Clues) -> Evidence {
   Evidence {
     entries: grid.along(line),
-    crossings: List.filled_by(grid.size, step => grid.along(line.crossing(step))),
+    crossings: List.filled_by(grid.size, position => grid.along(line.crossing(position))),
     forward_clue: clues.get(Team { line, heading: :forward }),
     backward_clue: clues.get(Team { line, heading: :backward }),
   }
@@ -190,8 +201,8 @@ fn Evidence.allows(self, order: Order) -> Bool {
   if @forward_clue is some(camps) and camps != order.camps_forward { return false }
   if @backward_clue is some(camps) and camps != order.camps_backward { return false }
   if not completes(order.heights, @entries) { return false }
-  for step, height in order.heights {
-    if @entries[step] == blank and @crossings[step].has(height) { return false }
+  for position, height in order.heights {
+    if @entries[position] == blank and @crossings[position].has(height) { return false }
   }
 
   true
@@ -285,7 +296,7 @@ pub fn deduce(start: Grid, clues: Clues, orders: Orders, max_orders: Int) -> Gri
       invariant grid.blank_count() <= blanks - Int(has_changed)
       invariant if not has_changed {
         every earlier in lines[..at] {
-          every step: Int { not gives_away(grid, earlier, step, clues, max_orders) }
+          every position: Int { not gives_away(grid, earlier, position, clues, max_orders) }
         }
       }
 
@@ -293,7 +304,7 @@ pub fn deduce(start: Grid, clues: Clues, orders: Orders, max_orders: Int) -> Gri
       spec before = grid
       write_in(edit grid, finding)
       proof step_passes_no_stuck_grid(before, grid, start, line, clues, max_orders)
-      proof has_fewer_blanks(before, grid, line.cell(finding.steps[0]))
+      proof has_fewer_blanks(before, grid, line.cell(finding.positions[0]))
       has_changed = true
     }
 
@@ -320,7 +331,7 @@ fn write_in(edit grid: Grid, finding: Finding) {
   claim every cell: Cell {
     grid.at(cell)
       == if finding.finds(cell) {
-        finding.height_at(finding.line.step_to(cell))
+        finding.height_at(finding.line.position_of(cell))
       } else {
         old grid.at(cell)
       }
@@ -332,7 +343,9 @@ fn write_in(edit grid: Grid, finding: Finding) {
     }
   }
 
-  for step in finding.steps { grid.set(finding.line.cell(step), finding.height_at(step)) }
+  for position in finding.positions {
+    grid.set(finding.line.cell(position), finding.height_at(position))
+  }
 }
 
 // The step that has the fewest orders to weigh, for a hint.
@@ -349,7 +362,7 @@ pub fn easiest_finding(grid: Grid, clues: Clues, orders: Orders, max_orders: Int
 
   findings = grid.lines().filter_map(line => examine(grid, line, clues, orders, max_orders))
   prove every finding in findings {
-    gives_away(grid, finding.line, finding.steps[0], clues, max_orders)
+    gives_away(grid, finding.line, finding.positions[0], clues, max_orders)
   }
 
   findings.min_by(finding => (finding.orders.size, grid.along(finding.line).count(h => h == blank)))

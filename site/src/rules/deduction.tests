@@ -22,7 +22,7 @@ test "a blank is found where every fitting order agrees, and nowhere else" {
   // Of the four orders with 2 at both ends, the 3 below rules out 2143 and 2413.
   finding = in_top_row(".... ...3 .... ....", top_row_clues(2, 2)) else panic("no finding")
   expect finding.orders == [line_of("3142"), line_of("3412")]
-  expect finding.steps == [0, 3]
+  expect finding.positions == [0, 3]
 }
 
 test "a line gives nothing away if its orders disagree, are too many, or don't exist" {

@@ -10,22 +10,22 @@ pub data Cell { row: Int, column: Int }
 pub type Axis = row | column
 pub data Line { axis: Axis, index: Int }
 
-// The cell that's this many steps from the line's left or top end.
-pub fn Line.cell(self, step: Int) -> Cell {
+// The cell at this position. Positions count from 0, at the line's left or top end.
+pub fn Line.cell(self, position: Int) -> Cell {
   match @axis {
-    :row => Cell { row: @index, column: step }
-    :column => Cell { row: step, column: @index }
+    :row => Cell { row: @index, column: position }
+    :column => Cell { row: position, column: @index }
   }
 }
 
-// How many steps along the line one of its cells is.
-pub fn Line.step_to(self, cell: Cell) -> Int {
+// Where along the line one of its cells is.
+pub fn Line.position_of(self, cell: Cell) -> Int {
   if @axis == :row { cell.column } else { cell.row }
 }
 
 // The other line through that cell.
-pub fn Line.crossing(self, step: Int) -> Line {
-  Line { axis: if @axis == :row { :column } else { :row }, index: step }
+pub fn Line.crossing(self, position: Int) -> Line {
+  Line { axis: if @axis == :row { :column } else { :row }, index: position }
 }
 
 pub fn Line.has(self, cell: Cell) -> Bool {
@@ -65,9 +65,10 @@ pub fn Grid.set(edit self, cell: Cell, height: Int) {
 
 // A line's heights, from its left or top end.
 pub fn Grid.along(self, line: Line) -> List<Int> {
-  claim result.size == @size and every step in 0..@size { result[step] == @at(line.cell(step)) }
+  claim result.size == @size
+    and every position in 0..@size { result[position] == @at(line.cell(position)) }
 
-  List.filled_by(@size, step => @at(line.cell(step)))
+  List.filled_by(@size, position => @at(line.cell(position)))
 }
 
 // The cells in reading order.

@@ -14,7 +14,7 @@ pub type Hint =
 pub fn Hint.is_about(self, cell: Cell) -> Bool {
   claim if self is :mistake(wrong) | :wrong_notes(wrong) { result == (cell == wrong) }
   claim if self is :next_step(finding) {
-    result == (cell == finding.line.cell(finding.line.step_to(cell)))
+    result == (cell == finding.line.cell(finding.line.position_of(cell)))
   }
 
   match self {
@@ -114,10 +114,10 @@ fn Climb.easiest_step(self) -> Finding? {
 
 // Whether each cell that's been found is blank, and the height that's been found for it is right.
 spec fn Climb.is_next_step(self, finding: Finding) -> Bool {
-  every step in finding.steps {
-    @entries.has(finding.line.cell(step))
-      and @entries.at(finding.line.cell(step)) == blank
-      and finding.orders[0].get(step) == @puzzle.solution.at(finding.line.cell(step))
+  every position in finding.positions {
+    @entries.has(finding.line.cell(position))
+      and @entries.at(finding.line.cell(position)) == blank
+      and finding.orders[0].get(position) == @puzzle.solution.at(finding.line.cell(position))
   }
 }
 
@@ -143,7 +143,7 @@ pub fn Climb.follow(edit self, hint: Hint) {
 
   // A step that this climb's own hint gave puts the solution's heights in the cells that it found.
   claim if hint is :next_step(finding) and (old self).is_next_step(finding) {
-    @has_written(finding, finding.steps, old self)
+    @has_written(finding, finding.positions, old self)
   }
 
   claim if hint is :only_height(mark) | :only_place(_, mark) and (old self).is_candidate(mark) {
@@ -161,25 +161,27 @@ pub fn Climb.follow(edit self, hint: Hint) {
     :mistake(cell) | :wrong_notes(cell) => @erase(cell)
     :only_height(mark) | :only_place(_, mark) => @place(mark)
     :ruling(ruling) => @rule_out(ruling.marks())
-    :next_step(finding) => for at, step in finding.steps {
+    :next_step(finding) => for at, position in finding.positions {
       invariant if (old self).is_next_step(finding) {
-        @has_written(finding, finding.steps[..at], old self)
+        @has_written(finding, finding.positions[..at], old self)
       }
 
       proof answer_is_full(@puzzle.solution, @puzzle.clues)
-      prove if (old self).is_next_step(finding) { @accepts(@right_mark(finding.line.cell(step))) }
+      prove if (old self).is_next_step(finding) {
+        @accepts(@right_mark(finding.line.cell(position)))
+      }
 
-      @place(Mark { cell: finding.line.cell(step), height: finding.height_at(step) })
+      @place(Mark { cell: finding.line.cell(position), height: finding.height_at(position) })
     }
   }
 }
 
-// Whether the cells at these steps of a finding's line now have the solution's heights. The other
-// entries are as they were, and so are the notes that those heights don't rule out.
-spec fn Climb.has_written(self, finding: Finding, steps: [Int], before: Climb) -> Bool {
+// Whether the cells at these positions of a finding's line now have the solution's heights. The
+// other entries are as they were, and so are the notes that those heights don't rule out.
+spec fn Climb.has_written(self, finding: Finding, positions: [Int], before: Climb) -> Bool {
   (every cell: Cell {
     @entries.at(cell)
-      == if finding.line.has(cell) and steps.has(finding.line.step_to(cell)) {
+      == if finding.line.has(cell) and positions.has(finding.line.position_of(cell)) {
         @puzzle.solution.at(cell)
       } else {
         before.entries.at(cell)
@@ -187,8 +189,9 @@ spec fn Climb.has_written(self, finding: Finding, steps: [Int], before: Climb) -
   })
     and every note: Mark {
       @notes.has(note)
-        == (before.notes.has(note)
-          and every step in steps { not rules_out(@right_mark(finding.line.cell(step)), note) })
+        == (before.notes.has(note) and every position in positions {
+          not rules_out(@right_mark(finding.line.cell(position)), note)
+        })
     }
 }
 

@@ -35,8 +35,8 @@ fn random_square(orders: Orders, edit rng: Rng) -> Grid {
 }
 
 fn shares_a_height(row: [Int], other: [Int]) -> Bool {
-  for step, height in row {
-    if other[step] == height { return true }
+  for position, height in row {
+    if other[position] == height { return true }
   }
 
   false
@@ -47,9 +47,9 @@ fn with_two_lines_swapped(grid: Grid, edit rng: Rng) -> Grid {
   first = Line { axis, index: rng.below(grid.size) }
   second = Line { axis, index: rng.below(grid.size) }
   var swapped = copy grid
-  for step in 0..grid.size {
-    swapped.set(first.cell(step), grid.at(second.cell(step)))
-    swapped.set(second.cell(step), grid.at(first.cell(step)))
+  for position in 0..grid.size {
+    swapped.set(first.cell(position), grid.at(second.cell(position)))
+    swapped.set(second.cell(position), grid.at(first.cell(position)))
   }
 
   swapped

@@ -1,4 +1,4 @@
-// A slow, plain model of the hints and of a grade's steps, written from the tickets' words with
+// A slow, plain model of the hints and of a grade's steps, written from README.md's words with
 // none of the rules' code.
 import random { Rng }
 import ./climb { Climb, Hint, Mark }
@@ -216,7 +216,7 @@ test "the larger ranges' hints are the model's too" {
   _ = follow_every_hint(edit climb)
 }
 
-test "the ticket's ranges take as many hints as it says" {
+test "hints alone finish three known ranges in 29, 34 and 57 moves" {
   set_time_limit(2m)
   (code, count) = each(("5-stroll-4", 29), ("5-trek-4", 34), ("7-trek-4", 57))
   var climb = fresh_climb(code)

@@ -6,12 +6,12 @@ import ./grid { GridSize }
 
 // Whether a line has each height from 1 to its length, once.
 pub fn is_order(heights: [Int]) -> Bool {
-  claim result == every step, height in heights {
-    1 <= height <= heights.size and every earlier in 0..step { heights[earlier] != height }
+  claim result == every position, height in heights {
+    1 <= height <= heights.size and every earlier in 0..position { heights[earlier] != height }
   }
 
-  for step, height in heights {
-    if not (1 <= height <= heights.size) or heights[..step].has(height) { return false }
+  for position, height in heights {
+    if not (1 <= height <= heights.size) or heights[..position].has(height) { return false }
   }
 
   true
@@ -21,11 +21,11 @@ pub fn is_order(heights: [Int]) -> Bool {
 pub fn completes(heights: [Int], entries: [Int]) -> Bool {
   claim result
     == (heights.size == entries.size
-      and every step, entry in entries { entry == blank or entry == heights[step] })
+      and every position, entry in entries { entry == blank or entry == heights[position] })
 
   if heights.size != entries.size { return false }
-  for step, entry in entries {
-    if entry != blank and entry != heights[step] { return false }
+  for position, entry in entries {
+    if entry != blank and entry != heights[position] { return false }
   }
 
   true
@@ -87,8 +87,8 @@ pub fn Orders.new(size: GridSize) -> Orders {
 
 // Whether these could be the first heights of an order.
 spec fn is_start(start: [Int], size: Int) -> Bool {
-  every step, height in start {
-    1 <= height <= size and every earlier in 0..step { start[earlier] != height }
+  every position, height in start {
+    1 <= height <= size and every earlier in 0..position { start[earlier] != height }
   }
 }
 

@@ -2,7 +2,7 @@
 import ./chain { best_chain, is_chain, most_camps }
 import ./clues { Team, Verdict, can_finish, judge }
 
-// The entries are in the order that the team meets them, and the camps are steps among those.
+// The entries are in the order that the team meets them, and the camps are positions among those.
 pub type Route {
   pub readonly team: Team,
   pub readonly clue: Int,

@@ -7,9 +7,9 @@ import ./grid { Line }
 import ./orders { Order, is_order }
 
 pub spec fn is_way(heights: [Int], climb: Climb, line: Line) -> Bool {
-  heights.size == climb.entries.size and is_order(heights) and every step, height in heights {
-    climb.entries.at(line.cell(step)) == height
-      or climb.is_candidate(Mark { cell: line.cell(step), height })
+  heights.size == climb.entries.size and is_order(heights) and every position, height in heights {
+    climb.entries.at(line.cell(position)) == height
+      or climb.is_candidate(Mark { cell: line.cell(position), height })
   }
 }
 
@@ -18,14 +18,14 @@ pub spec fn is_way_with(heights: [Int], mark: Mark, climb: Climb, line: Line) ->
   climb.is_candidate(mark)
     and line.has(mark.cell)
     and is_way(heights, climb, line)
-    and heights[line.step_to(mark.cell)] == mark.height
+    and heights[line.position_of(mark.cell)] == mark.height
 }
 
 pub spec fn camps_on(heights: [Int], team: Team) -> Int {
   if team.heading == :forward { most_camps(heights) } else { most_camps(heights.reversed()) }
 }
 
-// The ticket's rule: some way uses the candidate, and all that do give too few camps, or all give
+// A clue rules out a candidate if some way uses it, and all that do give too few camps, or all give
 // too many.
 pub spec fn is_ruled_out(mark: Mark, climb: Climb, team: Team, clue: Int) -> Bool {
   (any way: List<Int> { is_way_with(way, mark, climb, team.line) })
@@ -106,9 +106,9 @@ pub fn easiest_ruling(climb: Climb) -> Ruling? {
 fn ways_along(climb: Climb, line: Line) -> List<Order> {
   claim are_the_ways(result, climb, line)
 
-  choices = List.filled_by(climb.entries.size, step => {
-    entry = climb.entries.at(line.cell(step))
-    if entry == blank { climb.candidates(line.cell(step)) } else { [entry] }
+  choices = List.filled_by(climb.entries.size, position => {
+    entry = climb.entries.at(line.cell(position))
+    if entry == blank { climb.candidates(line.cell(position)) } else { [entry] }
   })
 
   climb.puzzle.orders.all.filter(order => is_among(order.heights, choices))
@@ -116,10 +116,10 @@ fn ways_along(climb: Climb, line: Line) -> List<Order> {
 
 fn is_among(heights: [Int], choices: [List<Int>]) -> Bool {
   require heights.size == choices.size
-  claim result == every step, height in heights { choices[step].has(height) }
+  claim result == every position, height in heights { choices[position].has(height) }
 
-  for step, height in heights {
-    if not choices[step].has(height) { return false }
+  for position, height in heights {
+    if not choices[position].has(height) { return false }
   }
 
   true
@@ -144,8 +144,8 @@ fn reason_against(mark: Mark, climb: Climb, team: Team, clue: Int, ways: [Order]
     }
   }
 
-  step = team.line.step_to(mark.cell)
-  way = try nearest_miss(ways.filter(it => it.heights[step] == mark.height), team.heading, clue)
+  position = team.line.position_of(mark.cell)
+  way = try nearest_miss(ways.filter(it => it.heights[position] == mark.height), team.heading, clue)
   Reason { mark, camps: way.camps(team.heading), way: way.heights }
 }
 

@@ -14,9 +14,9 @@ test "from the side, a higher peak is higher in the picture, however far along t
       expect turned.abs() <= 180.0 and (turned - F64(degrees)).abs() <= 90.0
       camera = Camera(size, turned, 1.0)
       start = camera.see(sign_point(team, size, camera))
-      for step in 0..size {
+      for position in 0..size {
         for height in 1..=size {
-          rise = start.y - camera.see(summit(team.cell(step, size), height, size)).y
+          rise = start.y - camera.see(summit(team.cell(position, size), height, size)).y
           expect (rise / F64(height)).is_near(19.5, 4.5)
         }
       }

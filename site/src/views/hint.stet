@@ -53,11 +53,11 @@ pub view HintCard(open: OpenHint) {
           </LookAt>
         }
         :next_step(finding) => if open.is_explained() {
-          <p>{words.reasoning(finding)}</p>
+          <p>{words.orders_that_fit(finding)}</p>
           <div class="listing"><OrderList finding={finding}/><WriteItIn/></div>
         } else {
           <LookAt place={words.line_name(finding.line)}>
-            "You can work out {finding.steps.size.with_noun("height", "heights")} there."
+            "You can work out {finding.positions.size.with_noun("height", "heights")} there."
           </LookAt>
         }
       }
@@ -85,8 +85,8 @@ view OrderList(finding: Finding) {
   <ul class="orders">
     for order in finding.orders key order {
       <li>
-        for step, height in order key step {
-          <span class.agreed={finding.steps.has(step)}>{height}</span>
+        for position, height in order key position {
+          <span class.agreed={finding.positions.has(position)}>{height}</span>
         }
       </li>
     }

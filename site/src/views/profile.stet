@@ -22,16 +22,16 @@ pub view Profile(heights: [Int], ghosts: [Int], label: Str, children: view()) {
     <path class="far" d="M0 150 52 124 98 146 160 116 226 150 282 120 340 146 400 126V180H0Z"/>
     <rect class="ground" y={ground} width={width} height="32"/>
     // The low peaks are drawn last, so that they stand in front.
-    for step in List.filled_by(@size, i => i).sorted_by(i => -heights[i]) key step {
-      if heights[step] != blank {
-        <Mountain x={x_of(step, @size)} height={heights[step]} size={@size}/>
+    for position in List.filled_by(@size, i => i).sorted_by(i => -heights[i]) key position {
+      if heights[position] != blank {
+        <Mountain x={x_of(position, @size)} height={heights[position]} size={@size}/>
       }
     }
-    for step, height in heights key step {
-      x = x_of(step, @size)
+    for position, height in heights key position {
+      x = x_of(position, @size)
       if height != blank {
         <text class="entry" x={x} y="200">{height}</text>
-      } else if ghosts.get(step) is some(ghost) {
+      } else if ghosts.get(position) is some(ghost) {
         <path class="ghost-peak" d={slopes(x, ghost, @size)}/>
         <text class="entry unknown" x={x} y="200">"({ghost})"</text>
       } else {
@@ -42,8 +42,8 @@ pub view Profile(heights: [Int], ghosts: [Int], label: Str, children: view()) {
   </svg>
 }
 
-fn x_of(step: Int, size: Int) -> F64 {
-  margin + (width - 2.0 * margin) * (F64(step) + 0.5) / F64(size)
+fn x_of(position: Int, size: Int) -> F64 {
+  margin + (width - 2.0 * margin) * (F64(position) + 0.5) / F64(size)
 }
 
 fn y_of(height: Int, size: Int) -> F64 { ground - tallest * F64(height) / F64(size) }
@@ -88,8 +88,11 @@ pub type Look = plain | rival | imagined
 // A team's rope, to draw inside a Profile. The heights are in the order that the team meets them.
 pub view Ascent(heights: [Int], camps: [Int], heading: Heading, clue: Int, look: Look) {
   live start = (from_own_side(20.0, heading), ground - 15.0)
-  live stops = camps.map(step => {
-    (from_own_side(x_of(step, heights.size), heading), y_of(heights[step], heights.size) + 3.0)
+  live stops = camps.map(position => {
+    (
+      from_own_side(x_of(position, heights.size), heading),
+      y_of(heights[position], heights.size) + 3.0,
+    )
   })
 
   <g class="ascent {look.name}-rope">
@@ -118,9 +121,9 @@ pub fn facing(heights: [Int], heading: Heading) -> List<Int> {
 }
 
 // Picks out the number under one peak, inside a Profile.
-pub view Spotlight(step: Int, heights: [Int]) {
-  <g class="spotlight" transform="translate({x_of(step, heights.size)} 0)">
+pub view Spotlight(position: Int, heights: [Int]) {
+  <g class="spotlight" transform="translate({x_of(position, heights.size)} 0)">
     <rect x="-16" y={ground + 2.0} width="32" height="28" rx="7"/>
-    <text y="200">{heights[step]}</text>
+    <text y="200">{heights[position]}</text>
   </g>
 }

@@ -159,7 +159,7 @@ view HeightLabel(cell: Cell, camera: Camera) {
 
 // The selected team's rope, from its clue to each of its camps.
 view HighRoute(route: Route, camera: Camera) {
-  live camps = route.camps.map(step => spot_of(route.team.cell(step, game.size), camera))
+  live camps = route.camps.map(position => spot_of(route.team.cell(position, game.size), camera))
   live post = spot_of(route.team.cell(-1, game.size), camera)
   live rope = outline([@post] + @camps)
 

@@ -21,7 +21,7 @@ pub view Reasons(ruling: Ruling, index: Int) {
   }
 
   if ruling.reasons.get(index) is some(reason) {
-    <p>{words.reason(reason, ruling.clue)}</p>
+    <p>{words.why_ruled_out(reason, ruling.clue)}</p>
     <Way ruling={ruling} reason={reason}/>
   }
   <div class="steps" on.keydown={press(event)}>
@@ -47,10 +47,10 @@ view Way(ruling: Ruling, reason: Reason) {
     <Profile
       heights={reason.way}
       ghosts={[]}
-      label={words.way_label(@line, reason.way, @camps.map(step => @seen[step]))}
+      label={words.way_label(@line, reason.way, @camps.map(position => @seen[position]))}
     >
       <Ascent heights={@seen} camps={@camps} heading={@heading} clue={ruling.clue} look={:plain}/>
-      <Spotlight step={@line.step_to(reason.mark.cell)} heights={reason.way}/>
+      <Spotlight position={@line.position_of(reason.mark.cell)} heights={reason.way}/>
     </Profile>
   </div>
 }

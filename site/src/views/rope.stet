@@ -7,9 +7,9 @@ pub view Rope(route: Route) {
   live size = route.entries.size
 
   <svg class="rope" viewBox="-100 -100 {@size * 100 + 200} {@size * 100 + 200}" aria-hidden="true">
-    for i, step in route.camps key step {
+    for i, position in route.camps key position {
       previous = if i == 0 { -1 } else { route.camps[i - 1] }
-      (x, y) = center(route.team, step, @size)
+      (x, y) = center(route.team, position, @size)
       pitch = hop(route.team, center(route.team, previous, @size), (x, y))
       <g class="leg" class.extra={i >= route.clue} style.--order={i}>
         <path class="casing" d={pitch}/>
@@ -21,8 +21,8 @@ pub view Rope(route: Route) {
   </svg>
 }
 
-fn center(team: Team, step: Int, size: Int) -> (Int, Int) {
-  cell = team.cell(step, size)
+fn center(team: Team, position: Int, size: Int) -> (Int, Int) {
+  cell = team.cell(position, size)
   (cell.column * 100 + 50, cell.row * 100 + 50)
 }
 

@@ -9,29 +9,29 @@ proof fn allows_what_fits(grid: Grid, line: Line, clues: Clues, order: Order) {
     and is_order(order.heights)
   claim Evidence(grid, line, clues).allows(order) == fits(order.heights, grid, line, clues)
 
-  prove every step in 0..grid.size {
-    can_hold(grid, line.cell(step), order.heights[step])
-      == if grid.along(line)[step] != blank {
-        grid.along(line)[step] == order.heights[step]
+  prove every position in 0..grid.size {
+    can_hold(grid, line.cell(position), order.heights[position])
+      == if grid.along(line)[position] != blank {
+        grid.along(line)[position] == order.heights[position]
       } else {
-        not grid.along(line).has(order.heights[step])
-          and not grid.along(line.crossing(step)).has(order.heights[step])
+        not grid.along(line).has(order.heights[position])
+          and not grid.along(line.crossing(position)).has(order.heights[position])
       }
   } by {
-    holds_unless_entered(grid, line, step, order.heights[step])
+    holds_unless_entered(grid, line, position, order.heights[position])
   }
 }
 
-proof fn holds_unless_entered(grid: Grid, line: Line, step: Int, height: Int) {
+proof fn holds_unless_entered(grid: Grid, line: Line, position: Int, height: Int) {
   require height != blank
-  claim if grid.at(line.cell(step)) == blank {
-    can_hold(grid, line.cell(step), height)
-      == (not grid.along(line).has(height) and not grid.along(line.crossing(step)).has(height))
+  claim if grid.at(line.cell(position)) == blank {
+    can_hold(grid, line.cell(position), height)
+      == (not grid.along(line).has(height) and not grid.along(line.crossing(position)).has(height))
   }
 
   // A cell's row and column are its line and the one that crosses it.
   line_has(grid, line, height)
-  line_has(grid, line.crossing(step), height)
+  line_has(grid, line.crossing(position), height)
 }
 
 pub proof fn line_has(grid: Grid, line: Line, height: Int) {
@@ -39,7 +39,10 @@ pub proof fn line_has(grid: Grid, line: Line, height: Int) {
   claim grid.along(line).has(height)
     == any cell: Cell { line.has(cell) and grid.at(cell) == height }
 
-  if grid.along(line).find(height) is some(step) { is_witness(grid, line, line.cell(step), height) }
+  if grid.along(line).find(height) is some(position) {
+    is_witness(grid, line, line.cell(position), height)
+  }
+
   prove every cell: Cell {
     if line.has(cell) and grid.at(cell) == height { grid.along(line).has(height) }
   } by {
@@ -67,13 +70,13 @@ proof fn agreed_is_given_away(
   fitting: [List<Int>],
   grid: Grid,
   line: Line,
-  step: Int,
+  position: Int,
   clues: Clues,
   max_orders: Int,
 ) {
   require lists_what_fits(fitting, grid, line, clues) and not fitting.is_empty()
-  require has_few_orders(grid, line, clues, max_orders) and grid.has(line.cell(step))
-  claim gives_away(grid, line, step, clues, max_orders)
-    == (grid.at(line.cell(step)) == blank
-      and every order in fitting { order[step] == fitting[0][step] })
+  require has_few_orders(grid, line, clues, max_orders) and grid.has(line.cell(position))
+  claim gives_away(grid, line, position, clues, max_orders)
+    == (grid.at(line.cell(position)) == blank
+      and every order in fitting { order[position] == fitting[0][position] })
 }

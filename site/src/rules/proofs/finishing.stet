@@ -83,7 +83,7 @@ spec fn Climb.settled_by(self, hint: Hint) -> Doubt {
     :wrong_notes(cell) => :notes(cell)
     :only_height(mark) | :only_place(_, mark) => :height(mark)
     :ruling(ruling) => :height(ruling.reasons[0].mark)
-    :next_step(finding) => :height(@right_mark(finding.line.cell(finding.steps[0])))
+    :next_step(finding) => :height(@right_mark(finding.line.cell(finding.positions[0])))
   }
 }
 
@@ -172,7 +172,7 @@ spec fn keeps_right_notes(after: Climb, before: Climb) -> Bool {
 
 proof fn step_keeps_right_notes(before: Climb, after: Climb, finding: Finding) {
   require identical(after.puzzle, before.puzzle) and before.is_next_step(finding)
-  require after.has_written(finding, finding.steps, before)
+  require after.has_written(finding, finding.positions, before)
   claim keeps_right_notes(after, before)
 
   prove every note in before.notes {

@@ -54,7 +54,9 @@ proof fn only_place_is_right(climb: Climb, line: Line, mark: Mark) {
 
   heights = climb.puzzle.solution.along(line)
   pigeonhole_in_range(heights, height => height, 1, heights.size + 1)
-  if heights.find(mark.height) is some(step) { right_height_is_candidate(climb, line.cell(step)) }
+  if heights.find(mark.height) is some(position) {
+    right_height_is_candidate(climb, line.cell(position))
+  }
 }
 
 // The solution's own line is a way, and it meets the clue.

@@ -16,8 +16,8 @@ proof fn fits_with_less(
   require 0 <= line.index < answer.size and fits(heights, fuller, line, more)
   claim fits(heights, emptier, line, fewer)
 
-  prove every step, height in heights { can_hold(emptier, line.cell(step), height) } by {
-    holds_with_less(line.cell(step), height, emptier, fuller, answer, more)
+  prove every position, height in heights { can_hold(emptier, line.cell(position), height) } by {
+    holds_with_less(line.cell(position), height, emptier, fuller, answer, more)
   }
 }
 
@@ -53,8 +53,8 @@ proof fn never_repeats(answer: Grid, clues: Clues, cell: Cell, other: Cell) {
   }
 
   if answer.has(cell) and answer.has(other) {
-    prove answer.along(line)[line.step_to(cell)] == answer.at(cell)
-    prove answer.along(line)[line.step_to(other)] == answer.at(other)
+    prove answer.along(line)[line.position_of(cell)] == answer.at(cell)
+    prove answer.along(line)[line.position_of(other)] == answer.at(other)
   }
 }
 
@@ -63,8 +63,10 @@ proof fn answer_fits(answer: Grid, grid: Grid, line: Line, clues: Clues) {
   require is_answer(answer, grid, clues) and 0 <= line.index < grid.size
   claim fits(answer.along(line), grid, line, clues)
 
-  prove every step, height in answer.along(line) { can_hold(grid, line.cell(step), height) } by {
-    holds_with_less(line.cell(step), height, grid, answer, answer, clues)
+  prove every position, height in answer.along(line) {
+    can_hold(grid, line.cell(position), height)
+  } by {
+    holds_with_less(line.cell(position), height, grid, answer, answer, clues)
   }
 }
 
@@ -75,12 +77,13 @@ proof fn is_still_given_away(
   more: Clues,
   answer: Grid,
   line: Line,
-  step: Int,
+  position: Int,
   max_orders: Int,
 ) {
   require is_on_the_way(fuller, emptier, answer) and solves(answer, more) and are_among(fewer, more)
-  require gives_away(emptier, line, step, fewer, max_orders) and fuller.at(line.cell(step)) == blank
-  claim gives_away(fuller, line, step, more, max_orders)
+  require gives_away(emptier, line, position, fewer, max_orders)
+    and fuller.at(line.cell(position)) == blank
+  claim gives_away(fuller, line, position, more, max_orders)
 
   answer_fits(answer, fuller, line, more)
   prove every heights: List<Int> {
@@ -107,7 +110,7 @@ proof fn step_passes_no_stuck_grid(
 
   require every cell: Cell {
     after.at(cell) == before.at(cell)
-      or (line.has(cell) and gives_away(before, line, line.step_to(cell), clues, max_orders))
+      or (line.has(cell) and gives_away(before, line, line.position_of(cell), clues, max_orders))
   }
 
   claim passes_no_stuck_grid(after, start, clues, max_orders)
@@ -130,7 +133,7 @@ proof fn step_passes_no_stuck_grid(
           clues,
           answer,
           line,
-          line.step_to(cell),
+          line.position_of(cell),
           max_orders,
         )
       }
@@ -186,10 +189,10 @@ proof fn more_clues_never_hurt(
     }
   } by {
     prove every line: Line {
-      every step: Int { not gives_away(grid, line, step, fewer, max_orders) }
+      every position: Int { not gives_away(grid, line, position, fewer, max_orders) }
     } by {
-      if gives_away(grid, line, step, fewer, max_orders) {
-        is_still_given_away(grid, fewer, grid, more, answer, line, step, max_orders)
+      if gives_away(grid, line, position, fewer, max_orders) {
+        is_still_given_away(grid, fewer, grid, more, answer, line, position, max_orders)
       }
     }
   }
