@@ -20,9 +20,7 @@ view Page() {
   <div class="page" on.mount={taps.watch()} on.keydown={keys.press(event)}>
     <Masthead/>
     if address.is_link_broken {
-      <p class="alert warning" role="alert">
-        "That link doesn’t lead to a range, so here’s another."
-      </p>
+      <p class="alert warning" role="alert">{words.broken_link}</p>
     }
     if game.saves.damage is some(damage) {
       <div class="alert warning damage" role="alert">

@@ -30,12 +30,7 @@ view Square(cell: Cell) {
   live is_repeated = game.climb.entries.is_repeated(cell)
   live notes = game.climb.notes.filter(note => note.cell == cell).map(note => note.height).sorted()
   live marked = game.hint_marks.filter(mark => mark.cell == cell).map(mark => mark.height)
-  live label = words.capitalized(words.cell_name(cell))
-    + (if @height == blank { ": blank" } else { ": {@height}" })
-    + (if @is_given { ", given" } else { "" })
-    + (if @is_repeated { ", repeated" } else { "" })
-    + (if @notes.is_empty() { "" } else { ", notes {words.listed(@notes)}" })
-    + (if @marked.is_empty() { "" } else { ", the hint marks {words.listed(@marked)}" })
+  live label = words.cell_label(cell, @height, @is_given, @is_repeated, @notes, @marked)
 
   <button
     id="cell-{cell.row}-{cell.column}"

@@ -52,7 +52,7 @@ view RouteReport(route: Route) {
     <Profile
       heights={facing(route.entries, @heading)}
       ghosts={facing(@best, @heading)}
-      label="A side view of {words.line_name(route.team.line)}"
+      label={words.side_view_label(route.team.line)}
     >
       if not @best.is_empty() and @best != route.entries {
         <Ascent

@@ -22,43 +22,19 @@ pub view HintCard(open: OpenHint) {
   <section id="hint" class="card hint" aria-label="Hint">
     <Icon name={icons.lightbulb} class="lamp"/>
     <div class="advice" role="status">
-      match open.hint {
-        :mistake(cell) => {
-          <p>
-            "The {game.climb.entries.at(cell)} in {words.cell_name(cell)} doesn’t belong there."
-          </p>
-          <button class="follow" on.click={game.follow_hint()}>"Take it out"</button>
-        }
-        :wrong_notes(cell) => {
-          <p>"The notes in {words.cell_name(cell)} leave out its height."</p>
-          <button class="follow" on.click={game.follow_hint()}>"Clear them"</button>
-        }
-        :only_height(mark) => if open.is_explained() {
-          <p>"Only the {mark.height} is left for {words.cell_name(mark.cell)}."</p>
-          <WriteItIn/>
-        } else {
-          <LookAt place={words.cell_name(mark.cell)}>"It has only one candidate."</LookAt>
-        }
-        :only_place(line, mark) => if open.is_explained() {
-          <p>"The {mark.height} has only one place in {words.line_name(line)}."</p>
-          <WriteItIn/>
-        } else {
-          <LookAt place={words.line_name(line)}>"One of its heights has only one place."</LookAt>
-        }
-        :ruling(ruling) => if open.is_explained() {
-          <Reasons ruling={ruling} index={open.reason_index}/>
-        } else {
-          <LookAt place={words.approach(ruling.team)}>
-            "Its clue rules out {ruling.reasons.size.with_noun("candidate", "candidates")}."
-          </LookAt>
-        }
-        :next_step(finding) => if open.is_explained() {
-          <p>{words.orders_that_fit(finding)}</p>
-          <div class="listing"><OrderList finding={finding}/><WriteItIn/></div>
-        } else {
-          <LookAt place={words.line_name(finding.line)}>
-            "You can work out {finding.positions.size.with_noun("height", "heights")} there."
-          </LookAt>
+      if not open.is_explained() and words.where_to_look(open.hint) is some(pointer) {
+        <p>{pointer.before}<b>{pointer.place}</b>{pointer.after}</p>
+        <button on.click={game.ask_for_hint()}>"Show me why"</button>
+      } else {
+        <p>{words.explanation(open, game.climb.entries)}</p>
+        match open.hint {
+          :mistake(_) => <Mend label="Take it out"/>
+          :wrong_notes(_) => <Mend label="Clear them"/>
+          :only_height(_) | :only_place(_, _) => <WriteItIn/>
+          :ruling(ruling) => <Reasons ruling={ruling} index={open.reason_index}/>
+          :next_step(finding) => {
+            <div class="listing"><OrderList finding={finding}/><WriteItIn/></div>
+          }
         }
       }
     </div>
@@ -72,11 +48,11 @@ pub view HintCard(open: OpenHint) {
   </section>
 }
 
-view LookAt(place: Str, children: view()) {
-  <p>"Look at " <b>{place}</b> ". " children()</p>
-  <button on.click={game.ask_for_hint()}>"Show me why"</button>
+view Mend(label: Str) {
+  <button class="follow" on.click={game.follow_hint()}>{label}</button>
 }
 
+// It takes the focus, since it takes the place of Show me why.
 view WriteItIn() {
   <button class="follow" autofocus on.click={game.follow_hint()}>"Write it in"</button>
 }

@@ -48,8 +48,8 @@ action copy_link() {
 
   link = "{window.location.origin}{window.location.pathname}?range={game.ticket.code()}"
   if await Clipboard.write(link) {
-    toasts.show("Link copied. It opens this range without your entries.", kind: :success)
+    toasts.show(words.link_copied, kind: :success)
   } else {
-    toasts.show("This browser wouldn’t copy the link. It’s {link}", kind: :warning, duration: 30s)
+    toasts.show(words.link_not_copied(link), kind: :warning, duration: 30s)
   }
 }

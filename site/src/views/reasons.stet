@@ -21,7 +21,6 @@ pub view Reasons(ruling: Ruling, index: Int) {
   }
 
   if ruling.reasons.get(index) is some(reason) {
-    <p>{words.why_ruled_out(reason, ruling.clue)}</p>
     <Way ruling={ruling} reason={reason}/>
   }
   <div class="steps" on.keydown={press(event)}>

@@ -1,5 +1,6 @@
 // The place of the map or the risen range, which is on the screen whenever a move is being made.
 import ../game
+import ../words
 
 pub view Stage(children: view()) {
   <div id="stage" class="frame">
@@ -10,6 +11,6 @@ pub view Stage(children: view()) {
 
 pub view UnsavedNotice() {
   if game.saves.has_unsaved_moves {
-    <p class="unsaved" role="alert">"Your changes couldn't be saved on this device."</p>
+    <p class="unsaved" role="alert">{words.not_saved}</p>
   }
 }
