@@ -1,8 +1,9 @@
 @import "stet/look";
+@import "./phone.css";
 
 @palette { color: #1f5fbf }
 
-/* Each view's own styles are beside it, in src/views. */
+/* Each view's own styles are beside it, in src/views, and phone.css lays them out for a phone. */
 :root {
   --font-heading: "Iowan Old Style", "Palatino Linotype", Palatino, Georgia, "Liberation Serif", serif;
   --font-size: 15px;

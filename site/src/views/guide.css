@@ -21,12 +21,3 @@ b { white-space: nowrap }
 .made { color: var(--rope) }
 .extra { color: var(--bad) }
 .cross { stroke: var(--bad); stroke-width: 2.5; stroke-linecap: round }
-
-/* Below the map, the words come first. A report comes apart, so other cards can go above its picture. */
-@media (width < 56rem), (height < 30rem) {
-  .guide { display: flex; flex-direction: column-reverse }
-  .guide.reporting { display: contents }
-  .reporting > div { overflow: hidden; border: 1px solid var(--edge); border-radius: 14px }
-  .reporting > .words { position: relative; gap: 0.3rem; padding: 0.6rem 0.9rem; background: var(--sheet) }
-  header { padding-right: 2rem }
-}

@@ -5,7 +5,7 @@ import ../rules/chain { best_chain }
 import ../rules/route { Route }
 import ../words
 import ./profile { Ascent, Profile, facing }
-import ./scrolling { is_small_screen, next_turn_of_phone, show_with_map }
+import ./scrolling { keep_with_map }
 import ./tent { Tent }
 
 const example = [4, 1, 2, 5, 3]
@@ -42,10 +42,7 @@ view RouteReport(route: Route) {
   task come_into_view {
     restart on route
 
-    loop {
-      if is_small_screen() { await show_with_map("report") }
-      await next_turn_of_phone()
-    }
+    await keep_with_map("report", only_on_small_screen: true)
   }
 
   <div class="side-view">

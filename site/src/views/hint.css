@@ -25,15 +25,3 @@
 }
 
 .orders .agreed { border-color: transparent; background: var(--lamp); color: var(--land-ink); font-weight: 700 }
-
-/* Only the words make room for the icons, so that a reason or six orders fit under the map. */
-@media (width < 56rem), (height < 30rem) {
-  .hint { position: relative; display: block; padding: 0.6rem 0.8rem }
-  .lamp { position: absolute }
-  .dismiss { position: absolute; top: 0.3rem; right: 0.2rem }
-  .advice { justify-items: center; gap: 0.45rem }
-  .advice > :global(p) { justify-self: start; margin-inline: 1.7rem }
-  .listing { display: flex; align-items: end }
-  .orders { gap: 2px }
-  .orders span { width: 1.4rem; line-height: 1.3 }
-}

@@ -5,7 +5,7 @@ import ../open_hint { OpenHint }
 import ../rules/deduction { Finding }
 import ../words
 import ./reasons { Reasons }
-import ./scrolling { next_turn_of_phone, show_with_map }
+import ./scrolling { keep_with_map }
 
 pub view HintCard(open: OpenHint) {
   // A selected clue's report comes between the map and this card, and has the screen until it goes.
@@ -13,10 +13,7 @@ pub view HintCard(open: OpenHint) {
     run while game.selected_team is none
     restart on open.times_asked, open.reason_index
 
-    loop {
-      await show_with_map("hint")
-      await next_turn_of_phone()
-    }
+    await keep_with_map("hint")
   }
 
   <section id="hint" class="card hint" aria-label="Hint">

@@ -4,8 +4,3 @@
 .steps button { flex: none; border: 1px solid var(--lamp); background: var(--sheet) }
 .position { min-width: 3.4em; font-size: 0.9rem; text-align: center; white-space: nowrap }
 .follow { margin-left: auto; padding-inline: 0.6rem }
-
-@media (width < 56rem), (height < 30rem) {
-  .way { max-width: 15.5rem }
-  .steps { max-width: 19rem }
-}
