@@ -9,13 +9,13 @@ import ./storage_helpers { stored_text }
 
 with test_tabs
 
-fn middle_of(tab: BrowserTab, target: Str) -> Spot {
+fn middle_of(tab: BrowserTab, target: Str) -> ScreenPoint {
   box = tab.bounding_box(target)
-  Spot { x: box.x + box.width / 2.0, y: box.y + box.height / 2.0 }
+  ScreenPoint { x: box.x + box.width / 2.0, y: box.y + box.height / 2.0 }
 }
 
 // Taps or clicks a place on the screen, whatever is there.
-fn tap_at(tab: BrowserTab, spot: Spot, has_touch: Bool) {
+fn tap_at(tab: BrowserTab, spot: ScreenPoint, has_touch: Bool) {
   top = if tab.is_visible(css("dialog")) { css("dialog") } else { css("html") }
   box = tab.bounding_box(top)
   if has_touch {
@@ -70,7 +70,7 @@ test "the spot makes no move for two seconds, though the finger wanders or taps 
   tap_at(tab, spot, true)
   for (right, down) in [(0.0, 0.0), (-12.0, -12.0), (12.0, 4.0)] {
     wait(600ms)
-    tap_at(tab, Spot { x: spot.x + right, y: spot.y + down }, true)
+    tap_at(tab, ScreenPoint { x: spot.x + right, y: spot.y + down }, true)
     tab.tap(css("#cell-0-0"))
     expect shown_map(tab) == fresh_map
   }
@@ -106,7 +106,7 @@ test "buttons that haven't moved work at once, however close together they're ta
   for (right, down, height) in [
     (0.0, 0.0, "4"), (20.0, 0.0, "5"), (0.0, 0.0, "4"), (-8.0, 20.0, "5"),
   ] {
-    tap_at(tab, Spot { x: x + right, y: y + down }, has_touch)
+    tap_at(tab, ScreenPoint { x: x + right, y: y + down }, has_touch)
     expect shown_map(tab).starts_with(height)
   }
 }
@@ -136,18 +136,18 @@ test "a second tap on a toast's button doesn't start over" {
 }
 
 // Which of the keys and tools is at a spot, if no dialog covers it.
-fn button_at(tab: BrowserTab, spot: Spot) -> Int? {
+fn button_at(tab: BrowserTab, spot: ScreenPoint) -> Int? {
   if tab.is_visible(css("dialog")) { return none }
   point = BoundingBox { x: spot.x, y: spot.y, width: 0.1, height: 0.1 }
   tab.bounding_boxes(css(".keypad button, .toolbar button")).find_where(box => box.overlaps(point))
 }
 
 // Gives a spot on something that opens or closes a card or a dialog, or that enters a height.
-fn choose_spot(tab: BrowserTab, edit rng: Rng) -> Spot {
+fn choose_spot(tab: BrowserTab, edit rng: Rng) -> ScreenPoint {
   is_in_dialog = tab.is_visible(css("dialog"))
   if is_in_dialog and rng.below(4) == 0 {
     box = tab.bounding_box(css("dialog"))
-    return Spot { x: box.x + box.width + 4.0, y: box.y + box.height * rng.float() }
+    return ScreenPoint { x: box.x + box.width + 4.0, y: box.y + box.height * rng.float() }
   }
 
   targets: List<Text> = if is_in_dialog {
@@ -161,7 +161,7 @@ fn choose_spot(tab: BrowserTab, edit rng: Rng) -> Spot {
   target = shown[rng.below(shown.size)]
   tab.hover(target)
   box = tab.bounding_box(target)
-  Spot { x: box.x + box.width * (0.2 + 0.6 * rng.float()), y: box.y + box.height / 2.0 }
+  ScreenPoint { x: box.x + box.width * (0.2 + 0.6 * rng.float()), y: box.y + box.height / 2.0 }
 }
 
 test "wherever a tap puts a key or a tool under the finger, a second tap there makes no move" {

@@ -48,7 +48,8 @@ pub view SummitCard() {
       >
         "Another like this"
       </button>
-      <button class="move" on.click={game.start_over()}>"Climb it again"</button>
+      // It empties the map, so taps.stet holds back a second tap that lands here.
+      <button data-second-tap-guard="" on.click={game.start_over()}>"Climb it again"</button>
     </div>
   </section>
 }

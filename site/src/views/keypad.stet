@@ -1,4 +1,5 @@
-// The buttons under the map, for entering heights.
+// The buttons under the map, for entering heights. Each makes a move, so it has the attribute by
+// which taps.stet holds back a second tap.
 import icons { Icon }
 import ../game
 import ../rules/chain { blank }
@@ -11,7 +12,8 @@ pub view Keypad() {
   <div class="keypad" class.noting={game.is_noting} role="group" aria-label="Heights">
     for height in 1..=game.size {
       <button
-        class="key move"
+        class="key"
+        data-second-tap-guard=""
         style.--tint="var(--land-{tint(height, game.size)})"
         aria-label={if game.is_noting { "Note {height}" } else { "Height {height}" }}
         disabled={@is_locked or @has_no_room}
@@ -20,7 +22,12 @@ pub view Keypad() {
         {height}
       </button>
     }
-    <button class="move" aria-label="Erase" disabled={@is_locked} on.click={game.erase()}>
+    <button
+      data-second-tap-guard=""
+      aria-label="Erase"
+      disabled={@is_locked}
+      on.click={game.erase()}
+    >
       <Icon name={icons.eraser}/>
     </button>
   </div>

@@ -1,4 +1,5 @@
-// The row of tools under the keypad.
+// The row of tools under the keypad. Those that make a move have the attribute by which taps.stet
+// holds back a second tap.
 import icons { Icon }
 import ../game
 
@@ -7,19 +8,39 @@ pub view Toolbar() {
     <button class="ghost" aria-pressed={game.is_noting} on.click={game.toggle_notes()}>
       <Icon name={icons.pencil}/>"Notes"
     </button>
-    <button class="ghost move" disabled={not game.can_fill_notes} on.click={game.fill_notes()}>
+    <button
+      class="ghost"
+      data-second-tap-guard=""
+      disabled={not game.can_fill_notes}
+      on.click={game.fill_notes()}
+    >
       <Icon name={icons.grip}/>"Fill notes"
     </button>
     <button class="ghost" on.click={game.ask_for_hint()}>
       <Icon name={icons.lightbulb}/>"Hint"
     </button>
-    <button class="ghost move" disabled={not game.can_undo} on.click={game.undo_move()}>
+    <button
+      class="ghost"
+      data-second-tap-guard=""
+      disabled={not game.can_undo}
+      on.click={game.undo_move()}
+    >
       <Icon name={icons.undo_2}/>"Undo"
     </button>
-    <button class="ghost move" disabled={not game.can_redo} on.click={game.redo_move()}>
+    <button
+      class="ghost"
+      data-second-tap-guard=""
+      disabled={not game.can_redo}
+      on.click={game.redo_move()}
+    >
       <Icon name={icons.redo_2}/>"Redo"
     </button>
-    <button class="ghost move" disabled={game.climb.is_untouched()} on.click={game.start_over()}>
+    <button
+      class="ghost"
+      data-second-tap-guard=""
+      disabled={game.climb.is_untouched()}
+      on.click={game.start_over()}
+    >
       <Icon name={icons.rotate_ccw}/>"Start over"
     </button>
   </div>
