@@ -40,6 +40,15 @@ test "the side view keeps the map's order, and the team comes from its own side"
   expect tab.is_visible("A clue counts camps")
 }
 
+test "README.md's example runs as shown" {
+  tab = open_tab("/")
+  type_row(tab, 1, "2.435")
+  expect tab.count(css(".clue.met")) == 1 and tab.is_visible("Row 1 from the left: 3 camps, met")
+  tab.click(clue("left", 1))
+  expect report(tab) == "Just right. The team can camp on 2, 4 and 5, and no chain is longer."
+  expect tab.count(css(".rope .camp")) == 3
+}
+
 test "a chain that's too long is spelled out" {
   tab = open_tab("/")
   type_row(tab, 5, "12")
